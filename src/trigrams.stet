@@ -1,0 +1,142 @@
+// A hash table of fixed size that counts three-letter sequences.
+//
+// A slot is 32 bits: three letters of 6 bits each, above a count of 14 bits. An empty slot is 0.
+// Slots come in buckets of eight, and a trigram lives in one of two buckets. So a lookup is always
+// two probes, and a slot can be emptied without moving any other.
+
+pub const letter_bits = 6
+pub const letter_codes = 1 << letter_bits
+const trigram_codes = 1 << (3 * letter_bits)
+const count_bits = 14
+pub const max_count = (1 << count_bits) - 1
+const bucket_size = 8
+
+pub type Letter = u8 where it < letter_codes
+pub type Trigram = u32 where it < trigram_codes
+pub type Count = u32 where it <= max_count
+
+// The smallest table has two buckets, and the largest has two slots for every possible trigram.
+pub type SlotCount = Int where 2 * bucket_size <= it <= 2 * trigram_codes and it.is_power_of_two()
+
+type Bucket = [u32; bucket_size]
+
+pub fn trigram_of(a: Letter, b: Letter, c: Letter) -> Trigram {
+  claim letters_of(result) == (a, b, c)
+
+  (u32(a) << (2 * letter_bits)) | (u32(b) << letter_bits) | u32(c)
+}
+
+pub fn letters_of(trigram: Trigram) -> (Letter, Letter, Letter) {
+  mask: u32 = letter_codes - 1
+  (u8(trigram >> (2 * letter_bits)), u8((trigram >> letter_bits) & mask), u8(trigram & mask))
+}
+
+fn pack(trigram: Trigram, count: Count) -> u32 {
+  claim trigram_in(result) == trigram and count_in(result) == count
+
+  (trigram << count_bits) | count
+}
+
+fn trigram_in(slot: u32) -> Trigram { slot >> count_bits }
+fn count_in(slot: u32) -> Count { slot & max_count }
+
+fn halved(slot: u32) -> u32 {
+  claim count_in(result) == count_in(slot) / 2
+  claim if count_in(slot) >= 2 { trigram_in(result) == trigram_in(slot) } else { result == 0 }
+
+  count = count_in(slot) >> 1
+  if count == 0 { 0 } else { pack(trigram_in(slot), count) }
+}
+
+pub type Table { buckets: List<Bucket> } where 2 <= buckets.size <= 1 << 16
+
+// What adding a trigram did. After `halved`, any count may have changed.
+pub type Added = first_time | again | halved
+
+pub fn Table.new(slots: SlotCount) -> Table {
+  claim result.slot_count() == slots
+
+  Table { buckets: List.filled(slots / bucket_size, [u32(0); bucket_size]) }
+}
+
+pub fn Table.slot_count(self) -> Int { @buckets.size * bucket_size }
+
+// A trigram's two buckets, one in each half of the table.
+inline fn Table.homes(self, trigram: Trigram) -> (Size, Size) {
+  half = @buckets.size >> 1
+  left = Int(trigram *% 0x9e37_79b1)
+  right = Int(trigram *% 0x85eb_ca6b)
+  ((left * half) >> 32, half + ((right * half) >> 32))
+}
+
+pub inline fn Table.count(self, trigram: Trigram) -> Count {
+  (left, right) = @homes(trigram)
+
+  // At most one slot in use matches, so all can be compared at once, with no branch.
+  var found: u32 = 0
+  for lane in 0..bucket_size {
+    found |= if_holds(@buckets[left][lane], trigram) | if_holds(@buckets[right][lane], trigram)
+  }
+
+  count_in(found)
+}
+
+fn if_holds(slot: u32, trigram: Trigram) -> u32 {
+  if trigram_in(slot) == trigram { slot } else { 0 }
+}
+
+// Counts a trigram once more, after halving every count as often as it takes to make room.
+pub fn Table.add(edit self, trigram: Trigram) -> Added {
+  claim @slot_count() == (old self).slot_count()
+
+  if @add_if_room(trigram) is some(added) { return added }
+
+  // This ends, since 14 halvings empty any table.
+  loop {
+    @halve()
+    if @add_if_room(trigram) is not none { return :halved }
+  }
+}
+
+// Returns none if both of a new trigram's buckets are full, or an old one's count is.
+fn Table.add_if_room(edit self, trigram: Trigram) -> Added? {
+  count = @count(trigram)
+  if count == max_count { return none }
+
+  (left, right) = @homes(trigram)
+  if count > 0 {
+    increment(edit @buckets[left], pack(trigram, count))
+    increment(edit @buckets[right], pack(trigram, count))
+    return :again
+  }
+
+  // Choosing the emptier bucket keeps them even, so that most slots are used before a pair fills.
+  home = if vacancies(@buckets[left]) >= vacancies(@buckets[right]) { left } else { right }
+  lane = try @buckets[home].find(0)
+  @buckets[home][lane] = pack(trigram, 1)
+  :first_time
+}
+
+fn increment(edit bucket: Bucket, slot: u32) {
+  next = slot + 1
+  for lane in 0..bucket_size {
+    bucket[lane] = if bucket[lane] == slot { next } else { bucket[lane] }
+  }
+}
+
+fn vacancies(bucket: Bucket) -> Int { bucket.count(slot => slot == 0) }
+
+fn Table.halve(edit self) {
+  for edit bucket in @buckets {
+    for lane in 0..bucket_size { bucket[lane] = halved(bucket[lane]) }
+  }
+}
+
+// Visits each trigram that has a count, in no particular order.
+pub fn Table.each(self, visit: fn(Trigram, Count)) {
+  for bucket in @buckets {
+    for slot in bucket {
+      if slot != 0 { visit(trigram_in(slot), count_in(slot)) }
+    }
+  }
+}
