@@ -1,0 +1,151 @@
+// Two keyboard layouts, and what each character would have been in the other one.
+
+import hint
+import unicode
+import ./trigrams { Letter, letter_codes }
+
+pub type Layout = first | second
+
+pub fn Layout.other(self) -> Layout {
+  if self is :first { :second } else { :first }
+}
+
+// A layout's letters have codes from 1 up. This code stands for the edge of a run of letters.
+pub const no_letter: Letter = 0
+const max_letters = letter_codes - 1
+
+pub type KeyMapError =
+  | different_lengths
+  | whitespace
+  | repeated(Char)
+  | shared_letter(Char)
+  | too_many_letters
+
+KeyMapError is Shown {
+  fn text(self) -> Text {
+    match self {
+      :different_lengths => "the two layouts list different numbers of keys"
+      :whitespace => "a layout lists whitespace, which separates words"
+      :repeated(c) => "a layout lists {c} twice"
+      :shared_letter(c) => "both layouts have the letter {c}, so they can't be told apart"
+      :too_many_letters => "a layout has more than {max_letters} letters"
+    }
+  }
+}
+
+pub type Kind =
+  | letter(Layout)  // A small letter, or one that has no case
+  | capital(Layout)
+  | foreign  // A letter of neither layout
+  | symbol   // Punctuation, a digit or the like
+  | ignored  // A vowel point, an accent or a direction mark
+  | space
+
+// All that scoring needs to know about a character. The arrays have an item for each layout that it
+// might have been typed in.
+pub data Keystroke {
+  kind: Kind,
+  as_typed: [Letter; 2],  // Its code in that layout
+  retyped: [Letter; 2],   // The code of what its key types in the other layout
+  loses_capital: Bool,    // Whether it's a capital that wouldn't be one in the other layout
+}
+
+// One layout's half of a key map.
+type Side { counterparts: Map<Char, Char>, letters: Map<Char, Letter> }
+
+// `keystrokes` has the answer for each code point up to the highest in either layout.
+pub type KeyMap { sides: [Side; 2], keystrokes: List<Keystroke> }
+
+// Pairs the characters that the same keys type in two layouts, which are listed in the same order.
+// Leave out keys that type the same in both, and capitals that are just a letter's shifted form.
+pub fn KeyMap.new(first: Str, second: Str) -> KeyMap fails KeyMapError {
+  (firsts, seconds) = (first.char_list(), second.char_list())
+  if firsts.size != seconds.size { fail :different_lengths }
+
+  sides = [Side.new(firsts, seconds), Side.new(seconds, firsts)]
+  for letter, _ in sides[0].letters {
+    if sides[1].letters.has(letter) { fail :shared_letter(letter) }
+  }
+
+  var keystrokes = List<Keystroke>()
+  for c in firsts + seconds {
+    // This stops early at the surrogates, which aren't characters.
+    while keystrokes.size <= Int(c) and Char.of(u32(keystrokes.size)) is some(next) {
+      keystrokes.push(describe(sides, next))
+    }
+  }
+
+  KeyMap { sides, keystrokes }
+}
+
+// US QWERTY as the first layout, and the standard Hebrew one as the second.
+pub fn KeyMap.english_hebrew() -> KeyMap {
+  english = "qwertyuiopasdfghjkl;'zxcvbnm,./`[]\{}()<>"
+  hebrew = "/'קראטוןםפשדגכעיחלךף,זסבהנמצתץ.;][}\{)(><"
+  KeyMap.new(english, hebrew) catch e { panic("the built-in key map is invalid: {e}") }
+}
+
+fn Side.new(own: [Char], other: [Char]) -> Side fails KeyMapError {
+  require own.size == other.size
+
+  var side = Side { counterparts: Map(), letters: Map() }
+  for at, c in own {
+    if c.is_space() { fail :whitespace }
+    if side.counterparts.has(c) { fail :repeated(c) }
+    side.counterparts[c] = other[at]
+
+    small = unicode.lower_char(c)
+    if (unicode.is_letter(c) or is_combining(c)) and not side.letters.has(small) {
+      if side.letters.size >= max_letters { fail :too_many_letters }
+      side.letters[small] = u8(side.letters.size + 1)
+    }
+  }
+
+  side
+}
+
+fn Side.code(self, c: Char) -> Letter { @letters.get(unicode.lower_char(c)) else no_letter }
+
+fn Side.retype(self, c: Char) -> Char {
+  if @counterparts.get(c) is some(other) { return other }
+  if @counterparts.get(unicode.lower_char(c)) is some(other) { return unicode.upper_char(other) }
+  c
+}
+
+// Returns what the keys that typed `text` in one layout would have typed in the other.
+pub fn KeyMap.retype(self, text: Str, typed_in: Layout) -> Text {
+  var retyped = ""
+  for c in text.chars { retyped.push_char(@sides[Int(typed_in)].retype(c)) }
+  retyped
+}
+
+pub fn KeyMap.letter_count(self, layout: Layout) -> Letter { u8(@sides[Int(layout)].letters.size) }
+
+pub inline fn KeyMap.keystroke(self, c: Char) -> Keystroke {
+  @keystrokes.get(Int(c)) else describe(@sides, c)
+}
+
+fn describe(sides: [Side; 2], c: Char) -> Keystroke {
+  hint.no_inline()
+  kind = kind_of(sides, c)
+  Keystroke {
+    kind,
+    as_typed: [sides[0].code(c), sides[1].code(c)],
+    retyped: [sides[1].code(sides[0].retype(c)), sides[0].code(sides[1].retype(c))],
+    loses_capital: kind is :capital(layout) and not unicode.is_upper(sides[Int(layout)].retype(c)),
+  }
+}
+
+fn kind_of(sides: [Side; 2], c: Char) -> Kind {
+  for layout in Layout.all {
+    if sides[Int(layout)].code(c) != no_letter {
+      return if unicode.is_upper(c) { :capital(layout) } else { :letter(layout) }
+    }
+  }
+
+  if c.is_space() { return :space }
+  if is_combining(c) or unicode.is_default_ignorable(c) { return :ignored }
+  if unicode.is_letter(c) { :foreign } else { :symbol }
+}
+
+fn is_combining(c: Char) -> Bool { unicode.category(c) is :nonspacing_mark | :spacing_mark }

@@ -1,0 +1,65 @@
+const keys = KeyMap.english_hebrew()
+
+fn to_hebrew(text: Str) -> Text { keys.retype(text, :first) }
+fn to_english(text: Str) -> Text { keys.retype(text, :second) }
+
+test to_hebrew {
+  "akuo"   => "שלום"
+  "Akuo"   => "שלום"
+  ",usv/"  => "תודה."
+  "fi'"    => "כן,"
+  "dwhrpv" => "ג'ירפה"
+  ")fi("   => "(כן)"
+  "42! 🙂" => "42! 🙂"
+}
+
+test to_english {
+  "יקךךםת"                                     => "hello,"
+  "Hקךךםץ"                                     => "Hello."
+  "גםמ,א"                                      => "don't"
+  "איק /וןבל נרם'מ כםס חוצפד םהקר ש ךשזט גםעף" => "the quick brown fox jumps over a lazy dog;"
+}
+
+test "every key but a capital comes back from the other layout" {
+  c = u8(each(33..127))
+  if c is not 'A'..='Z' { expect to_english(to_hebrew("{Char(c)}")) == "{Char(c)}" }
+}
+
+test "capitals are kept where both layouts have them" {
+  russian = KeyMap.new("lf;:", "дажЖ")
+  expect russian.retype("Lf;:", :first) == "ДажЖ"
+  expect russian.retype("ДажЖ", :second) == "Lf;:"
+  expect not russian.keystroke('L').loses_capital and keys.keystroke('L').loses_capital
+  expect russian.letter_count(:second) == 3
+}
+
+fn kind(c: Char) -> Kind { keys.keystroke(c).kind }
+
+test kind {
+  'a'        => :letter(:first)
+  'A'        => :capital(:first)
+  'ת'        => :letter(:second)
+  'é'        => :foreign
+  '語'       => :foreign
+  ','        => :symbol
+  '7'        => :symbol
+  '\u{5b8}'  => :ignored
+  '\u{200f}' => :ignored
+  '\u{a0}'   => :space
+}
+
+test "a mapping that can't work is refused" {
+  expect KeyMap.new("ab", "ש") fails :different_lengths
+  expect KeyMap.new("a ", "שנ") fails :whitespace
+  expect KeyMap.new("ab", "שש") fails :repeated('ש')
+  expect KeyMap.new("yz", "zy") fails :shared_letter('y')
+}
+
+fn run_of(start: u32, count: Size) -> Text {
+  Text.from_chars(List.filled_by(count, i => Char.of(start + u32(i)) else panic("a surrogate")))
+}
+
+test "a layout may have as many letters as a slot has codes for" {
+  expect KeyMap.new(run_of(0x4e00, 63), run_of(0x5e00, 63)).letter_count(:first) == 63
+  expect KeyMap.new(run_of(0x4e00, 64), run_of(0x5e00, 64)) fails :too_many_letters
+}
