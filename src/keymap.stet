@@ -119,9 +119,11 @@ pub fn KeyMap.retype(self, text: Str, typed_in: Layout) -> Text {
   retyped
 }
 
-pub fn KeyMap.letter_count(self, layout: Layout) -> Letter { u8(@sides[Int(layout)].letters.size) }
+internal fn KeyMap.letter_count(self, layout: Layout) -> Letter {
+  u8(@sides[Int(layout)].letters.size)
+}
 
-pub inline fn KeyMap.keystroke(self, c: Char) -> Keystroke {
+internal inline fn KeyMap.keystroke(self, c: Char) -> Keystroke {
   @keystrokes.get(Int(c)) else describe(@sides, c)
 }
 
