@@ -8,6 +8,7 @@ pub module
 import unicode
 import ./src/conversion
 import ./src/keymap
+import ./src/protection { ProtectedWords }
 import ./src/scoring { Model, Tally }
 import ./src/trigrams
 
@@ -21,7 +22,11 @@ pub type Suggestion = conversion.Suggestion
 // How many points the other reading has to win by. Each 100 means that it's twice as likely.
 pub type Margin = Int where it >= 1
 
-pub type Detector { pub margin: Margin, model: Model }
+pub type Detector {
+  pub margin: Margin,
+  model: Model,
+  protected: ProtectedWords = ProtectedWords.new(),
+}
 
 // Makes a detector that knows nothing yet. Each layout gets a table with `slots` slots of 4 bytes.
 pub fn Detector.new(take keys: KeyMap, margin: Margin = 400, slots: SlotCount = 8192) -> Detector {
@@ -32,6 +37,17 @@ pub fn Detector.new(take keys: KeyMap, margin: Margin = 400, slots: SlotCount = 
 
 // Learns from text that was typed correctly, in either language or a mix of the two.
 pub fn Detector.learn(edit self, text: Str) { @model.learn(text) }
+
+// Stops each word of `text` from being flagged, whatever its case and the punctuation around it.
+pub fn Detector.protect(edit self, text: Str) {
+  for word in unicode.words(text) { @protected.add(word) }
+}
+
+pub fn Detector.unprotect(edit self, text: Str) {
+  for word in unicode.words(text) { @protected.remove(word) }
+}
+
+pub fn Detector.is_protected(self, word: Str) -> Bool { @protected.covers(word) }
 
 // Returns a suggestion for each word of `text` that should be converted, in order.
 pub fn Detector.check(self, text: Str) -> List<Suggestion> {
@@ -53,13 +69,15 @@ fn Detector.suggest(self, word: Str, tally: Tally, start: Size) -> Suggestion? {
   claim if result is some(suggestion) { @may_suggest(suggestion) }
 
   scores = try @model.scores(tally)
-  if scores.lead() < @margin { return none }
+  if scores.lead() < @margin or @is_protected(word) { return none }
   replacement = @model.keys.retype(word, scores.typed_in)
   Suggestion { start, original: word, replacement, scores }
 }
 
-// The other reading is the better one, by at least the margin.
+// The other reading is the better one, by at least the margin, and the word isn't protected.
 pub spec fn Detector.may_suggest(self, suggestion: Suggestion) -> Bool {
   scores = suggestion.scores
-  scores.converted < scores.as_typed and scores.converted + @margin <= scores.as_typed
+  scores.converted < scores.as_typed
+    and scores.converted + @margin <= scores.as_typed
+    and not @is_protected(suggestion.original)
 }

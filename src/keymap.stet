@@ -146,8 +146,11 @@ fn kind_of(sides: [Side; 2], c: Char) -> Kind {
   }
 
   if c.is_space() { return :space }
-  if is_combining(c) or unicode.is_default_ignorable(c) { return :ignored }
+  if is_decoration(c) { return :ignored }
   if unicode.is_letter(c) { :foreign } else { :symbol }
 }
+
+// Whether `c` is drawn on another character, or not at all.
+pub fn is_decoration(c: Char) -> Bool { is_combining(c) or unicode.is_default_ignorable(c) }
 
 fn is_combining(c: Char) -> Bool { unicode.category(c) is :nonspacing_mark | :spacing_mark }

@@ -1,0 +1,46 @@
+import ./helpers { offered, trained }
+
+test "a protected word isn't flagged, however it's dressed" {
+  word = each("akuo", "Akuo", "akuo!", "akuo/", "(akuo)", "\"akuo\"", "akuo-kfuko", "ak\u{200f}uo")
+  var detector = trained()
+  detector.margin = 1
+  expect detector.check(word).size == 1
+  detector.protect(each("akuo", "AKUO", " akuo, "))
+  expect detector.check(word).is_empty()
+}
+
+test "protecting a word leaves other words alone" {
+  var detector = trained()
+  detector.protect("akuo")
+  expect offered(detector, "akuo uakuo kfuko") == "ושלום לכולם"
+}
+
+test "a protected word may have punctuation inside it" {
+  var detector = trained()
+  detector.protect("node.js צה\"ל")
+  expect detector.is_protected(each("Node.js", "deno/node.js's", "צה\"ל,"))
+  expect ["node", "js", "node.json", "node-js"].all(word => not detector.is_protected(word))
+}
+
+test "unprotecting one word of a phrase keeps the other" {
+  var detector = trained()
+  detector.protect("akuo kfuko")
+  expect offered(detector, "akuo kfuko") == ""
+  detector.unprotect("Akuo!")
+  expect offered(detector, "akuo kfuko") == "שלום"
+}
+
+test "protection outlasts any amount of learning" {
+  var detector = trained()
+  detector.protect("akuo")
+  detector.learn("שלום ".repeat(40_000))
+  expect offered(detector, "akuo") == ""
+}
+
+test "protecting what was flagged leaves nothing to flag" (text: Text) {
+  var detector = trained()
+  detector.margin = 1
+  typed = "{text} {text}akuo יקךךם{text} ,usv"
+  for suggestion in detector.check(typed) { detector.protect(suggestion.original) }
+  expect detector.check(typed).is_empty()
+}
