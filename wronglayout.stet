@@ -12,12 +12,14 @@ import ./src/protection { ProtectedWords }
 import ./src/scoring { Model, Tally }
 import ./src/trigrams
 
+pub type Conversion = conversion.Conversion
 pub type KeyMap = keymap.KeyMap
 pub type KeyMapError = keymap.KeyMapError
 pub type Layout = keymap.Layout
 pub type Scores = scoring.Scores
 pub type SlotCount = trigrams.SlotCount
 pub type Suggestion = conversion.Suggestion
+pub type TextChanged = conversion.TextChanged
 
 // How many points the other reading has to win by. Each 100 means that it's twice as likely.
 pub type Margin = Int where it >= 1

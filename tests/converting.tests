@@ -1,0 +1,69 @@
+import wronglayout { Conversion, TextChanged }
+import ./helpers { trained }
+
+test "undo restores the capitals and punctuation that converting lost" {
+  typed = "OK: Akuo'  kfuko/ 🙂\tHקךךםת (fine)"
+  var text: Text = typed
+  conversion = Conversion.apply(edit text, trained().check(text))
+  expect text == "OK: שלום,  לכולם. 🙂\tHello, (fine)"
+  conversion.undo(edit text)
+  expect text == typed
+}
+
+test "only the chosen suggestions are converted" {
+  var text = "akuo kfuko ,usv"
+  suggestions = trained().check(text)
+  _ = Conversion.apply(edit text, [])
+  _ = Conversion.apply(edit text, [suggestions[0], suggestions[2]])
+  expect text == "שלום kfuko תודה"
+}
+
+test "conversions are undone latest first, and later typing stays" {
+  detector = trained()
+  var text = "akuo"
+  first = Conversion.apply(edit text, detector.check(text))
+  text.add(" ,usv")
+  second = Conversion.apply(edit text, detector.check(text))
+  text.add("! bye")
+  second.undo(edit text)
+  first.undo(edit text)
+  expect text == "akuo ,usv! bye"
+  expect first.undo(edit text) fails TextChanged { start: 0 }
+}
+
+test "nothing is converted if a word has changed since it was checked" {
+  edited = each("akuo ,us", "akuo  ,usv", "akuo אבגדה", "akuo ,usvs")
+  var text: Text = edited
+  expect Conversion.apply(edit text, trained().check("akuo ,usv")) fails TextChanged { start: 5 }
+  expect text == edited
+}
+
+test "a word that has been joined to the one before it isn't converted" {
+  var text = "my-akuo"
+  expect Conversion.apply(edit text, trained().check("my akuo")) fails TextChanged { start: 3 }
+}
+
+test "nothing is undone if the converted words have changed or moved" {
+  var text = "hi akuo"
+  conversion = Conversion.apply(edit text, trained().check(text))
+  edited = each("", "hi שלוש", "hi, שלום", "אב שלום")
+  text = edited
+  expect conversion.undo(edit text) fails TextChanged { start: 3 }
+  expect text == edited
+}
+
+test "whatever is suggested can be converted and undone" (pieces: List<Text>) {
+  var detector = trained()
+  detector.margin = 1
+  typed = pieces.join(" Akuo/ יקךךם")
+  var text = copy typed, expected = copy typed
+  suggestions = detector.check(text)
+  for found in reverse suggestions {
+    expected.replace_range(found.start, found.start + found.original.size, found.replacement)
+  }
+
+  conversion = Conversion.apply(edit text, suggestions)
+  expect text == expected
+  conversion.undo(edit text)
+  expect text == typed
+}
