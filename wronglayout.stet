@@ -24,11 +24,18 @@ pub type TextChanged = conversion.TextChanged
 // How many points the other reading has to win by. Each 100 means that it's twice as likely.
 pub type Margin = Int where it >= 1
 
+// Anything longer is likely a token or a key that was held down, which would crowd out real words.
+const longest_learned_word = 40
+
 pub type Detector {
   pub margin: Margin,
   model: Model,
   protected: ProtectedWords = ProtectedWords.new(),
+  current: CurrentWord = CurrentWord {},
 }
+
+// The part of a word that's before the cursor, and where it starts in the text.
+type CurrentWord { start: Size = 0, text: Text = "", tally: Tally = Tally.new() }
 
 // Makes a detector that knows nothing yet. Each layout gets a table with `slots` slots of 4 bytes.
 pub fn Detector.new(take keys: KeyMap, margin: Margin = 400, slots: SlotCount = 8192) -> Detector {
@@ -37,8 +44,12 @@ pub fn Detector.new(take keys: KeyMap, margin: Margin = 400, slots: SlotCount = 
   Detector { margin, model: Model.new(keys, slots) }
 }
 
-// Learns from text that was typed correctly, in either language or a mix of the two.
-pub fn Detector.learn(edit self, text: Str) { @model.learn(text) }
+// Learns from text that was typed correctly, in either language or a mix of the two. Also give it
+// the replacement of a suggestion that the user kept, or the original of one that they turned down.
+pub fn Detector.learn(edit self, text: Str) {
+  @model.learn(text)
+  @current.tally = @model.tally_word(@current.text).1
+}
 
 // Stops each word of `text` from being flagged, whatever its case and the punctuation around it.
 pub fn Detector.protect(edit self, text: Str) {
@@ -61,16 +72,63 @@ pub fn Detector.check(self, text: Str) -> List<Suggestion> {
     if rest.is_empty() { return suggestions }
 
     (word, tally) = @model.tally_word(rest)
-    if @suggest(word, tally, text.size - rest.size) is some(found) { suggestions.push(found) }
+    start = text.size - rest.size
+    if @model.scores(tally) is some(scores) and @suggest(word, scores, start) is some(found) {
+      suggestions.push(found)
+    }
+
     rest = rest[word.size..]
   }
 }
 
+// Takes a character that was typed at the cursor. Whitespace ends a word, as `end_word` does.
+pub simd fn Detector.press(edit self, c: Char) -> Suggestion? {
+  claim if result is some(suggestion) { (old self).may_suggest(suggestion) }
+
+  if @model.advance(edit @current.tally, c) {
+    @current.text.push_char(c)
+    return none
+  }
+
+  suggestion = @end_word()
+  @current.start += c.utf8_size()
+  suggestion
+}
+
+// Ends the word that's being typed, as when a message is sent, and says if it should be converted.
+// The word is learned only if it wins by the margin as typed, so a missed mistake isn't reinforced.
+pub fn Detector.end_word(edit self) -> Suggestion? {
+  claim if result is some(suggestion) { (old self).may_suggest(suggestion) }
+
+  var suggestion: Suggestion? = none
+  if @scores() is some(scores) {
+    suggestion = @suggest(@current.text, scores, @current.start)
+    if scores.lead() <= -@margin and @current.text.char_count() <= longest_learned_word {
+      @model.learn(@current.text)
+    }
+  }
+
+  @current.start += @current.text.size
+  @current.text.clear()
+  @current.tally = Tally.new()
+  suggestion
+}
+
+// Picks up after any change but a typed character: a backspace, a click, a paste, a conversion or
+// an undo. It takes all the text before the cursor, but reads only the last word.
+pub fn Detector.resume(edit self, before_cursor: Str) {
+  (earlier, word) = unicode.split_suffix_where(before_cursor, c => not c.is_space())
+  @current = CurrentWord { start: earlier.size, text: word, tally: @model.tally_word(word).1 }
+}
+
+// The scores of the word that's being typed, if it ended here. There are none until it has a
+// letter, if it mixes layouts, or while either language is unknown.
+pub simd fn Detector.scores(self) -> Scores? { @model.scores(@current.tally) }
+
 // Every suggestion is made here.
-fn Detector.suggest(self, word: Str, tally: Tally, start: Size) -> Suggestion? {
+fn Detector.suggest(self, word: Str, scores: Scores, start: Size) -> Suggestion? {
   claim if result is some(suggestion) { @may_suggest(suggestion) }
 
-  scores = try @model.scores(tally)
   if scores.lead() < @margin or @is_protected(word) { return none }
   replacement = @model.keys.retype(word, scores.typed_in)
   Suggestion { start, original: word, replacement, scores }

@@ -84,11 +84,14 @@ inline fn learn_letters(
 }
 
 // Adds a word's next character to its tally. That's at most one table lookup for each reading.
-pub inline fn Model.advance(self, edit tally: Tally, key: Keystroke) {
-  require key.kind is not :space
+// It returns false for whitespace, which ends the word.
+pub inline fn Model.advance(self, edit tally: Tally, c: Char) -> Bool {
   claim never allocates
 
-  if key.kind is :ignored { return }
+  key = @keys.keystroke(c)
+  if key.kind is :space { return false }
+  if key.kind is :ignored { return true }
+
   tally.source = source_after(tally.source, key)
   match tally.source {
     :letters(layout) => @read(edit tally.readings[Int(layout)], layout, key)
@@ -97,6 +100,8 @@ pub inline fn Model.advance(self, edit tally: Tally, key: Keystroke) {
     }
     :mixed => {}
   }
+
+  true
 }
 
 inline fn source_after(source: Source, key: Keystroke) -> Source {
@@ -142,9 +147,7 @@ pub simd fn Model.tally_word(self, text: Str) -> (Str, Tally) {
 
   var tally = Tally {}, size = 0
   for c in text.chars {
-    key = @keys.keystroke(c)
-    if key.kind is :space { break }
-    @advance(edit tally, key)
+    if not @advance(edit tally, c) { break }
     size += c.utf8_size()
   }
 

@@ -1,0 +1,86 @@
+import wronglayout { Detector, Suggestion }
+import ./helpers { offered, trained }
+
+fn type_in(edit detector: Detector, text: Str) -> List<Suggestion> {
+  text.char_list().filter_map(c => detector.press(c))
+}
+
+fn lead(take detector: Detector, word: Str) -> Int {
+  detector.resume(word)
+  detector.scores()?.lead() else panic("the word has no scores")
+}
+
+test "a word is scored at each keystroke, and suggested when it ends" {
+  var detector = trained()
+  expect type_in(edit detector, "42\u{a0},").is_empty() and detector.scores() is none
+  for c in "usv".chars {
+    expect detector.press(c) is none and detector.scores() is not none
+  }
+
+  expected = detector.check("42\u{a0},usv")[0]
+  expect detector.scores() == expected.scores
+  expect (if each(true, false) { detector.press('\n') } else { detector.end_word() }) == expected
+  expect detector.scores() is none
+}
+
+test "backspacing over a space doesn't flag the tail of a protected word" {
+  var detector = trained()
+  detector.protect("uakuo")
+  _ = type_in(edit detector, "u ")
+  detector.resume("u")
+  expect type_in(edit detector, "akuo ").is_empty()
+}
+
+test "a word that's clearly right is learned" {
+  var detector = trained()
+  _ = type_in(edit detector, "interesting ")
+  expect lead(detector, "interesting") < lead(trained(), "interesting")
+}
+
+test "a mistyped, doubtful or overlong word isn't learned" {
+  word = each("akuo", "do", "thethethethethethethethethethethethethere")
+  var detector = trained()
+  _ = type_in(edit detector, "{word} ")
+  expect lead(detector, word) == lead(trained(), word)
+}
+
+test "a suggestion that was turned down and learned stops coming up" {
+  var detector = trained()
+  expect offered(detector, "zero") == "זקרם"
+  detector.learn("zero")
+  expect offered(detector, "zero") == ""
+}
+
+table Piece        | letters: Str {
+  mistyped_hebrew  | "akuo"
+  mistyped_english | "יקךךם"
+  english          | "the"
+  hebrew           | "שלום"
+  capital          | "H"
+  comma            | ","
+}
+
+type Step = enter(Piece) | space | backspace | learn(Piece) | protect(Piece)
+
+test "typing and editing suggest what checking the whole text would" (steps: List<Step>) {
+  var detector = trained(), text = ""
+  for step in steps + [Step.space] {
+    match step {
+      :enter(piece) => {
+        text.add(piece.letters)
+        expect type_in(edit detector, piece.letters).is_empty()
+      }
+      :space => {
+        expected = detector.check(text).filter(found => found.end() == text.size)
+        text.add(" ")
+        expect type_in(edit detector, " ") == expected
+      }
+      :backspace => {
+        _ = text.pop()
+        detector.resume(text)
+      }
+      :learn(piece) => detector.learn(piece.letters)
+      :protect(piece) => detector.protect(piece.letters)
+    }
+  }
+}
