@@ -9,6 +9,7 @@ import unicode
 import ./src/conversion
 import ./src/keymap
 import ./src/protection { ProtectedWords }
+import ./src/saving { Saved }
 import ./src/scoring { Model, Tally }
 import ./src/trigrams
 
@@ -20,6 +21,7 @@ pub type Scores = scoring.Scores
 pub type SlotCount = trigrams.SlotCount
 pub type Suggestion = conversion.Suggestion
 pub type TextChanged = conversion.TextChanged
+pub type Unreadable = saving.Unreadable
 
 // How many points the other reading has to win by. Each 100 means that it's twice as likely.
 pub type Margin = Int where it >= 1
@@ -30,7 +32,7 @@ const longest_learned_word = 40
 pub type Detector {
   pub margin: Margin,
   model: Model,
-  protected: ProtectedWords = ProtectedWords.new(),
+  protected: ProtectedWords,
   current: CurrentWord = CurrentWord {},
 }
 
@@ -41,7 +43,7 @@ type CurrentWord { start: Size = 0, text: Text = "", tally: Tally = Tally.new() 
 pub fn Detector.new(take keys: KeyMap, margin: Margin = 400, slots: SlotCount = 8192) -> Detector {
   claim result.margin == margin
 
-  Detector { margin, model: Model.new(keys, slots) }
+  Detector { margin, model: Model.new(keys, slots), protected: ProtectedWords.new() }
 }
 
 // Learns from text that was typed correctly, in either language or a mix of the two. Also give it
@@ -124,6 +126,19 @@ pub fn Detector.resume(edit self, before_cursor: Str) {
 // The scores of the word that's being typed, if it ended here. There are none until it has a
 // letter, if it mixes layouts, or while either language is unknown.
 pub simd fn Detector.scores(self) -> Scores? { @model.scores(@current.tally) }
+
+// Saves the key map, the margin, the counts and the protected words, but not the word being typed.
+pub fn Detector.to_bytes(self) -> List<u8> {
+  layouts = saving.layouts_of(@model)
+  Saved { margin: @margin, layouts, protected: @protected.spellings.keys() }.encode()
+}
+
+pub fn Detector.from_bytes(encoded: [u8]) -> Detector fails Unreadable {
+  saved = Saved.decode(encoded) else fail Unreadable {}
+  margin = Margin.of(saved.margin) else fail Unreadable {}
+  model = saved.model() else fail Unreadable {}
+  Detector { margin, model, protected: ProtectedWords.new(saved.protected) }
+}
 
 // Every suggestion is made here.
 fn Detector.suggest(self, word: Str, scores: Scores, start: Size) -> Suggestion? {

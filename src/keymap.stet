@@ -119,6 +119,11 @@ pub fn KeyMap.retype(self, text: Str, typed_in: Layout) -> Text {
   retyped
 }
 
+// A layout's characters, as they were given to `new`.
+internal fn KeyMap.listing(self, layout: Layout) -> Text {
+  Text.from_chars(@sides[Int(layout)].counterparts.keys())
+}
+
 internal fn KeyMap.letter_count(self, layout: Layout) -> Letter {
   u8(@sides[Int(layout)].letters.size)
 }

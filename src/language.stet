@@ -6,7 +6,7 @@
 
 import hint
 import ./keymap { no_letter }
-import ./trigrams { Count, Letter, SlotCount, Table, letter_codes, letters_of, trigram_of }
+import ./trigrams { Count, Letter, Table, letter_codes, letters_of, trigram_of }
 
 // How many observations the shorter sequence's estimate is worth, at each level of the blend.
 const pair_weight = 8
@@ -55,10 +55,11 @@ fn totals_of(counts: Table) -> Totals {
   totals
 }
 
-pub type Language { letter_count: Letter, counts: Table, totals: Totals }
+pub type Language { letter_count: Letter, pub readonly counts: Table, totals: Totals }
 
-pub fn Language.new(letter_count: Letter, slots: SlotCount) -> Language {
-  Language { letter_count, counts: Table.new(slots), totals: Totals {} }
+pub fn Language.new(letter_count: Letter, take counts: Table) -> Language {
+  totals = totals_of(counts)
+  Language { letter_count, counts, totals }
 }
 
 pub fn Language.trigram_count(self) -> Int { @totals.trigrams }

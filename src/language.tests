@@ -7,11 +7,11 @@ test "log_points is close to the real logarithm" (n: u64) {
 }
 
 test "with nothing learned, every letter is as likely as the end of the run" {
-  expect Language.new(7, 16).cost(Context {}, u8(each(0..8))) == 300
+  expect Language.new(7, Table.new(16)).cost(Context {}, u8(each(0..8))) == 300
 }
 
 test "a known trigram costs less than a known pair, which costs less than neither" {
-  var language = Language.new(26, 64)
+  var language = Language.new(26, Table.new(64))
   language.learn(Context { before: 1, last: 2 }, 3)
   known_pair = language.cost(Context { before: 9, last: 2 }, 3)
   expect language.cost(Context { before: 1, last: 2 }, 3) < known_pair
@@ -20,7 +20,7 @@ test "a known trigram costs less than a known pair, which costs less than neithe
 
 // Learns enough random letters to fill the table several times.
 fn babble(seed: u32) -> Language {
-  var rng = random.new(seed), language = Language.new(5, 32), context = Context {}
+  var rng = random.new(seed), language = Language.new(5, Table.new(32)), context = Context {}
   for _ in 0..300 {
     letter = u8(rng.below(1 + rng.below(6)))
     language.learn(context, letter)
@@ -58,5 +58,5 @@ test "the largest totals that a table can have don't overflow" {
   }
 
   // The pair has a chance of 1/64, and 8 parts in about 2^20 of the blend.
-  expect Language { ..Language.new(63, 16), totals }.cost(Context {}, 1) == 600 + 1700
+  expect Language { ..Language.new(63, Table.new(16)), totals }.cost(Context {}, 1) == 600 + 1700
 }

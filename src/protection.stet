@@ -4,9 +4,12 @@ import unicode
 import ./keymap { is_decoration }
 
 // `longest` is no less than the size of any spelling.
-pub type ProtectedWords { spellings: Set<Text> = Set(), longest: Size = 0 }
+pub type ProtectedWords { pub readonly spellings: Set<Text>, longest: Size }
 
-pub fn ProtectedWords.new() -> ProtectedWords { ProtectedWords {} }
+pub fn ProtectedWords.new(spellings: [Text] = []) -> ProtectedWords {
+  longest = spellings.map(spelling => spelling.size).max() else 0
+  ProtectedWords { spellings: Set.of(spellings), longest }
+}
 
 pub fn ProtectedWords.add(edit self, word: Str) {
   claim @covers(word)

@@ -3,7 +3,7 @@
 
 import ./keymap { KeyMap, Keystroke, Layout, no_letter }
 import ./language { Context, Language }
-import ./trigrams { Letter, SlotCount }
+import ./trigrams { Letter, SlotCount, Table }
 
 // These costs aren't learned. They're the same in both languages, so a character that isn't a
 // letter in either reading favors neither.
@@ -54,8 +54,8 @@ pub fn Tally.new() -> Tally { Tally {} }
 pub data Model { keys: KeyMap, languages: [Language; 2] }
 
 pub fn Model.new(take keys: KeyMap, slots: SlotCount) -> Model {
-  first = Language.new(keys.letter_count(:first), slots)
-  second = Language.new(keys.letter_count(:second), slots)
+  first = Language.new(keys.letter_count(:first), Table.new(slots))
+  second = Language.new(keys.letter_count(:second), Table.new(slots))
   Model { keys, languages: [first, second] }
 }
 

@@ -140,3 +140,24 @@ pub fn Table.each(self, visit: fn(Trigram, Count)) {
     }
   }
 }
+
+pub fn Table.slots(self) -> List<u32> {
+  var slots = List<u32>()
+  for bucket in @buckets { slots.extend(bucket) }
+  slots
+}
+
+// Rebuilds a table from its `slots`. Returns none unless a lookup would find each of them alone.
+pub fn Table.from_slots(slots: [u32]) -> Table? {
+  var counts = Table.new(try SlotCount.of(slots.size))
+  for at, slot in slots {
+    if slot == 0 { continue }
+    home = at / bucket_size
+    (left, right) = counts.homes(trigram_in(slot))
+    if home != left and home != right { return none }
+    if count_in(slot) == 0 or counts.count(trigram_in(slot)) > 0 { return none }
+    counts.buckets[home][at % bucket_size] = slot
+  }
+
+  counts
+}

@@ -81,3 +81,19 @@ test "three quarters of the slots are used before the first halving" {
 
   expect used >= 6144
 }
+
+test "slots that no table could have are refused" {
+  var counts = Table.new(32)
+  _ = counts.add(0)
+  var slots = counts.slots()
+  expect Table.from_slots(slots) == counts and slots[0] == pack(0, 1)
+
+  match each(0..4) {
+    0 => slots.push(0)  // A size that isn't a power of two
+    1 => slots.swap(0, 8)  // The wrong bucket
+    2 => slots[16] = pack(0, 5)  // One trigram in both of its buckets
+    else => slots[counts.homes(9).1 * bucket_size] = pack(9, 0)  // No count
+  }
+
+  expect Table.from_slots(slots) is none
+}

@@ -1,0 +1,26 @@
+import wronglayout { Detector, KeyMap, Unreadable }
+import ./helpers { offered, trained }
+
+test "a loaded detector has the same margin, counts and protected words" {
+  var detector = trained()
+  detector.margin = 250
+  detector.protect("akuo")
+  loaded = Detector.from_bytes(detector.to_bytes())
+
+  text = "akuo akuo-kfuko ,usv יקךךם"
+  expect loaded.margin == 250 and offered(loaded, text) == "תודה hello"
+  expect loaded.check(text) == detector.check(text)
+  expect loaded.to_bytes() == detector.to_bytes()
+}
+
+test "bytes that are cut short or changed anywhere are refused" {
+  var detector = Detector.new(KeyMap.new("ab", "שנ"), slots: 16)
+  detector.learn("abba שן")
+  saved = detector.to_bytes()
+  for at in 0..saved.size {
+    expect Detector.from_bytes(saved[..at]) fails Unreadable {}
+    var damaged = copy saved
+    damaged[at] ^= 1
+    expect Detector.from_bytes(damaged) fails Unreadable {}
+  }
+}
