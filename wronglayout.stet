@@ -98,14 +98,15 @@ pub simd fn Detector.press(edit self, c: Char) -> Suggestion? {
 }
 
 // Ends the word that's being typed, as when a message is sent, and says if it should be converted.
-// The word is learned only if it wins by the margin as typed, so a missed mistake isn't reinforced.
+// If not, it's learned. That goes for close calls too, or their counts would fall behind the rest
+// until they were flagged.
 pub fn Detector.end_word(edit self) -> Suggestion? {
   claim if result is some(suggestion) { (old self).may_suggest(suggestion) }
 
   var suggestion: Suggestion? = none
   if @scores() is some(scores) {
     suggestion = @suggest(@current.text, scores, @current.start)
-    if scores.lead() <= -@margin and @current.text.char_count() <= longest_learned_word {
+    if suggestion is none and @current.text.char_count() <= longest_learned_word {
       @model.learn(@current.text)
     }
   }

@@ -1,7 +1,7 @@
 import wronglayout { Detector, KeyMap }
 
-const english: Str = embed "../demo/english.txt"
-const hebrew: Str = embed "../demo/hebrew.txt"
+pub const english: Str = embed "../demo/english.txt"
+pub const hebrew: Str = embed "../demo/hebrew.txt"
 
 pub fn trained() -> Detector {
   var detector = Detector.new(KeyMap.english_hebrew())

@@ -31,14 +31,22 @@ test "backspacing over a space doesn't flag the tail of a protected word" {
   expect type_in(edit detector, "akuo ").is_empty()
 }
 
-test "a word that's clearly right is learned" {
+test "a word that's left as typed is learned, even if it was a close call" {
+  word = each("interesting", "do")
   var detector = trained()
-  _ = type_in(edit detector, "interesting ")
-  expect lead(detector, "interesting") < lead(trained(), "interesting")
+  _ = type_in(edit detector, "{word} ")
+  expect lead(detector, word) < lead(trained(), word)
 }
 
-test "a mistyped, doubtful or overlong word isn't learned" {
-  word = each("akuo", "do", "thethethethethethethethethethethethethere")
+test "correct words don't start being flagged after long use" {
+  var detector = trained()
+  for _ in 0..30 {
+    expect type_in(edit detector, helpers.english + helpers.hebrew) == []
+  }
+}
+
+test "a mistyped or overlong word isn't learned" {
+  word = each("akuo", "thethethethethethethethethethethethethere")
   var detector = trained()
   _ = type_in(edit detector, "{word} ")
   expect lead(detector, word) == lead(trained(), word)
