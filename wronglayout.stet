@@ -5,6 +5,7 @@
 
 pub module
 
+import cost
 import unicode
 import ./src/conversion
 import ./src/keymap
@@ -55,7 +56,14 @@ pub fn Detector.learn(edit self, text: Str) {
 
 // Stops each word of `text` from being flagged, whatever its case and the punctuation around it.
 pub fn Detector.protect(edit self, text: Str) {
-  for word in unicode.words(text) { @protected.add(word) }
+  claim every word in unicode.words(text) { @is_protected(word) }
+
+  words = unicode.words(text)
+  for at, word in words {
+    invariant every done in words[..at] { @protected.has(done) }
+
+    @protected.add(word)
+  }
 }
 
 pub fn Detector.unprotect(edit self, text: Str) {
@@ -126,7 +134,12 @@ pub fn Detector.resume(edit self, before_cursor: Str) {
 
 // The scores of the word that's being typed, if it ended here. There are none until it has a
 // letter, if it mixes layouts, or while either language is unknown.
-pub simd fn Detector.scores(self) -> Scores? { @model.scores(@current.tally) }
+pub simd fn Detector.scores(self) -> Scores? {
+  claim never allocates
+  claim cost.steps() <= 100
+
+  @model.scores(@current.tally)
+}
 
 // Saves the key map, the margin, the counts and the protected words, but not the word being typed.
 pub fn Detector.to_bytes(self) -> List<u8> {

@@ -12,7 +12,8 @@ pub fn ProtectedWords.new(spellings: [Text] = []) -> ProtectedWords {
 }
 
 pub fn ProtectedWords.add(edit self, word: Str) {
-  claim @covers(word)
+  claim @has(word)
+  claim every kept in old @spellings { @spellings.has(kept) }
 
   spelling = plain_spelling(word)
   @longest = max(@longest, spelling.size)
@@ -20,6 +21,8 @@ pub fn ProtectedWords.add(edit self, word: Str) {
 }
 
 pub fn ProtectedWords.remove(edit self, word: Str) { @spellings.swap_remove(plain_spelling(word)) }
+
+pub fn ProtectedWords.has(self, word: Str) -> Bool { @spellings.has(plain_spelling(word)) }
 
 // Whether `word` is protected, or has a protected word in it that's set off by punctuation, as
 // "API/SDK" has "API".

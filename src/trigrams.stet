@@ -127,6 +127,10 @@ fn increment(edit bucket: Bucket, slot: u32) {
 fn vacancies(bucket: Bucket) -> Int { bucket.count(slot => slot == 0) }
 
 fn Table.halve(edit self) {
+  claim every at, before in old @buckets {
+    every lane in 0..bucket_size { @buckets[at][lane] == halved(before[lane]) }
+  }
+
   for edit bucket in @buckets {
     for lane in 0..bucket_size { bucket[lane] = halved(bucket[lane]) }
   }
