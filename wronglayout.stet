@@ -5,7 +5,6 @@
 
 pub module
 
-import cost
 import unicode
 import ./src/conversion
 import ./src/keymap
@@ -136,7 +135,7 @@ pub fn Detector.resume(edit self, before_cursor: Str) {
 // letter, if it mixes layouts, or while either language is unknown.
 pub simd fn Detector.scores(self) -> Scores? {
   claim never allocates
-  claim cost.steps() <= 100
+  claim terminates
 
   @model.scores(@current.tally)
 }

@@ -1,6 +1,5 @@
 // Two keyboard layouts, and what each character would have been in the other one.
 
-import hint
 import unicode
 import ./trigrams { Letter, letter_codes }
 
@@ -133,7 +132,6 @@ internal inline fn KeyMap.keystroke(self, c: Char) -> Keystroke {
 }
 
 fn describe(sides: [Side; 2], c: Char) -> Keystroke {
-  hint.no_inline()
   kind = kind_of(sides, c)
   Keystroke {
     kind,

@@ -4,7 +4,6 @@
 // in the same last letter, as in Kneser-Ney smoothing. So a new but natural sequence costs much
 // less than one that the language never comes near.
 
-import hint
 import ./keymap { no_letter }
 import ./trigrams { Count, Letter, Table, letter_codes, letters_of, trigram_of }
 
@@ -69,13 +68,8 @@ pub fn Language.learn(edit self, context: Context, letter: Letter) {
   match @counts.add(trigram_of(context.before, context.last, letter)) {
     :again => @totals.starting[pair(context.before, context.last)] += 1
     :first_time => @totals.add_new(context.before, context.last, letter, 1)
-    :halved => @recount()
+    :halved => @totals = totals_of(@counts)
   }
-}
-
-fn Language.recount(edit self) {
-  hint.no_inline()  // This keeps a Totals out of the stack frame of `learn`.
-  @totals = totals_of(@counts)
 }
 
 // How surprising a letter is after `context`, in points. A letter that's half as likely costs 100

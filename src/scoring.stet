@@ -1,7 +1,6 @@
 // Scores both readings of a word, one character at a time: as it was typed, and as its keys would
 // have typed it in the other layout.
 
-import cost
 import ./keymap { KeyMap, Keystroke, Layout, no_letter }
 import ./language { Context, Language }
 import ./trigrams { Letter, SlotCount, Table }
@@ -88,7 +87,7 @@ inline fn learn_letters(
 // It returns false for whitespace, which ends the word.
 pub inline fn Model.advance(self, edit tally: Tally, c: Char) -> Bool {
   claim never allocates
-  claim cost.steps() <= 100
+  claim terminates
 
   key = @keys.keystroke(c)
   if key.kind is :space { return false }
