@@ -24,3 +24,14 @@ test "bytes that are cut short or changed anywhere are refused" {
     expect Detector.from_bytes(damaged) fails Unreadable {}
   }
 }
+
+const first_version: [u8] = embed "first-version.saved"
+
+// This fails if the hash or the letters' codes change, which no saved type would show.
+test "a detector that the first version saved still loads" {
+  var detector = Detector.new(KeyMap.new("akuo", "שלום"), slots: 64)
+  detector.learn("oak שלום")
+  loaded = Detector.from_bytes(first_version)
+  expect offered(loaded, "akuo") == "שלום" and loaded.is_protected("ok")
+  expect loaded.check("akuo") == detector.check("akuo")
+}
