@@ -13,3 +13,18 @@
 4. Converting and undoing never damage the rest of my text, even if I've edited it since.
 5. The tables never grow and never stop learning: a full one halves its counts to make room.
 6. Typing never lags: a keystroke is scored in a few probes, however much has been learned.
+
+## Other rules
+- A word is everything between two stretches of whitespace, and its punctuation is converted with it.
+- A margin is at least 1, so a tie is never suggested. Winning by exactly the margin is enough.
+- A word isn't scored if it has no letters, has a letter of neither layout, or mixes the two layouts.
+  Leading capitals don't count as mixing, since Shift types them in the Hebrew layout too.
+- A capital that converting would lose counts against the conversion.
+- Nothing is scored until some text of each language has been learned.
+- A typed word is learned if it was scored, wasn't flagged, and has at most 40 characters. `learn`
+  has no such limits.
+- Vowel points and invisible marks are passed over in scoring, learning and protecting.
+- Protection goes by the word as typed. It also covers a longer word in which punctuation sets the
+  protected one off, so "API" covers "API/SDK" and "API's", but not "APIs".
+- A conversion runs from its first word to its last, so an edit between them stops its undo.
+- Saved bytes that have been damaged are refused whole.

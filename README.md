@@ -1,3 +1,86 @@
 # wronglayout
 
-A Stet package that spots words typed in the wrong keyboard layout. SPEC.md describes it.
+A Stet package that spots words typed in the wrong keyboard layout, such as `akuo` for שלום. It
+learns three-letter sequences from text that you supply, and goes on learning as its user types.
+It uses no files, network or clock.
+
+## Start here
+
+Add it to your program with `stet add PATH-TO-THIS-FOLDER local/wronglayout`, and then:
+
+```stet
+import local/wronglayout { Conversion, Detector, KeyMap }
+
+fn main() {
+  var detector = Detector.new(KeyMap.english_hebrew())
+  detector.learn("hello everyone, and thanks for the help")  // Use a few pages, at least.
+  detector.learn("שלום לכולם, ותודה על העזרה")
+  detector.protect("kfuko")
+
+  var text = "Akuo' kfuko יקךךםץ"
+  conversion = Conversion.apply(edit text, detector.check(text))
+  Console.print(text)  // שלום, kfuko hello.
+  conversion.undo(edit text)
+  Console.print(text)  // Akuo' kfuko יקךךםץ
+}
+```
+
+demo/main.stet does the same key by key, and has a page of each language beside it to learn from:
+
+    stet build demo/main.stet -o tmp/demo
+    tmp/demo "akuo kfuko"
+
+## Calls
+
+| Call | What it does |
+|-|-|
+| `KeyMap.english_hebrew()` | US QWERTY as the `:first` layout, and standard Hebrew as the `:second`. |
+| `KeyMap.new("qwe…", "йцу…")` | Any two layouts, key by key. Each may have up to 63 letters, and they can't share one. |
+| `keys.retype(text, typed_in)` | What the same keys type in the other layout. |
+| `Detector.new(keys, margin: 400, slots: 8192)` | A detector that knows nothing yet. `slots` is a power of two from 16 to 524,288. You can set `detector.margin` at any time. |
+| `learn(text)` | Learns correct text, in either language or both. Also give it a suggestion's `replacement` if the user keeps that, or its `original` if they don't. |
+| `protect(text)`, `unprotect(text)`, `is_protected(word)` | The words that are never flagged. |
+| `check(text)` | Returns a `Suggestion` for each word to convert, with its `start` in bytes, `original`, `replacement` and `scores`. It learns nothing. |
+| `press(c)` | Takes a typed character. At whitespace it returns the word's suggestion, or else learns the word. |
+| `end_word()` | The same for a word with no whitespace after it, as when a message is sent. |
+| `scores()` | Both readings' costs for the word so far. `lead()` is how much the other one wins by. |
+| `resume(before_cursor)` | Call this after a backspace, a click, a paste, a conversion or an undo, and with `""` for a new message. |
+| `Conversion.apply(edit text, suggestions)` | Converts some or all of the suggestions, given in the text's order. |
+| `conversion.undo(edit text)` | Puts the original back. Both fail with `TextChanged` if their words have changed or moved. |
+| `to_bytes()`, `Detector.from_bytes(bytes)` | Saves and loads a detector. The bytes show fragments of what was typed, so keep them private, and never pass a password to `press`. |
+
+Scores and margins are in points, and each 100 means twice as likely. So the default margin asks
+for a reading that's 16 times as likely as what was typed.
+
+## How well it works
+
+With only the demo's 4 KB of English and 6 KB of Hebrew, and tried on software messages and a
+license, it caught 87% to 93% of mistyped words, and flagged up to 1% of correct ones. After 55,000
+words drawn from those messages had been typed, that was 96% and 0.4%. A word that's natural in
+both layouts, such as `do` (גם) or `bang` (נשמע), is usually left as typed.
+
+Each layout has a hash table whose 32-bit slots hold three 6-bit letters and a 14-bit count. A
+lookup probes two buckets of eight slots. When both are full, or a count is, every count is halved
+and those that reach zero give up their slots. By default a layout takes 32 KB, and 20 KB more for
+running totals. On ten million characters, bench/main.stet measured about 20 ns a character to
+learn, 40 ns to check, and 50 ns to type with learning.
+
+## What's proved
+
+- A suggestion's other reading has the better score, by at least the margin. Working out the scores
+  is only tested, against a plain version.
+- No suggestion is for a word that `is_protected`, and `protect` makes that true of each word that
+  it's given. That protection lasts, and covers other cases and punctuation, is only tested.
+- Undoing a conversion succeeds and restores every byte, even if more was typed at the end
+  (proved.stet).
+- A conversion or an undo changes nothing outside the stretch of text that the Conversion records,
+  and nothing at all if it fails. What a conversion puts in that stretch is only tested.
+- A slot gives back the letters and the count that were packed into it. Halving halves every count,
+  and empties the slots that reach zero. Counting a trigram never changes a table's size.
+- Updating or reading a word's scores always ends, and allocates nothing. That leaves out storing
+  the character, and the suggesting and learning at the end of a word. Its speed is only measured.
+
+The proofs cover calls that return. Everything else is only tested, including that mistyped words do
+get suggested, that a table finds its counts and halves only when it has to, that typing agrees with
+`check`, and saving. The ranges of `margin` and `slots`, and the order of the suggestions given to
+`apply`, are checked at run time.
