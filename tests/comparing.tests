@@ -1,0 +1,150 @@
+// Gives the detector and its plain version the same calls, and compares every answer.
+
+import random { Rng }
+import wronglayout { Detector, KeyMap }
+import ../src/saving { Saved }
+import ./helpers { english, hebrew }
+import ./plain { Plain }
+
+type Both { real: Detector, plain: Plain, text: Text = "" }
+
+fn saved_by(detector: Detector) -> Saved {
+  Saved.decode(detector.to_bytes()) else panic("a detector's bytes can't be read")
+}
+
+fn Both.new(take real: Detector) -> Both {
+  plain = Plain.new(saved_by(real))
+  Both { real, plain }
+}
+
+fn Both.learn(edit self, text: Str) {
+  @real.learn(text)
+  @plain.learn(text)
+}
+
+fn Both.type_in(edit self, text: Str) {
+  for c in text.chars {
+    @text.push_char(c)
+    expect @real.press(c) == @plain.press(c)
+    expect @real.scores() == @plain.scores()
+  }
+}
+
+fn Both.resume(edit self) {
+  @real.resume(@text)
+  @plain.resume(@text)
+}
+
+fn Both.reload(edit self) {
+  expect @real.to_bytes() == @plain.saved().encode()
+  @real = Detector.from_bytes(@real.to_bytes())
+  @text.clear()
+  @plain.resume("")
+}
+
+test "real prose, typed in the right and the wrong layout" {
+  keys = KeyMap.english_hebrew()
+  var both = Both.new(Detector.new(keys, slots: each(256, 8192)))
+  both.learn(english.first_bytes(3000) + hebrew.first_bytes(4000))
+  (first, second) = (english.last_bytes(300), hebrew.last_bytes(500))
+  text = first + keys.retype(second, :second) + second + keys.retype(first, :first)
+  expect both.real.check(text) == both.plain.check(text)
+  both.type_in(text)
+  both.reload()
+}
+
+type Keyboards = hebrew | russian | unusual
+
+// The last has characters of every size, marks as letters, and as many letters as there can be.
+fn Keyboards.listings(self) -> [Str; 2] {
+  match self {
+    :hebrew => [
+      "qwertyuiopasdfghjkl;'zxcvbnm,./`[]\{}()<>",
+      "/'קראטוןםפשדגכעיחלךף,זסבהנמצתץ.;][}\{)(><",
+    ]
+    :russian => ["lfk;:/1S", "дажлЖ.2,"]
+    :unusual => [
+      "abcdefghijklmnopqrstuvwxyzαβγδεζηθικλμνξοπρστυφχψωабвгдежзийклм",
+      "กขคงจฉชซญดตถทนบปผพฟมยรลวสหอฮ\u{e31}\u{e34}\u{e35}𐐨𐐩𐐪𐐀😀0123456789אבגדהוזחטיכלמנ\u{5b8}.-",
+    ]
+  }
+}
+
+fn Keyboards.keys(self) -> KeyMap { KeyMap.new(@listings()[0], @listings()[1]) }
+
+// Characters that most layouts don't have, or that change size with their case.
+const strays = "AHSKДЖΣς\u{212a}İé語😀7.,-'/\u{5b8}\u{200f}\u{3164}\u{345}\u{a0}\u{2003}\u{85}\n\t "
+
+fn any_word(keyboards: Keyboards, edit rng: Rng) -> Text {
+  own = keyboards.listings()[rng.below(2)].char_list()
+  size = if rng.chance(0.05) { rng.between(38, 43) } else { rng.below(7) }
+  stray_chance = if rng.chance(0.3) { 0.3 } else { 0.0 }
+  Text.from_chars(List.filled_by(size, _ => {
+    choices = if rng.chance(stray_chance) { strays.char_list() } else { own }
+    choices[rng.below(1 + rng.below(choices.size))]
+  }))
+}
+
+fn Both.act(edit self, word: Str, edit rng: Rng) {
+  match rng.below(16) {
+    0 | 1 => {
+      _ = @text.pop()
+      @resume()
+    }
+    2 => {
+      @text.add(word)
+      @resume()
+    }
+    3 => expect @real.end_word() == @plain.end_word()
+    4 => @learn("{word} {@text.last_bytes(30)}")
+    5 => {
+      @real.protect(word)
+      @plain.protect(word)
+    }
+    6 => {
+      @real.unprotect(word)
+      @plain.unprotect(word)
+    }
+    7 => expect @real.check(@text.last_bytes(60)) == @plain.check(@text.last_bytes(60))
+    8 => if rng.chance(0.3) { @reload() }
+    9 | 10 => @type_in(word)
+    else => @type_in("{word} ")
+  }
+
+  expect @real.scores() == @plain.scores()
+  expect @real.is_protected(@text.last_bytes(12)) == @plain.is_protected(@text.last_bytes(12))
+}
+
+test "any calls, with any keyboards" (keyboards: Keyboards, seed: u32) {
+  var rng = random.new(seed)
+  keys = keyboards.keys()
+  var both = Both.new(Detector.new(keys, margin: rng.between(1, 300), slots: 16 << rng.below(6)))
+  words = List.filled_by(20, _ => any_word(keyboards, edit rng))
+  for _ in 0..60 { both.act(words[rng.below(words.size)], edit rng) }
+  both.reload()
+}
+
+// Learning never reaches these: counts that are about to overflow, tables of two sizes, letters
+// that the layout doesn't have, and spellings that `protect` wouldn't make.
+test "any calls, after loading unusual bytes" (keyboards: Keyboards, seed: u32) {
+  var rng = random.new(seed)
+  words = List.filled_by(12, _ => any_word(keyboards, edit rng))
+  var wide = Detector.new(Keyboards.unusual.keys(), slots: 32)
+  wide.learn(List.filled_by(8, _ => any_word(:unusual, edit rng)).join(" "))
+  var detector = Detector.new(keyboards.keys(), margin: 1, slots: 256)
+  detector.learn(words.join(" "))
+
+  var saved = saved_by(detector)
+  side = rng.below(2)
+  saved.layouts[side].slots = saved_by(wide).layouts[side].slots
+  saved.protected = [words[0], words[1], words[0]]
+  for edit layout in saved.layouts {
+    for edit slot in layout.slots {
+      if slot != 0 and rng.chance(0.3) { slot |= 16_380 }
+    }
+  }
+
+  var both = Both { real: Detector.from_bytes(saved.encode()), plain: Plain.new(saved) }
+  for _ in 0..40 { both.act(words[rng.below(words.size)], edit rng) }
+  both.reload()
+}
