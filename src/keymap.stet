@@ -52,12 +52,42 @@ pub data Keystroke {
 // One layout's half of a key map.
 type Side { counterparts: Map<Char, Char>, letters: Map<Char, Letter> }
 
-// `keystrokes` has the answer for each code point up to the highest in either layout.
-pub type KeyMap { sides: [Side; 2], keystrokes: List<Keystroke> }
+// The two lists have the answers for each code point up to the highest in either layout.
+type Tables {
+  sides: [Side; 2],
+  listings: [Text; 2],
+  keystrokes: List<Keystroke> = [],
+  retyped: List<[Char; 2]> = [],
+}
+
+// Copies of a key map share its tables. The built-in ones are made when the program is built.
+pub type KeyMap { custom: Frozen<Tables>? }
+
+const built_in = Tables.new(
+  "qwertyuiopasdfghjkl;'zxcvbnm,./`[]\{}()<>",
+  "/'קראטוןםפשדגכעיחלךף,זסבהנמצתץ.;][}\{)(><",
+) catch e {
+  panic("the built-in key map is invalid: {e}")
+}
+
+inline fn KeyMap.tables(self) -> read Tables {
+  if @custom is some(tables) { tables.value } else { built_in }
+}
 
 // Pairs the characters that the same keys type in two layouts, which are listed in the same order.
 // Leave out keys that type the same in both, and capitals that are just a letter's shifted form.
 pub fn KeyMap.new(first: Str, second: Str) -> KeyMap fails KeyMapError {
+  if first == built_in.listings[0] and second == built_in.listings[1] {
+    return KeyMap.english_hebrew()
+  }
+
+  KeyMap { custom: Frozen.of(Tables.new(first, second)) }
+}
+
+// US QWERTY as the first layout, and the standard Hebrew one as the second.
+pub fn KeyMap.english_hebrew() -> KeyMap { KeyMap { custom: none } }
+
+fn Tables.new(first: Str, second: Str) -> Tables fails KeyMapError {
   (firsts, seconds) = (first.char_list(), second.char_list())
   if firsts.size != seconds.size { fail :different_lengths }
 
@@ -66,22 +96,14 @@ pub fn KeyMap.new(first: Str, second: Str) -> KeyMap fails KeyMapError {
     if sides[1].letters.has(letter) { fail :shared_letter(letter) }
   }
 
-  var keystrokes = List<Keystroke>()
-  for c in firsts + seconds {
-    // This stops early at the surrogates, which aren't characters.
-    while keystrokes.size <= Int(c) and Char.of(u32(keystrokes.size)) is some(next) {
-      keystrokes.push(describe(sides, next))
-    }
+  var tables = Tables { sides, listings: [first, second] }
+  for point in 0..=((firsts + seconds).map(c => Int(c)).max() else -1) {
+    c = Char.of(u32(point)) else break  // The surrogates aren't characters.
+    tables.keystrokes.push(describe(tables.sides, c))
+    tables.retyped.push([tables.sides[0].retype(c), tables.sides[1].retype(c)])
   }
 
-  KeyMap { sides, keystrokes }
-}
-
-// US QWERTY as the first layout, and the standard Hebrew one as the second.
-pub fn KeyMap.english_hebrew() -> KeyMap {
-  english = "qwertyuiopasdfghjkl;'zxcvbnm,./`[]\{}()<>"
-  hebrew = "/'קראטוןםפשדגכעיחלךף,זסבהנמצתץ.;][}\{)(><"
-  KeyMap.new(english, hebrew) catch e { panic("the built-in key map is invalid: {e}") }
+  tables
 }
 
 fn Side.new(own: [Char], other: [Char]) -> Side fails KeyMapError {
@@ -114,21 +136,26 @@ fn Side.retype(self, c: Char) -> Char {
 // Returns what the keys that typed `text` in one layout would have typed in the other.
 pub fn KeyMap.retype(self, text: Str, typed_in: Layout) -> Text {
   var retyped = ""
-  for c in text.chars { retyped.push_char(@sides[Int(typed_in)].retype(c)) }
+  retyped.reserve(2 * text.size)
+  tables = @tables()
+  side = Int(typed_in)
+  for c in text.chars {
+    known = tables.retyped.get(Int(c))
+    retyped.push_char(if known is some(both) { both[side] } else { tables.sides[side].retype(c) })
+  }
+
   retyped
 }
 
 // A layout's characters, as they were given to `new`.
-internal fn KeyMap.listing(self, layout: Layout) -> Text {
-  Text.from_chars(@sides[Int(layout)].counterparts.keys())
-}
+internal fn KeyMap.listing(self, layout: Layout) -> Str { @tables().listings[Int(layout)] }
 
 internal fn KeyMap.letter_count(self, layout: Layout) -> Letter {
-  u8(@sides[Int(layout)].letters.size)
+  u8(@tables().sides[Int(layout)].letters.size)
 }
 
 internal inline fn KeyMap.keystroke(self, c: Char) -> Keystroke {
-  @keystrokes.get(Int(c)) else describe(@sides, c)
+  @tables().keystrokes.get(Int(c)) else describe(@tables().sides, c)
 }
 
 fn describe(sides: [Side; 2], c: Char) -> Keystroke {
