@@ -10,8 +10,9 @@ import ./src/conversion
 import ./src/keymap
 import ./src/protection { ProtectedWords }
 import ./src/saving { Saved }
-import ./src/scoring { Model, Tally }
+import ./src/scoring { Model }
 import ./src/trigrams
+import ./src/typing { CurrentWord }
 
 pub type Conversion = conversion.Conversion
 pub type KeyMap = keymap.KeyMap
@@ -33,24 +34,22 @@ pub type Detector {
   pub margin: Margin,
   model: Model,
   protected: ProtectedWords,
-  current: CurrentWord = CurrentWord {},
+  current: CurrentWord,
 }
-
-// The part of a word that's before the cursor, and where it starts in the text.
-type CurrentWord { start: Size = 0, text: Text = "", tally: Tally = Tally.new() }
 
 // Makes a detector that knows nothing yet. Each layout gets a table with `slots` slots of 4 bytes.
 pub fn Detector.new(take keys: KeyMap, margin: Margin = 400, slots: SlotCount = 8192) -> Detector {
   claim result.margin == margin
 
-  Detector { margin, model: Model.new(keys, slots), protected: ProtectedWords.new() }
+  model = Model.new(keys, slots)
+  Detector { margin, current: CurrentWord.new(model), model, protected: ProtectedWords.new() }
 }
 
 // Learns from text that was typed correctly, in either language or a mix of the two. Also give it
 // the replacement of a suggestion that the user kept, or the original of one that they turned down.
 pub fn Detector.learn(edit self, text: Str) {
   @model.learn(text)
-  @current.tally = @model.tally_word(@current.text).1
+  @current.rescore(@model)
 }
 
 // Stops each word of `text` from being flagged, whatever its case and the punctuation around it.
@@ -72,72 +71,67 @@ pub fn Detector.unprotect(edit self, text: Str) {
 pub fn Detector.is_protected(self, word: Str) -> Bool { @protected.covers(word) }
 
 // Returns a suggestion for each word of `text` that should be converted, in order.
-pub fn Detector.check(self, text: Str) -> List<Suggestion> {
-  claim every suggestion in result { @may_suggest(suggestion) }
+pub simd fn Detector.check(self, text: Str) -> List<Suggestion> {
+  tested claim every suggestion in result { @may_suggest(suggestion) }
 
-  var suggestions = List<Suggestion>(), rest = text
-  loop {
-    rest = unicode.split_prefix_where(rest, c => c.is_space()).1
-    if rest.is_empty() { return suggestions }
-
-    (word, tally) = @model.tally_word(rest)
+  var suggestions = List<Suggestion>(), tally = @model.new_tally(), rest = text
+  while not rest.is_empty() {
     start = text.size - rest.size
-    if @model.scores(tally) is some(scores) and @suggest(word, scores, start) is some(found) {
-      suggestions.push(found)
+    (word, after) = @model.tally_word(edit tally, rest)
+    rest = after
+    if tally.scores() is some(scores) and @wins(scores) {
+      if @suggest(word, scores, start) is some(found) { suggestions.push(found) }
     }
-
-    rest = rest[word.size..]
   }
+
+  suggestions
 }
 
 // Takes a character that was typed at the cursor. Whitespace ends a word, as `end_word` does.
-pub simd fn Detector.press(edit self, c: Char) -> Suggestion? {
-  claim if result is some(suggestion) { (old self).may_suggest(suggestion) }
+pub inline fn Detector.press(edit self, c: Char) -> Suggestion? {
+  tested claim if result is some(suggestion) { (old self).may_suggest(suggestion) }
 
-  if @model.advance(edit @current.tally, c) {
-    @current.text.push_char(c)
-    return none
-  }
+  if @current.add(@model, c) { return none }
 
   suggestion = @end_word()
-  @current.start += c.utf8_size()
+  @current.cursor += c.utf8_size()
   suggestion
 }
 
 // Ends the word that's being typed, as when a message is sent, and says if it should be converted.
 // If not, it's learned. That goes for close calls too, or their counts would fall behind the rest
 // until they were flagged.
-pub fn Detector.end_word(edit self) -> Suggestion? {
-  claim if result is some(suggestion) { (old self).may_suggest(suggestion) }
+pub simd fn Detector.end_word(edit self) -> Suggestion? {
+  tested claim if result is some(suggestion) { (old self).may_suggest(suggestion) }
 
   var suggestion: Suggestion? = none
   if @scores() is some(scores) {
-    suggestion = @suggest(@current.text, scores, @current.start)
-    if suggestion is none and @current.text.char_count() <= longest_learned_word {
-      @model.learn(@current.text)
+    if @wins(scores) {
+      word = @current.text()
+      start = @current.cursor - word.size
+      suggestion = @suggest(word, scores, start)
+    }
+
+    if suggestion is none and @current.char_count() <= longest_learned_word {
+      @current.teach(edit @model)
     }
   }
 
-  @current.start += @current.text.size
-  @current.text.clear()
-  @current.tally = Tally.new()
+  @current.clear(@model)
   suggestion
 }
 
 // Picks up after any change but a typed character: a backspace, a click, a paste, a conversion or
 // an undo. It takes all the text before the cursor, but reads only the last word.
-pub fn Detector.resume(edit self, before_cursor: Str) {
-  (earlier, word) = unicode.split_suffix_where(before_cursor, c => not c.is_space())
-  @current = CurrentWord { start: earlier.size, text: word, tally: @model.tally_word(word).1 }
-}
+pub fn Detector.resume(edit self, before_cursor: Str) { @current.resume(@model, before_cursor) }
 
 // The scores of the word that's being typed, if it ended here. There are none until it has a
 // letter, if it mixes layouts, or while either language is unknown.
-pub simd fn Detector.scores(self) -> Scores? {
+pub inline fn Detector.scores(self) -> Scores? {
   claim never allocates
   claim terminates
 
-  @model.scores(@current.tally)
+  @current.tally.scores()
 }
 
 // Saves the key map, the margin, the counts and the protected words, but not the word being typed.
@@ -150,14 +144,19 @@ pub fn Detector.from_bytes(encoded: [u8]) -> Detector fails Unreadable {
   saved = Saved.decode(encoded) else fail Unreadable {}
   margin = Margin.of(saved.margin) else fail Unreadable {}
   model = saved.model() else fail Unreadable {}
-  Detector { margin, model, protected: ProtectedWords.new(saved.protected) }
+  protected = ProtectedWords.new(saved.protected)
+  Detector { margin, current: CurrentWord.new(model), model, protected }
 }
 
-// Every suggestion is made here.
-fn Detector.suggest(self, word: Str, scores: Scores, start: Size) -> Suggestion? {
-  claim if result is some(suggestion) { @may_suggest(suggestion) }
+inline fn Detector.wins(self, scores: Scores) -> Bool { scores.lead() >= @margin }
 
-  if scores.lead() < @margin or @is_protected(word) { return none }
+// Every suggestion is made here.
+fn Detector.suggest(self, take word: Text, scores: Scores, start: Size) -> Suggestion? {
+  require @wins(scores)
+
+  tested claim if result is some(suggestion) { @may_suggest(suggestion) }
+
+  if @is_protected(word) { return none }
   replacement = @model.keys.retype(word, scores.typed_in)
   Suggestion { start, original: word, replacement, scores }
 }

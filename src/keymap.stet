@@ -40,13 +40,16 @@ pub type Kind =
   | ignored  // A vowel point, an accent or a direction mark
   | space
 
-// All that scoring needs to know about a character. The arrays have an item for each layout that it
-// might have been typed in.
+// All that scoring needs to know about a character.
 pub data Keystroke {
   kind: Kind,
-  as_typed: [Letter; 2],  // Its code in that layout
-  retyped: [Letter; 2],   // The code of what its key types in the other layout
-  loses_capital: Bool,    // Whether it's a capital that wouldn't be one in the other layout
+  letter_in_both: Layout?,  // Its layout, if it's a small letter whose key types a letter in both
+
+  // For each layout that it might have been typed in, the code of its key in each layout.
+  letters: [[Letter; 2]; 2],
+  own_letter: Letter,   // Its code in whichever layout has it
+  loses_capital: Bool,  // Whether it's a capital that wouldn't be one in the other layout
+  size: u8,             // In UTF-8
 }
 
 // One layout's half of a key map.
@@ -160,10 +163,21 @@ internal inline fn KeyMap.keystroke(self, c: Char) -> Keystroke {
 
 fn describe(sides: [Side; 2], c: Char) -> Keystroke {
   kind = kind_of(sides, c)
+  letters: [[Letter; 2]; 2] = [
+    [sides[0].code(c), sides[1].code(sides[0].retype(c))],
+    [sides[0].code(sides[1].retype(c)), sides[1].code(c)],
+  ]
+
   Keystroke {
     kind,
-    as_typed: [sides[0].code(c), sides[1].code(c)],
-    retyped: [sides[1].code(sides[0].retype(c)), sides[0].code(sides[1].retype(c))],
+    letter_in_both: if kind is :letter(own) and not letters[Int(own)].has(no_letter) {
+      own
+    } else {
+      none
+    },
+    letters,
+    own_letter: max(letters[0][0], letters[1][1]),
+    size: u8(c.utf8_size()),
     loses_capital: kind is :capital(layout) and not unicode.is_upper(sides[Int(layout)].retype(c)),
   }
 }

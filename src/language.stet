@@ -3,9 +3,21 @@
 // A trigram's count is blended with the variety of trigrams that end in the same two letters, and
 // in the same last letter, as in Kneser-Ney smoothing. So a new but natural sequence costs much
 // less than one that the language never comes near.
+//
+// Each estimate is a fraction, so that there's nothing to divide. For c after a and b:
+//
+//     letter_part  = last(c) + 1
+//     letter_whole = trigrams + letter_count + 1
+//     pair_part    = letter_whole * ending(b, c) + letter_weight * letter_part
+//     pair_whole   = letter_whole * (middle(b) + letter_weight)
+//     part         = pair_whole * count(a, b, c) + pair_weight * pair_part
+//     whole        = pair_whole * (starting(a, b) + pair_weight)
+//
+// Then c costs log(whole) - log(part) points. Neither passes 2^52.
 
 import ./keymap { no_letter }
-import ./trigrams { Count, Letter, Table, letter_codes, letters_of, trigram_of }
+import ./totals { Totals }
+import ./trigrams { Count, Letter, Table, Trigram, count_both, letter_bits, letter_codes }
 
 // How many observations the shorter sequence's estimate is worth, at each level of the blend.
 const pair_weight = 8
@@ -13,90 +25,173 @@ const letter_weight = 4
 
 const points_per_bit = 100
 
-// The last two letters of a run. Both are `no_letter` between runs.
-pub data Context { before: Letter = no_letter, last: Letter = no_letter }
+// These costs aren't learned. They're the same in both languages, so a character that isn't a
+// letter in either reading favors neither.
+const symbol_cost = 400
+const letter_after_symbol_cost = 500
 
-pub fn Context.is_in_run(self) -> Bool { @last != no_letter }
+// The last two letters of a run, as a trigram whose third is yet to come. It's 0 between runs.
+pub type Context = Trigram
 
-pub fn Context.after(self, letter: Letter) -> Context {
-  if letter == no_letter { Context {} } else { Context { before: @last, last: letter } }
+inline fn context_after(trigram: Trigram) -> Context {
+  (trigram & (letter_codes * letter_codes - 1)) << letter_bits
 }
 
-// Sums over a table, which are kept so that scoring a letter needs just one lookup in it.
-type Totals {
-  // The sum of the counts of the trigrams that start with each pair.
-  starting: [u32; letter_codes * letter_codes] = [0; letter_codes * letter_codes],
+type Term = u32 where it > 0
 
-  // How many different trigrams there are with each last pair, middle letter and last letter.
-  ending: [u8; letter_codes * letter_codes] = [0; letter_codes * letter_codes],
-  middle: [u16; letter_codes] = [0; letter_codes],
-  last: [u16; letter_codes] = [0; letter_codes],
-  trigrams: u32 = 0,
+// What a letter puts into the fractions, whatever comes before it.
+type Terms {
+  part: Term = 1,          // Its own `part`, if its pair had never been seen
+  pair_whole: Term = 1,    // For the letter after it
+  closing_part: Term = 1,  // The `part` of the end of a run after it, if that had no count
+  row: u32 = 0,            // Where the totals have the pairs that start with it
 }
 
-fn pair(a: Letter, b: Letter) -> Int { Int(a) * letter_codes + b }
-
-fn Totals.add_new(edit self, a: Letter, b: Letter, c: Letter, count: Count) {
-  @starting[pair(a, b)] += count
-  @ending[pair(b, c)] += 1
-  @middle[b] += 1
-  @last[c] += 1
-  @trigrams += 1
+// `part_per_ending` and `terms` only change when a trigram is new or the counts are halved, which
+// is seldom. They're then stale until `finish_learning`.
+pub type Language {
+  pub readonly counts: Table,
+  part_per_ending: u32 = 0,
+  is_stale: Bool = true,
+  letter_count: Letter,
+  totals: Totals,
+  terms: [Terms; letter_codes] = [Terms {}; letter_codes],
 }
-
-fn totals_of(counts: Table) -> Totals {
-  var totals = Totals {}
-  counts.each((trigram, count) => {
-    (a, b, c) = letters_of(trigram)
-    totals.add_new(a, b, c, count)
-  })
-
-  totals
-}
-
-pub type Language { letter_count: Letter, pub readonly counts: Table, totals: Totals }
 
 pub fn Language.new(letter_count: Letter, take counts: Table) -> Language {
-  totals = totals_of(counts)
-  Language { letter_count, counts, totals }
+  totals = Totals.of(counts, letter_count)
+  var language = Language { counts, letter_count, totals }
+  language.finish_learning()
+  language
 }
 
 pub fn Language.trigram_count(self) -> Int { @totals.trigrams }
 
-// Counts a letter that followed `context`, or with `no_letter`, the end of a run.
-pub fn Language.learn(edit self, context: Context, letter: Letter) {
-  match @counts.add(trigram_of(context.before, context.last, letter)) {
-    :again => @totals.starting[pair(context.before, context.last)] += 1
-    :first_time => @totals.add_new(context.before, context.last, letter, 1)
-    :halved => @totals = totals_of(@counts)
+// Counts a letter that followed `context`. With `no_letter`, it counts the end of the run, if any.
+pub inline fn Language.learn(edit self, edit context: Context, letter: Letter) {
+  trigram = context | u32(letter)
+  if letter != no_letter {
+    context = context_after(trigram)
+    if @counts.increment(trigram) { @totals.add_again(trigram, false) } else { @add(trigram) }
+  } else if context != 0 {
+    context = 0
+    if @counts.increment(trigram) { @totals.add_again(trigram, true) } else { @add(trigram) }
   }
 }
 
-// How surprising a letter is after `context`, in points. A letter that's half as likely costs 100
-// more.
-pub inline fn Language.cost(self, context: Context, letter: Letter) -> Int {
-  (a, b) = (context.before, context.last)
+// Counts a trigram that's new, or whose count is full.
+simd fn Language.add(edit self, trigram: Trigram) {
+  if @counts.add(trigram) is :first_time {
+    @totals.add_new(trigram)
+  } else {
+    @totals = Totals.of(@counts, @letter_count)
+  }
 
-  // Each estimate is a fraction, so that there's nothing to divide. None passes 2^52.
-  letter_part = Int(@totals.last[letter]) + 1
-  letter_whole = Int(@totals.trigrams) + @letter_count + 1
-  pair_part = letter_whole * @totals.ending[pair(b, letter)] + letter_weight * letter_part
-  pair_whole = letter_whole * (Int(@totals.middle[b]) + letter_weight)
-  part = pair_whole * @counts.count(trigram_of(a, b, letter)) + pair_weight * pair_part
-  whole = pair_whole * (Int(@totals.starting[pair(a, b)]) + pair_weight)
-  log_points(u64(whole)) - log_points(u64(part))
+  @is_stale = true
 }
 
-// The logarithm of each number from 1 to 2, in steps of 1/256.
-const fraction_points: List<u8> = List.filled_by(256, step => {
-  points = F64(points_per_bit) * (1.0 + F64(step) / 256.0).log2()
-  u8(points.round().to_int() else panic("a logarithm isn't finite"))
-})
+// This has to be called between learning and scoring.
+pub inline fn Language.finish_learning(edit self) {
+  if @is_stale { @update_terms() }
+}
+
+fn Language.update_terms(edit self) {
+  letter_whole = @totals.trigrams + @letter_count + 1
+  closing_letter_part = u32(@totals.letters[no_letter].last) + 1
+  for letter in 0..=Int(@letter_count) {
+    sums = @totals.letters[letter]
+    @terms[letter] = Terms {
+      part: pair_weight * letter_weight * (u32(sums.last) + 1),
+      pair_whole: letter_whole * (u32(sums.middle) + letter_weight),
+      closing_part: pair_weight
+        * (letter_whole * sums.closing + letter_weight * closing_letter_part),
+      row: u32(letter) * @totals.width,
+    }
+  }
+
+  @part_per_ending = pair_weight * letter_whole
+  @is_stale = false
+}
+
+// A word so far, as one language reads it. The next letter's `whole` is the same for every letter,
+// and for the end of the run, so it's worked out once.
+pub type Reading {
+  pub readonly cost: Int,  // If the word ends here
+  pending: Int,            // If a letter is next, but without the logarithm of its `part`
+  context: Context,
+  pair_whole: u32,  // These two are the last letter's terms.
+  row: u32,
+}
+
+// A word that has no characters yet.
+pub inline fn Language.start(self) -> Reading {
+  pair_whole = @terms[no_letter].pair_whole
+  whole = u64(pair_whole) * (@totals.pairs[0].starting + pair_weight)
+  Reading { cost: 0, pending: log_points(whole), context: 0, pair_whole, row: 0 }
+}
+
+pub inline fn Reading.add_cost(edit self, points: Int) {
+  @cost += points
+  @pending += points
+}
+
+// Adds a letter to a reading, or with `no_letter`, any other character.
+pub inline fn Language.read(self, edit reading: Reading, letter: Letter) {
+  if letter != no_letter {
+    @read_counted(edit reading, letter, @counts.count(reading.context | u32(letter)))
+    return
+  }
+
+  cost = reading.cost + symbol_cost
+  reading = @start()
+  reading.add_cost(cost)
+  reading.pending += letter_after_symbol_cost
+}
+
+// Like `read` in each language, for two letters. It's faster, since their lookups overlap.
+pub simd fn read_both(
+  languages: [Language; 2],
+  edit readings: [Reading; 2],
+  first: Letter,
+  second: Letter,
+) {
+  trigrams = (readings[0].context | u32(first), readings[1].context | u32(second))
+  counts = count_both(languages[0].counts, trigrams.0, languages[1].counts, trigrams.1)
+  languages[0].read_counted(edit readings[0], first, counts.0)
+  languages[1].read_counted(edit readings[1], second, counts.1)
+}
+
+inline fn Language.read_counted(self, edit reading: Reading, letter: Letter, count: Count) {
+  pair = @totals.pairs[Int(reading.row) + letter]
+  terms = @terms[letter]
+  part = u64(reading.pair_whole) * count + u64(@part_per_ending) * pair.ending + terms.part
+  next_whole = u64(terms.pair_whole) * (pair.starting + pair_weight)
+  closing_part = u64(terms.pair_whole) * pair.closing + terms.closing_part
+
+  reading.pending += log_points(next_whole) - log_points(part)
+  reading.cost = reading.pending - log_points(closing_part)
+  reading.context = context_after(reading.context | u32(letter))
+  reading.pair_whole = terms.pair_whole
+  reading.row = terms.row
+}
+
+// The logarithm of each 64-bit number whose top bit is set, by its top nine bits.
+const top_points = make_top_points()
+
+fn make_top_points() -> [u16; 512] {
+  var all = [u16(0); 512]
+  for top in 256..512 {
+    points = F64(points_per_bit) * (63.0 + (F64(top) / 256.0).log2())
+    all[top] = u16(points.round().to_int() else panic("a logarithm isn't finite"))
+  }
+
+  all
+}
 
 // Returns 100 * log2(n), to within 1.1.
 inline fn log_points(n: u64) -> Int {
   require n > 0
 
   zeros = n.leading_zeros()
-  (63 - zeros) * points_per_bit + fraction_points[u8.wrap((n <<% zeros) >> 55)]
+  Int(top_points[Int((n <<% zeros) >> 55)]) - zeros * points_per_bit
 }

@@ -2,13 +2,8 @@
 // have typed it in the other layout.
 
 import ./keymap { KeyMap, Keystroke, Layout, no_letter }
-import ./language { Context, Language }
+import ./language { Context, Language, Reading, read_both }
 import ./trigrams { Letter, SlotCount, Table }
-
-// These costs aren't learned. They're the same in both languages, so a character that isn't a
-// letter in either reading favors neither.
-const symbol_cost = 400
-const letter_after_symbol_cost = 500
 
 // Pressing Shift suggests that a capital was meant.
 const lost_capital_cost = 300
@@ -19,36 +14,27 @@ pub data Scores { typed_in: Layout, as_typed: Int, converted: Int }
 // How many points the other reading wins by. It's negative if the word reads better as it is.
 pub fn Scores.lead(self) -> Int { @as_typed - @converted }
 
-type Reading { cost: Int = 0, context: Context = Context {}, follows_symbol: Bool = false }
-
-inline fn Reading.add(edit self, language: Language, letter: Letter) {
-  if letter != no_letter or @context.is_in_run() { @cost += language.cost(@context, letter) }
-  if letter == no_letter {
-    @cost += symbol_cost
-  } else if @follows_symbol {
-    @cost += letter_after_symbol_cost
-  }
-
-  @context = @context.after(letter)
-  @follows_symbol = letter == no_letter
-}
-
-// The cost if the word ends here.
-inline fn Reading.total(self, language: Language) -> Int {
-  if @context.is_in_run() { @cost + language.cost(@context, no_letter) } else { @cost }
-}
-
-// A word's readings, supposing that it was typed in a certain layout.
-type Readings { as_typed: Reading = Reading {}, converted: Reading = Reading {} }
-
 // What a word's characters show about the layout that typed it. Capitals at its start don't settle
 // that, since Shift types Latin capitals in the Hebrew layout too, as in "Hקךךם".
-type Source = unknown | capitals(Layout) | letters(Layout) | mixed
+type Source = empty | symbols | capitals(Layout) | letters(Layout) | unscored
 
-// The score of a word so far. Until its layout is settled, it's read as if typed in each.
-pub type Tally { source: Source = :unknown, readings: [Readings; 2] = [Readings {}; 2] }
+inline fn Source.layout(self) -> Layout? {
+  if self is :capitals(layout) | :letters(layout) { layout } else { none }
+}
 
-pub fn Tally.new() -> Tally { Tally {} }
+// The score of a word so far, with a reading in each language.
+pub type Tally {
+  source: Source = :empty,
+
+  // Whether it has nothing to pass over, and no capital of the other layout.
+  pub readonly is_simple: Bool = true,
+
+  // These suppose that it was typed in the source's layout, or with none yet, in the first.
+  readings: [Reading; 2],
+
+  // These suppose the other layout, and are only kept while the source is `symbols` or `capitals`.
+  alternatives: [Reading; 2],
+}
 
 // A key map, and the language of each of its layouts.
 pub data Model { keys: KeyMap, languages: [Language; 2] }
@@ -61,96 +47,116 @@ pub fn Model.new(take keys: KeyMap, slots: SlotCount) -> Model {
 
 // Counts the trigrams of each run of letters, in the language that those letters belong to.
 pub simd fn Model.learn(edit self, text: Str) {
-  var contexts = [Context {}; 2]
+  var contexts: [Context; 2] = [0, 0]
   for c in text.chars {
     key = @keys.keystroke(c)
-    if key.kind is not :ignored { learn_letters(edit @languages, edit contexts, key.as_typed) }
+    if key.kind is :ignored { continue }
+    @languages[0].learn(edit contexts[0], key.letters[0][0])
+    @languages[1].learn(edit contexts[1], key.letters[1][1])
   }
 
-  learn_letters(edit @languages, edit contexts, [no_letter; 2])
+  for side in 0..2 {
+    @languages[side].learn(edit contexts[side], no_letter)
+    @languages[side].finish_learning()
+  }
 }
 
-inline fn learn_letters(
-  edit languages: [Language; 2],
-  edit contexts: [Context; 2],
-  letters: [Letter; 2],
-) {
-  for side, letter in letters {
-    if letter != no_letter or contexts[side].is_in_run() {
-      languages[side].learn(contexts[side], letter)
-      contexts[side] = contexts[side].after(letter)
-    }
-  }
+pub fn Model.new_tally(self) -> Tally {
+  readings = [@languages[0].start(), @languages[1].start()]
+  Tally { source: @first_source(), readings, alternatives: readings }
+}
+
+// Makes `tally` a new one.
+pub inline fn Model.restart(self, edit tally: Tally) {
+  tally.source = @first_source()
+  tally.is_simple = true
+  tally.readings[0] = @languages[0].start()
+  tally.readings[1] = @languages[1].start()
+}
+
+// Nothing is scored while either language is unknown, since a known one would always beat that.
+inline fn Model.first_source(self) -> Source {
+  is_known = @languages[0].trigram_count() > 0 and @languages[1].trigram_count() > 0
+  if is_known { :empty } else { :unscored }
 }
 
 // Adds a word's next character to its tally. That's at most one table lookup for each reading.
-// It returns false for whitespace, which ends the word.
-pub inline fn Model.advance(self, edit tally: Tally, c: Char) -> Bool {
+pub inline fn Model.advance(self, edit tally: Tally, key: Keystroke) {
   claim never allocates
   claim terminates
 
-  key = @keys.keystroke(c)
-  if key.kind is :space { return false }
-  if key.kind is :ignored { return true }
+  // Most keys type a letter in both layouts, and start a word or go on with its layout.
+  if key.letter_in_both is some(layout)
+      and (tally.source is :empty or tally.source == :letters(layout)) {
+    tally.source = :letters(layout)
+    letters = key.letters[Int(layout)]
+    read_both(@languages, edit tally.readings, letters[0], letters[1])
+  } else {
+    @advance_by_any_key(edit tally, key)
+  }
+}
 
-  tally.source = source_after(tally.source, key)
-  match tally.source {
-    :letters(layout) => @read(edit tally.readings[Int(layout)], layout, key)
-    :unknown | :capitals(_) => {
-      for layout in Layout.all { @read(edit tally.readings[Int(layout)], layout, key) }
-    }
-    :mixed => {}
+simd fn Model.advance_by_any_key(self, edit tally: Tally, key: Keystroke) {
+  if key.kind is :ignored {
+    tally.is_simple = false
+    return
   }
 
-  true
+  before = tally.source
+  tally.source = source_after(before, key)
+  if tally.source is :unscored { return }
+
+  typed_in = tally.source.layout() else :first
+  if before is :empty {
+    tally.alternatives = tally.readings
+  } else if typed_in != (before.layout() else :first) {
+    (tally.readings, tally.alternatives) = (tally.alternatives, tally.readings)
+    if before is :capitals(_) { tally.is_simple = false }
+  }
+
+  @read(edit tally.readings, typed_in, key)
+  if tally.source is not :letters(_) { @read(edit tally.alternatives, typed_in.other(), key) }
 }
 
 inline fn source_after(source: Source, key: Keystroke) -> Source {
   match (source, key.kind) {
-    (:letters(before), :letter(layout)) if before == layout => source
+    (:letters(before), :letter(layout) | :capital(layout)) if before == layout => source
     (:capitals(before), :capital(layout)) if before == layout => source
-    (:unknown | :capitals(_), :letter(layout)) => :letters(layout)
-    (:unknown, :capital(layout)) => :capitals(layout)
-    (:letters(before), :capital(layout)) if before == layout => source
-    (_, :symbol | :ignored | :space) => source
-    else => :mixed
+    (:empty | :symbols | :capitals(_), :letter(layout)) => :letters(layout)
+    (:empty | :symbols, :capital(layout)) => :capitals(layout)
+    (:empty, :symbol) => :symbols
+    (_, :symbol) => source
+    else => :unscored
   }
 }
 
-inline fn Model.read(self, edit readings: Readings, typed_in: Layout, key: Keystroke) {
-  readings.as_typed.add(@languages[Int(typed_in)], key.as_typed[Int(typed_in)])
-  readings.converted.add(@languages[Int(typed_in.other())], key.retyped[Int(typed_in)])
+inline fn Model.read(self, edit readings: [Reading; 2], typed_in: Layout, key: Keystroke) {
+  letters = key.letters[Int(typed_in)]
+  @languages[0].read(edit readings[0], letters[0])
+  @languages[1].read(edit readings[1], letters[1])
   if key.loses_capital and key.kind == :capital(typed_in) {
-    readings.converted.cost += lost_capital_cost
+    readings[Int(typed_in.other())].add_cost(lost_capital_cost)
   }
 }
 
-// The scores if the word ends here. It has none if it has no letters or no one layout typed it, or
-// while either language is unknown, since a known one would always beat that.
-pub inline fn Model.scores(self, tally: Tally) -> Scores? {
-  typed_in = match tally.source {
-    :letters(layout) | :capitals(layout) => layout
-    :unknown | :mixed => return none
-  }
-
-  if @languages.any(language => language.trigram_count() == 0) { return none }
-  readings = tally.readings[Int(typed_in)]
-  Scores {
-    typed_in,
-    as_typed: readings.as_typed.total(@languages[Int(typed_in)]),
-    converted: readings.converted.total(@languages[Int(typed_in.other())]),
-  }
+// The scores if the word ends here. It has none if it has no letters or no one layout typed it.
+pub inline fn Tally.scores(self) -> Scores? {
+  typed_in = try @source.layout()
+  side = Int(typed_in)
+  Scores { typed_in, as_typed: @readings[side].cost, converted: @readings[side ^ 1].cost }
 }
 
-// Tallies `text` up to its first whitespace, and returns that word too.
-pub simd fn Model.tally_word(self, text: Str) -> (Str, Tally) {
+// Tallies `text` up to its first whitespace. It returns that word, and what follows the whitespace.
+pub inline fn Model.tally_word(self, edit tally: Tally, text: Str) -> (Str, Str) {
   from text
 
-  var tally = Tally {}, size = 0
-  for c in text.chars {
-    if not @advance(edit tally, c) { break }
-    size += c.utf8_size()
+  @restart(edit tally)
+  var rest = text
+  while rest.next_char() is some(c) {
+    key = @keys.keystroke(c)
+    if key.kind is :space { return (text[..text.size - rest.size - key.size], rest) }
+    @advance(edit tally, key)
   }
 
-  (text[..size], tally)
+  (text, rest)
 }

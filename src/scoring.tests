@@ -6,7 +6,11 @@ fn trained(text: Str) -> Model {
   model
 }
 
-fn Model.score(self, word: Str) -> Scores? { @scores(@tally_word(word).1) }
+fn Model.score(self, word: Str) -> Scores? {
+  var tally = @new_tally()
+  _ = @tally_word(edit tally, word)
+  tally.scores()
+}
 
 fn layout_of(word: Str) -> Layout? { trained(sample).score(word)?.typed_in }
 

@@ -69,20 +69,59 @@ inline fn Table.homes(self, trigram: Trigram) -> (Size, Size) {
   ((left * half) >> 32, half + ((right * half) >> 32))
 }
 
-pub inline fn Table.count(self, trigram: Trigram) -> Count {
+// A trigram's count in one of eight lanes, and 0 in the rest. It takes no branch.
+inline fn Table.probe(self, trigram: Trigram) -> [u32; bucket_size] {
   (left, right) = @homes(trigram)
 
-  // At most one slot in use matches, so all can be compared at once, with no branch.
-  var found: u32 = 0
+  // Subtracting the next trigram wraps this one's slot round to the top, above any other slot.
+  next = (trigram + 1) <<% count_bits
+  floor = ~u32(max_count)
+  var lanes = [u32(0); bucket_size]
   for lane in 0..bucket_size {
-    found |= if_holds(@buckets[left][lane], trigram) | if_holds(@buckets[right][lane], trigram)
+    highest = max(@buckets[left][lane] -% next, @buckets[right][lane] -% next)
+    lanes[lane] = count_in(max(highest, floor))
   }
 
+  lanes
+}
+
+pub inline fn Table.count(self, trigram: Trigram) -> Count {
+  lanes = @probe(trigram)
+  var found: u32 = 0
+  for lane in 0..bucket_size { found |= lanes[lane] }
   count_in(found)
 }
 
-fn if_holds(slot: u32, trigram: Trigram) -> u32 {
-  if trigram_in(slot) == trigram { slot } else { 0 }
+// A count from each of two tables. Their lanes are combined together, in the halves of a number.
+pub inline fn count_both(a: Table, in_a: Trigram, b: Table, in_b: Trigram) -> (Count, Count) {
+  low = a.probe(in_a)
+  high = b.probe(in_b)
+  var found: u32 = 0
+  for lane in 0..bucket_size { found |= low[lane] | (high[lane] <<% (32 - count_bits)) }
+  (count_in(found), found >> (32 - count_bits))
+}
+
+// Counts a trigram once more, unless it's new or its count is full.
+pub inline fn Table.increment(edit self, trigram: Trigram) -> Bool {
+  (left, right) = @homes(trigram)
+
+  // Subtracting this wraps the counts that have room round to the lowest signed numbers.
+  offset = pack(trigram, 1) ^ (1 << 31)
+  limit: i32 = i32.min_value() + (max_count - 1)
+  var first = @buckets[left], second = @buckets[right], found: u32 = 0
+  for lane in 0..bucket_size {
+    is_first = i32.wrap(first[lane] -% offset) < limit
+    is_second = i32.wrap(second[lane] -% offset) < limit
+
+    // A vector's test gives -1, so subtracting that is the quickest way to add 1.
+    first[lane] -%= if is_first { ~u32(0) } else { 0 }
+    second[lane] -%= if is_second { ~u32(0) } else { 0 }
+    found |= if is_first | is_second { u32(1) << lane } else { 0 }
+  }
+
+  @buckets[left] = first
+  @buckets[right] = second
+  found != 0
 }
 
 // Counts a trigram once more, after halving every count as often as it takes to make room.
@@ -100,28 +139,15 @@ pub fn Table.add(edit self, trigram: Trigram) -> Added {
 
 // Returns none if both of a new trigram's buckets are full, or an old one's count is.
 fn Table.add_if_room(edit self, trigram: Trigram) -> Added? {
-  count = @count(trigram)
-  if count == max_count { return none }
-
-  (left, right) = @homes(trigram)
-  if count > 0 {
-    increment(edit @buckets[left], pack(trigram, count))
-    increment(edit @buckets[right], pack(trigram, count))
-    return :again
-  }
+  if @increment(trigram) { return :again }
+  if @count(trigram) > 0 { return none }
 
   // Choosing the emptier bucket keeps them even, so that most slots are used before a pair fills.
+  (left, right) = @homes(trigram)
   home = if vacancies(@buckets[left]) >= vacancies(@buckets[right]) { left } else { right }
   lane = try @buckets[home].find(0)
   @buckets[home][lane] = pack(trigram, 1)
   :first_time
-}
-
-fn increment(edit bucket: Bucket, slot: u32) {
-  next = slot + 1
-  for lane in 0..bucket_size {
-    bucket[lane] = if bucket[lane] == slot { next } else { bucket[lane] }
-  }
 }
 
 fn vacancies(bucket: Bucket) -> Int { bucket.count(slot => slot == 0) }
@@ -143,6 +169,17 @@ pub fn Table.each(self, visit: fn(Trigram, Count)) {
       if slot != 0 { visit(trigram_in(slot), count_in(slot)) }
     }
   }
+}
+
+// The highest code that any trigram has.
+pub fn Table.highest_letter(self) -> Letter {
+  var highest: Letter = 0
+  @each((trigram, _) => {
+    (a, b, c) = letters_of(trigram)
+    highest = max(max(highest, a), max(b, c))
+  })
+
+  highest
 }
 
 pub fn Table.slots(self) -> List<u32> {
