@@ -17,7 +17,7 @@
 
 import ./keymap { no_letter }
 import ./totals { Totals }
-import ./trigrams { Count, Letter, Table, Trigram, count_both, letter_bits, letter_codes }
+import ./trigrams { Count, Credit, Letter, Table, Trigram, count_both, letter_bits, letter_codes }
 
 // How many observations the shorter sequence's estimate is worth, at each level of the blend.
 const pair_weight = 8
@@ -87,6 +87,27 @@ simd fn Language.add(edit self, trigram: Trigram) {
     @totals = Totals.of(@counts, @letter_count)
   }
 
+  @is_stale = true
+}
+
+// A long text that's being learned. The language can't be used for anything else until it ends.
+pub type Lesson { context: Context, credit: Credit }
+
+pub fn Language.start_lesson(self) -> Lesson {
+  Lesson { context: 0, credit: Credit.new(@letter_count) }
+}
+
+// Does what `learn` does, but it leaves the totals for the end.
+pub inline fn Language.study(edit self, edit lesson: Lesson, letter: Letter) {
+  trigram = lesson.context | u32(letter)
+  if trigram == 0 { return }
+  lesson.context = if letter == no_letter { 0 } else { context_after(trigram) }
+  @counts.add_on_credit(edit lesson.credit, trigram)
+}
+
+pub fn Language.end_lesson(edit self, edit lesson: Lesson) {
+  @counts.settle(edit lesson.credit)
+  @totals = Totals.of(@counts, @letter_count)
   @is_stale = true
 }
 

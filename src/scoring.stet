@@ -8,6 +8,9 @@ import ./trigrams { Letter, SlotCount, Table }
 // Pressing Shift suggests that a capital was meant.
 const lost_capital_cost = 300
 
+// A lesson has to pay for its lists, and for going through the tables at its end. This is in bytes.
+const shortest_lesson = 2000
+
 // The costs of a word's two readings, in points. The cheaper one is likelier.
 pub data Scores { typed_in: Layout, as_typed: Int, converted: Int }
 
@@ -47,18 +50,30 @@ pub fn Model.new(take keys: KeyMap, slots: SlotCount) -> Model {
 
 // Counts the trigrams of each run of letters, in the language that those letters belong to.
 pub simd fn Model.learn(edit self, text: Str) {
-  var contexts: [Context; 2] = [0, 0]
-  for c in text.chars {
-    key = @keys.keystroke(c)
-    if key.kind is :ignored { continue }
-    @languages[0].learn(edit contexts[0], key.letters[0][0])
-    @languages[1].learn(edit contexts[1], key.letters[1][1])
+  slots = @languages[0].counts.slot_count() + @languages[1].counts.slot_count()
+  if text.size >= shortest_lesson + 4 * slots {
+    var lessons = [@languages[0].start_lesson(), @languages[1].start_lesson()]
+    each_letter(@keys, text, (side, letter) => @languages[side].study(edit lessons[side], letter))
+    for side in 0..2 { @languages[side].end_lesson(edit lessons[side]) }
+  } else {
+    var contexts: [Context; 2] = [0, 0]
+    each_letter(@keys, text, (side, letter) => @languages[side].learn(edit contexts[side], letter))
   }
 
-  for side in 0..2 {
-    @languages[side].learn(edit contexts[side], no_letter)
-    @languages[side].finish_learning()
+  for edit language in @languages { language.finish_learning() }
+}
+
+// Visits each character's code in each layout, and then the end of the last run.
+inline fn each_letter(keys: KeyMap, text: Str, visit: fn(Int, Letter)) {
+  for c in text.chars {
+    key = keys.keystroke(c)
+    if key.kind is :ignored { continue }
+    visit(0, key.letters[0][0])
+    visit(1, key.letters[1][1])
   }
+
+  visit(0, no_letter)
+  visit(1, no_letter)
 }
 
 pub fn Model.new_tally(self) -> Tally {

@@ -162,6 +162,58 @@ fn Table.halve(edit self) {
   }
 }
 
+// In a long text, a trigram is counted many times ahead, so that its repeats need no lookup. This
+// has how many of those each trigram hasn't used yet. The table is only right again after `settle`.
+pub type Credit { unused: List<u8> }
+
+// It's for trigrams whose first letter is at most `highest`.
+pub fn Credit.new(highest: Letter) -> Credit {
+  Credit { unused: List.filled((Int(highest) + 1) * letter_codes * letter_codes, 0) }
+}
+
+// Once it's settled, the table is just as `add` would have left it.
+pub inline fn Table.add_on_credit(edit self, edit credit: Credit, trigram: Trigram) {
+  require trigram != 0
+
+  edit unused = credit.unused[trigram]
+  if unused > 0 { unused -= 1 } else { @add_ahead(edit credit, trigram) }
+}
+
+simd fn Table.add_ahead(edit self, edit credit: Credit, trigram: Trigram) {
+  count = @count(trigram)
+  if 0 < count < max_count {
+    times = min(256, max_count - count)
+    credit.unused[trigram] = u8(times - 1)
+    (left, right) = @homes(trigram)
+    @buckets[left] = raised(@buckets[left], trigram, times)
+    @buckets[right] = raised(@buckets[right], trigram, times)
+  } else if @add_if_room(trigram) is none {
+    @settle(edit credit)
+    _ = @add(trigram)
+  }
+}
+
+inline fn raised(bucket: Bucket, trigram: Trigram, times: Count) -> Bucket {
+  var slots = bucket
+  for edit slot in slots {
+    slot +%= if trigram_in(slot) == trigram { times } else { 0 }
+  }
+
+  slots
+}
+
+// Takes back what was counted ahead and not used.
+pub fn Table.settle(edit self, edit credit: Credit) {
+  for edit bucket in @buckets {
+    for edit slot in bucket {
+      if edit credit.unused.get(trigram_in(slot)) is some(unused) {
+        slot -= unused
+        unused = 0
+      }
+    }
+  }
+}
+
 // Visits each trigram that has a count, in no particular order.
 pub fn Table.each(self, visit: fn(Trigram, Count)) {
   for bucket in @buckets {

@@ -69,6 +69,22 @@ test "a full count halves the table, and doesn't spill into its letters" {
   expect (counts.count(7), counts.count(8)) == (8192, 5)
 }
 
+// Trigram 1 fills its count, and with 40 kinds the table fills too.
+test "counting on credit leaves the same table as counting one at a time" {
+  var rng = random.new(each(0..3)), plain = Table.new(32), counts = Table.new(32)
+  var credit = Credit.new(0)
+  kinds = each(4, 40)
+  for _ in 0..20_000 {
+    trigram = if rng.chance(0.9) { 1 } else { u32(1 + rng.below(kinds)) }
+    _ = plain.add(trigram)
+    counts.add_on_credit(edit credit, trigram)
+  }
+
+  counts.settle(edit credit)
+  expect counts == plain
+  expect credit == Credit.new(0)
+}
+
 test "three quarters of the slots are used before the first halving" {
   var rng = random.new(each(0..5)), counts = Table.new(8192), used = 0
   loop {

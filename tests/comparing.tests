@@ -126,9 +126,7 @@ test "any calls, with any keyboards" (keyboards: Keyboards, seed: u32) {
 
 // Learning never reaches these: counts that are about to overflow, tables of two sizes, letters
 // that the layout doesn't have, and spellings that `protect` wouldn't make.
-test "any calls, after loading unusual bytes" (keyboards: Keyboards, seed: u32) {
-  var rng = random.new(seed)
-  words = List.filled_by(12, _ => any_word(keyboards, edit rng))
+fn Both.of_unusual_bytes(keyboards: Keyboards, words: [Text], edit rng: Rng) -> Both {
   var wide = Detector.new(Keyboards.unusual.keys(), slots: 32)
   wide.learn(List.filled_by(8, _ => any_word(:unusual, edit rng)).join(" "))
   var detector = Detector.new(keyboards.keys(), margin: 1, slots: 256)
@@ -144,7 +142,29 @@ test "any calls, after loading unusual bytes" (keyboards: Keyboards, seed: u32) 
     }
   }
 
-  var both = Both { real: Detector.from_bytes(saved.encode()), plain: Plain.new(saved) }
+  Both { real: Detector.from_bytes(saved.encode()), plain: Plain.new(saved) }
+}
+
+test "any calls, after loading unusual bytes" (keyboards: Keyboards, seed: u32) {
+  var rng = random.new(seed)
+  words = List.filled_by(12, _ => any_word(keyboards, edit rng))
+  var both = Both.of_unusual_bytes(keyboards, words, edit rng)
   for _ in 0..40 { both.act(words[rng.below(words.size)], edit rng) }
+  both.reload()
+}
+
+// A long text is learned by other code than a short one.
+test "learning a long text, after loading unusual bytes" {
+  keyboards = Keyboards.all[each(0..3)]
+  var rng = random.new(u32(each(0..4))), text = ""
+  words = List.filled_by(20, _ => any_word(keyboards, edit rng))
+  var both = Both.of_unusual_bytes(keyboards, words[..12], edit rng)
+  while text.size < 4000 {
+    text.add(words[rng.below(words.size)] + " ".repeat(rng.below(2)))
+  }
+
+  both.type_in(words[0])
+  both.learn(text)
+  both.type_in(words.join(" "))
   both.reload()
 }
