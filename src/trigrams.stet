@@ -10,6 +10,8 @@ const trigram_codes = 1 << (3 * letter_bits)
 const count_bits = 14
 pub const max_count = (1 << count_bits) - 1
 const bucket_size = 8
+const left_multiplier: u32 = 0x9e37_79b1
+const right_multiplier: u32 = 0x85eb_ca6b
 
 pub type Letter = u8 where it < letter_codes
 pub type Trigram = u32 where it < trigram_codes
@@ -64,8 +66,8 @@ pub fn Table.slot_count(self) -> Int { @buckets.size * bucket_size }
 // A trigram's two buckets, one in each half of the table.
 inline fn Table.homes(self, trigram: Trigram) -> (Size, Size) {
   half = @buckets.size >> 1
-  left = Int(trigram *% 0x9e37_79b1)
-  right = Int(trigram *% 0x85eb_ca6b)
+  left = Int(trigram *% left_multiplier)
+  right = Int(trigram *% right_multiplier)
   ((left * half) >> 32, half + ((right * half) >> 32))
 }
 
@@ -224,33 +226,65 @@ pub fn Table.each(self, visit: fn(Trigram, Count)) {
 }
 
 // The highest code that any trigram has.
-pub fn Table.highest_letter(self) -> Letter {
-  var highest: Letter = 0
-  @each((trigram, _) => {
-    (a, b, c) = letters_of(trigram)
-    highest = max(max(highest, a), max(b, c))
-  })
+pub inline fn Table.highest_letter(self) -> Letter {
+  mask: u32 = letter_codes - 1
+  var lanes = [u32(0); bucket_size]
+  for bucket in @buckets {
+    for lane in 0..bucket_size {
+      trigram = trigram_in(bucket[lane])
+      highest = max(trigram >> (2 * letter_bits), (trigram >> letter_bits) & mask)
+      lanes[lane] = max(lanes[lane], max(highest, trigram & mask))
+    }
+  }
 
-  highest
+  var highest: u32 = 0
+  for lane in lanes { highest = max(highest, lane) }
+  u8(highest)
 }
 
 pub fn Table.slots(self) -> List<u32> {
   var slots = List<u32>()
+  slots.reserve(@slot_count())
   for bucket in @buckets { slots.extend(bucket) }
   slots
 }
 
 // Rebuilds a table from its `slots`. Returns none unless a lookup would find each of them alone.
-pub fn Table.from_slots(slots: [u32]) -> Table? {
+pub simd fn Table.from_slots(slots: [u32]) -> Table? {
   var counts = Table.new(try SlotCount.of(slots.size))
-  for at, slot in slots {
-    if slot == 0 { continue }
-    home = at / bucket_size
-    (left, right) = counts.homes(trigram_in(slot))
-    if home != left and home != right { return none }
-    if count_in(slot) == 0 or counts.count(trigram_in(slot)) > 0 { return none }
-    counts.buckets[home][at % bucket_size] = slot
+  for at, edit bucket in counts.buckets {
+    bucket.copy_from(slots[at * bucket_size..(at + 1) * bucket_size])
   }
 
-  counts
+  if counts.is_each_at_home() and not has_repeats(slots) { counts } else { none }
+}
+
+// Whether each slot is empty, or has a count and is in one of its trigram's buckets.
+inline fn Table.is_each_at_home(self) -> Bool {
+  half = @buckets.size >> 1
+  shift = u32(half).leading_zeros()  // Since it's a power of two, shifting does what `homes` does.
+  var faults = [u32(0); bucket_size]
+  for at, bucket in @buckets {
+    multiplier = if at < half { left_multiplier } else { right_multiplier }
+    home = u32(if at < half { at } else { at - half })
+    for lane in 0..bucket_size {
+      slot = bucket[lane]
+      is_right = (((trigram_in(slot) *% multiplier) >> 1) >> shift == home) & (count_in(slot) != 0)
+      faults[lane] |= if is_right { 0 } else { slot }
+    }
+  }
+
+  faults == [u32(0); bucket_size]
+}
+
+inline fn has_repeats(slots: [u32]) -> Bool {
+  var seen = [u64(0); trigram_codes / 64], repeats: u64 = 0
+  for slot in slots {
+    trigram = trigram_in(slot)
+    bit = u64(slot != 0) << (trigram & 63)
+    repeats |= seen[trigram >> 6] & bit
+    seen[trigram >> 6] |= bit
+  }
+
+  repeats != 0
 }

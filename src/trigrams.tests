@@ -113,3 +113,33 @@ test "slots that no table could have are refused" {
 
   expect Table.from_slots(slots) is none
 }
+
+// Puts the slots in one at a time, and looks each up first.
+fn is_table_plainly(slots: [u32]) -> Bool {
+  var counts = Table.new(slots.size)
+  for at, slot in slots {
+    if slot == 0 { continue }
+    home = at / bucket_size
+    (left, right) = counts.homes(trigram_in(slot))
+    if home != left and home != right { return false }
+    if count_in(slot) == 0 or counts.count(trigram_in(slot)) > 0 { return false }
+    counts.buckets[home][at % bucket_size] = slot
+  }
+
+  true
+}
+
+test "changed slots are refused just when a lookup wouldn't find each alone" (seed: u32) {
+  var rng = random.new(seed), counts = Table.new(16 << rng.below(5))
+  for _ in 0..rng.below(counts.slot_count()) { _ = counts.add(u32(rng.below(trigram_codes))) }
+  var slots = counts.slots()
+  (at, other) = (rng.below(slots.size), rng.below(slots.size))
+  match rng.below(4) {
+    0 => slots.swap(at, other)
+    1 => slots[at] = slots[other]
+    2 => slots[at] ^= u32(1) << rng.below(32)
+    else => slots[at] = pack(u32(rng.below(3)), u32(rng.below(2)))
+  }
+
+  expect Table.from_slots(slots)?.slots() == (if is_table_plainly(slots) { slots } else { none })
+}
