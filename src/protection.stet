@@ -33,6 +33,7 @@ pub fn ProtectedWords.covers(self, word: Str) -> Bool {
 }
 
 fn ProtectedWords.covers_part(self, spelling: Str) -> Bool {
+  if spelling.chars.all(is_letter_or_digit) { return false }  // Its only part is the whole.
   runs = runs_in(spelling)
   for at, first in runs {
     for last in runs[at..] {
