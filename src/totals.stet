@@ -39,7 +39,8 @@ pub simd fn Totals.of(counts: Table, letter_count: Letter) -> Totals {
 
   for b in 0..Int(width) {
     for c in 0..Int(width) {
-      totals.add_endings(u8(b), u8(c), totals.pairs[b * width + c].ending)
+      ending = totals.pairs[b * width + c].ending
+      if ending > 0 { totals.add_endings(u8(b), u8(c), ending) }
     }
   }
 

@@ -256,7 +256,7 @@ pub simd fn Table.from_slots(slots: [u32]) -> Table? {
     bucket.copy_from(slots[at * bucket_size..(at + 1) * bucket_size])
   }
 
-  if counts.is_each_at_home() and not has_repeats(slots) { counts } else { none }
+  if counts.is_each_at_home() and not counts.has_repeats() { counts } else { none }
 }
 
 // Whether each slot is empty, or has a count and is in one of its trigram's buckets.
@@ -277,13 +277,16 @@ inline fn Table.is_each_at_home(self) -> Bool {
   faults == [u32(0); bucket_size]
 }
 
-inline fn has_repeats(slots: [u32]) -> Bool {
+inline fn Table.has_repeats(self) -> Bool {
   var seen = [u64(0); trigram_codes / 64], repeats: u64 = 0
-  for slot in slots {
-    trigram = trigram_in(slot)
-    bit = u64(slot != 0) << (trigram & 63)
-    repeats |= seen[trigram >> 6] & bit
-    seen[trigram >> 6] |= bit
+  for bucket in @buckets {
+    if bucket == [u32(0); bucket_size] { continue }
+    for slot in bucket {
+      trigram = trigram_in(slot)
+      bit = u64(slot != 0) << (trigram & 63)
+      repeats |= seen[trigram >> 6] & bit
+      seen[trigram >> 6] |= bit
+    }
   }
 
   repeats != 0
