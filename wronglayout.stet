@@ -72,7 +72,7 @@ pub fn Detector.is_protected(self, word: Str) -> Bool { @protected.covers(word) 
 
 // Returns a suggestion for each word of `text` that should be converted, in order.
 pub simd fn Detector.check(self, text: Str) -> List<Suggestion> {
-  tested claim every suggestion in result { @may_suggest(suggestion) }
+  claim every suggestion in result { @may_suggest(suggestion) }
 
   var suggestions = List<Suggestion>(), tally = @model.new_tally(), rest = text
   while not rest.is_empty() {
@@ -89,7 +89,7 @@ pub simd fn Detector.check(self, text: Str) -> List<Suggestion> {
 
 // Takes a character that was typed at the cursor. Whitespace ends a word, as `end_word` does.
 pub inline fn Detector.press(edit self, c: Char) -> Suggestion? {
-  tested claim if result is some(suggestion) { (old self).may_suggest(suggestion) }
+  claim if result is some(suggestion) { (old self).may_suggest(suggestion) }
 
   if @current.add(@model, c) { return none }
 
@@ -102,7 +102,7 @@ pub inline fn Detector.press(edit self, c: Char) -> Suggestion? {
 // If not, it's learned. That goes for close calls too, or their counts would fall behind the rest
 // until they were flagged.
 pub simd fn Detector.end_word(edit self) -> Suggestion? {
-  tested claim if result is some(suggestion) { (old self).may_suggest(suggestion) }
+  claim if result is some(suggestion) { (old self).may_suggest(suggestion) }
 
   var suggestion: Suggestion? = none
   if @scores() is some(scores) {
@@ -154,7 +154,7 @@ inline fn Detector.wins(self, scores: Scores) -> Bool { scores.lead() >= @margin
 fn Detector.suggest(self, take word: Text, scores: Scores, start: Size) -> Suggestion? {
   require @wins(scores)
 
-  tested claim if result is some(suggestion) { @may_suggest(suggestion) }
+  claim if result is some(suggestion) { @may_suggest(suggestion) }
 
   if @is_protected(word) { return none }
   replacement = @model.keys.retype(word, scores.typed_in)

@@ -105,6 +105,8 @@ pub inline fn count_both(a: Table, in_a: Trigram, b: Table, in_b: Trigram) -> (C
 
 // Counts a trigram once more, unless it's new or its count is full.
 pub inline fn Table.increment(edit self, trigram: Trigram) -> Bool {
+  claim @slot_count() == (old self).slot_count()
+
   (left, right) = @homes(trigram)
 
   // Subtracting this wraps the counts that have room round to the lowest signed numbers.
@@ -177,6 +179,8 @@ pub fn Credit.new(highest: Letter) -> Credit {
 pub inline fn Table.add_on_credit(edit self, edit credit: Credit, trigram: Trigram) {
   require trigram != 0
 
+  claim @slot_count() == (old self).slot_count()
+
   edit unused = credit.unused[trigram]
   if unused > 0 { unused -= 1 } else { @add_ahead(edit credit, trigram) }
 }
@@ -206,6 +210,8 @@ inline fn raised(bucket: Bucket, trigram: Trigram, times: Count) -> Bucket {
 
 // Takes back what was counted ahead and not used.
 pub fn Table.settle(edit self, edit credit: Credit) {
+  claim @slot_count() == (old self).slot_count()
+
   for edit bucket in @buckets {
     for edit slot in bucket {
       if edit credit.unused.get(trigram_in(slot)) is some(unused) {
