@@ -63,8 +63,9 @@ type Tables {
   retyped: List<[Char; 2]> = [],
 }
 
-// Copies of a key map share its tables. The built-in ones are made when the program is built.
-pub type KeyMap { custom: Frozen<Tables>? }
+// The built-in tables are made when the program is built, and every detector shares them. Others
+// aren't shared in a Frozen, since then a caller couldn't make a KeyMap a constant.
+pub type KeyMap { custom: Box<Tables>? }
 
 const built_in = Tables.new(
   "qwertyuiopasdfghjkl;'zxcvbnm,./`[]\{}()<>",
@@ -84,7 +85,7 @@ pub fn KeyMap.new(first: Str, second: Str) -> KeyMap fails KeyMapError {
     return KeyMap.english_hebrew()
   }
 
-  KeyMap { custom: Frozen.of(Tables.new(first, second)) }
+  KeyMap { custom: Box.of(Tables.new(first, second)) }
 }
 
 // US QWERTY as the first layout, and the standard Hebrew one as the second.

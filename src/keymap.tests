@@ -25,6 +25,10 @@ test "every key but a capital comes back from the other layout" {
   if c is not 'A'..='Z' { expect to_english(to_hebrew("{Char(c)}")) == "{Char(c)}" }
 }
 
+const two_keys = KeyMap.new("lf", "да") catch e { panic("{e}") }
+
+test "any key map can be a constant" { expect two_keys.retype("lf", :first) == "да" }
+
 test "capitals are kept where both layouts have them" {
   russian = KeyMap.new("lf;:", "дажЖ")
   expect russian.retype("Lf;:", :first) == "ДажЖ"
