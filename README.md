@@ -61,9 +61,24 @@ both layouts, such as `do` (גם) or `bang` (נשמע), is usually left as typed
 
 Each layout has a hash table whose 32-bit slots hold three 6-bit letters and a 14-bit count. A
 lookup probes two buckets of eight slots. When both are full, or a count is, every count is halved
-and those that reach zero give up their slots. By default a layout takes 32 KB, and 20 KB more for
-running totals. On ten million characters, bench/main.stet measured about 20 ns a character to
-learn, 40 ns to check, and 50 ns to type with learning.
+and those that reach zero give up their slots.
+
+## Speed and size
+
+With English and Hebrew and the default settings, a detector takes 80 KB: 32 KB for each table, and
+the rest mostly for running totals. 200 protected words add 13 KB. Learning a long text borrows
+another 220 KB until it's done. All detectors share the built-in key map, but any other is copied.
+
+bench/team.stet times a team of 50, who each learn 1 MB of prose and then send 20,000 messages.
+That's 78 million keys, and 1,000 saves and loads. On one core of a shared server, its best runs
+took 2.3 s when each person sent 1,000 messages at a turn. They took 3.2 s when the turn passed
+after every message, which depends more on the processor's cache and varies by a factor of two.
+
+    stet build bench/team.stet -o tmp/team
+    tmp/team 1000
+
+On ten million characters, bench/main.stet measured about 2 ns a character to learn prose, 27 ns to
+learn random letters, 17 ns to check, and 20 ns to type with learning.
 
 ## What's proved
 
@@ -81,6 +96,9 @@ learn, 40 ns to check, and 50 ns to type with learning.
   the character, and the suggesting and learning at the end of a word. Its speed is only measured.
 
 The proofs cover calls that return. Everything else is only tested, including that mistyped words do
-get suggested, that a table finds its counts and halves only when it has to, that typing agrees with
-`check`, and saving. The ranges of `margin` and `slots`, and the order of the suggestions given to
-`apply`, are checked at run time.
+get suggested, that a table finds its counts and halves only when it has to, that a long text is
+counted just as a short one is, that typing agrees with `check`, and saving. The ranges of `margin`
+and `slots`, and the order of the suggestions given to `apply`, are checked at run time.
+
+tests/comparing.tests gives the same calls to the detector and to a plain version of it, and expects
+the same scores, suggestions and saved bytes from both.
