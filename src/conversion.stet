@@ -27,7 +27,18 @@ pub fn Conversion.apply(edit text: Text, suggestions: [Suggestion]) -> Conversio
     fails TextChanged {
   require every i in 1..suggestions.size { suggestions[i - 1].end() <= suggestions[i].start }
 
+  claim succeeds == every suggestion in suggestions { suggestion.is_in(old text) }
   claim if fails { text == old text }
+
+  // Only the suggested words change, so the text between them stays too.
+  claim if succeeds { text.bytes == converted(old text, suggestions) }
+
+  // The Conversion records just the stretch from the first word to the last.
+  claim if succeeds and suggestions.size > 0 {
+    result.start == suggestions[0].start
+      and result.start + result.original.size == suggestions[suggestions.size - 1].end()
+  }
+
   claim if succeeds {
     has_at(old text, result.start, result.original)
       and text.bytes == spliced(old text, result.start, result.original, result.replacement)
@@ -35,13 +46,25 @@ pub fn Conversion.apply(edit text: Text, suggestions: [Suggestion]) -> Conversio
 
   start = suggestions.first()?.start else 0
   var replacement = "", end = start
-  for suggestion in suggestions {
+  for at, suggestion in suggestions {
+    invariant every done in suggestions[..at] { done.is_in(text) }
+    invariant end == if at == 0 { start } else { suggestions[at - 1].end() }
+    invariant if at == 0 {
+      replacement == ""
+    } else {
+      start <= end <= text.size
+        and text.bytes[..start] + replacement.bytes
+          == converted(text.bytes[..end], suggestions[..at])
+    }
+
     if not suggestion.is_in(text) { fail TextChanged { start: suggestion.start } }
+    proof converting_keeps_the_end(text.bytes[..suggestion.start], suggestions[..at], end)
     replacement.add(text[end..suggestion.start])
     replacement.add(suggestion.replacement)
     end = suggestion.end()
   }
 
+  proof converting_keeps_the_end(text, suggestions, end)
   conversion = Conversion { start, original: text[start..end], replacement }
   text.replace_range(start, end, conversion.replacement)
   conversion
@@ -80,4 +103,18 @@ spec fn has_at(text: Str, start: Size, part: Str) -> Bool {
 
 spec fn spliced(text: Str, start: Size, removed: Str, inserted: Str) -> [u8] {
   text.bytes[..start] + inserted.bytes + text.bytes[start + removed.size..]
+}
+
+// `text` with each suggestion's replacement in place of its word.
+spec fn converted(text: [u8], suggestions: [Suggestion]) -> [u8] {
+  last = suggestions.last() else return text
+  if last.end() > text.size { return text }
+  earlier = suggestions[..suggestions.size - 1]
+  converted(text[..last.start], earlier) + last.replacement.bytes + text[last.end()..]
+}
+
+proof fn converting_keeps_the_end(text: [u8], suggestions: [Suggestion], end: Int) {
+  require (suggestions.last()?.end() else 0) <= end <= text.size
+
+  claim converted(text, suggestions) == converted(text[..end], suggestions) + text[end..]
 }
