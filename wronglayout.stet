@@ -8,7 +8,7 @@ pub module
 import unicode
 import ./src/conversion
 import ./src/keymap
-import ./src/protection { ProtectedWords }
+import ./src/protection { ProtectedWords, covers, plain_spelling }
 import ./src/saving { Saved }
 import ./src/scoring { Model }
 import ./src/trigrams
@@ -36,10 +36,13 @@ pub type Detector {
   protected: ProtectedWords,
   current: CurrentWord,
 }
+  // Only the user changes what's protected, so that outlasts learning and typing.
+  claim every method except [protect, unprotect] { identical(@protected, old @protected) }
 
 // Makes a detector that knows nothing yet. Each layout gets a table with `slots` slots of 4 bytes.
 pub fn Detector.new(take keys: KeyMap, margin: Margin = 400, slots: SlotCount = 8192) -> Detector {
   claim result.margin == margin
+  claim every word: Text { not result.is_protected(word) }
 
   model = Model.new(keys, slots)
   Detector { margin, current: CurrentWord.new(model), model, protected: ProtectedWords.new() }
@@ -55,17 +58,46 @@ pub fn Detector.learn(edit self, text: Str) {
 // Stops each word of `text` from being flagged, whatever its case and the punctuation around it.
 pub fn Detector.protect(edit self, text: Str) {
   claim every word in unicode.words(text) { @is_protected(word) }
+  claim every word: Text {
+    @is_protected(word)
+      == ((old self).is_protected(word) or any given in unicode.words(text) { covers(given, word) })
+  }
 
   words = unicode.words(text)
   for at, word in words {
-    invariant every done in words[..at] { @protected.has(done) }
+    invariant every other: Text {
+      @is_protected(other)
+        == ((old self).is_protected(other) or any given in words[..at] { covers(given, other) })
+    }
 
     @protected.add(word)
   }
 }
 
 pub fn Detector.unprotect(edit self, text: Str) {
-  for word in unicode.words(text) { @protected.remove(word) }
+  // It forgets just the words that it's given, so another can only lose its protection by having
+  // one of those in it.
+  claim every spelling: Text {
+    @protected.spellings.has(spelling)
+      == ((old @protected.spellings).has(spelling)
+        and every given in unicode.words(text) { plain_spelling(given) != spelling })
+  }
+
+  claim every word: Text {
+    @is_protected(word) == (old self).is_protected(word)
+      or any given in unicode.words(text) { covers(given, word) }
+  }
+
+  words = unicode.words(text)
+  for at, word in words {
+    invariant every spelling: Text {
+      @protected.spellings.has(spelling)
+        == ((old @protected.spellings).has(spelling)
+          and every given in words[..at] { plain_spelling(given) != spelling })
+    }
+
+    @protected.remove(word)
+  }
 }
 
 pub fn Detector.is_protected(self, word: Str) -> Bool { @protected.covers(word) }

@@ -22,6 +22,8 @@ pub data Saved { margin: Int, layouts: [SavedLayout; 2], protected: List<Text> }
 Saved is Bytes
 
 pub fn Saved.encode(self) -> List<u8> {
+  claim Saved.decode(result) == self
+
   var encoded = bytes.encode(self)
   encoded.put_le32(crc.crc32(0, encoded))
   encoded
