@@ -56,19 +56,51 @@ pub type Language {
   letter_count: Letter,
   totals: Totals,
   terms: [Terms; letter_codes] = [Terms {}; letter_codes],
+  credit: ProofOnly<Credit?> = proof_only(none),  // That of the lesson it's in, if any
+}
+  claim @is_stale or @part_per_ending == pair_weight * (@totals.trigrams + @letter_count + 1)
+  claim @is_stale or every letter in 0..=Int(@letter_count) {
+    are_terms_of(@terms[letter], letter, @totals, @letter_count)
+  }
+
+spec fn are_terms_of(terms: Terms, letter: Int, totals: Totals, letter_count: Letter) -> Bool {
+  require 0 <= letter < letter_codes
+
+  sums = totals.letters[letter]
+  letter_whole = totals.trigrams + letter_count + 1
+  closing_letter_part = totals.letters[no_letter].last + 1
+  terms.part == pair_weight * letter_weight * (sums.last + 1)
+    and terms.pair_whole == letter_whole * (sums.middle + letter_weight)
+    and terms.closing_part
+      == pair_weight * (letter_whole * sums.closing + letter_weight * closing_letter_part)
+    and terms.row == letter * totals.width
 }
 
+pub spec fn Language.is_in_lesson(self) -> Bool { @credit is not none }
+pub spec fn Language.is_in(self, lesson: Lesson) -> Bool { @credit == lesson.credit }
+
+// Whether it can score a word.
+pub spec fn Language.is_ready(self) -> Bool { not @is_stale and not @is_in_lesson() }
+
 pub fn Language.new(letter_count: Letter, take counts: Table) -> Language {
+  claim result.is_ready() and result.counts == counts
+
   totals = Totals.of(counts, letter_count)
   var language = Language { counts, letter_count, totals }
   language.finish_learning()
   language
 }
 
-pub fn Language.trigram_count(self) -> Int { @totals.trigrams }
+pub fn Language.trigram_count(self) -> Int {
+  proved require not @is_in_lesson()
+
+  @totals.trigrams
+}
 
 // Counts a letter that followed `context`. With `no_letter`, it counts the end of the run, if any.
 pub inline fn Language.learn(edit self, edit context: Context, letter: Letter) {
+  proved require not @is_in_lesson()
+
   trigram = context | u32(letter)
   if letter != no_letter {
     context = context_after(trigram)
@@ -81,6 +113,8 @@ pub inline fn Language.learn(edit self, edit context: Context, letter: Letter) {
 
 // Counts a trigram that's new, or whose count is full.
 simd fn Language.add(edit self, trigram: Trigram) {
+  proved require not @is_in_lesson()
+
   if @counts.add(trigram) is :first_time {
     @totals.add_new(trigram)
   } else {
@@ -93,26 +127,45 @@ simd fn Language.add(edit self, trigram: Trigram) {
 // A long text that's being learned. The language can't be used for anything else until it ends.
 pub type Lesson { context: Context, credit: Credit }
 
-pub fn Language.start_lesson(self) -> Lesson {
-  Lesson { context: 0, credit: Credit.new(@letter_count) }
+pub fn Language.start_lesson(edit self) -> Lesson {
+  proved require not @is_in_lesson()
+
+  claim @is_in(result)
+
+  credit = Credit.new(@letter_count)
+  @credit = proof_only(credit)
+  Lesson { context: 0, credit }
 }
 
 // Does what `learn` does, but it leaves the totals for the end.
 pub inline fn Language.study(edit self, edit lesson: Lesson, letter: Letter) {
+  proved require @is_in(lesson)
+
+  claim @is_in(lesson)
+
   trigram = lesson.context | u32(letter)
   if trigram == 0 { return }
   lesson.context = if letter == no_letter { 0 } else { context_after(trigram) }
   @counts.add_on_credit(edit lesson.credit, trigram)
+  @credit = proof_only(lesson.credit)
 }
 
 pub fn Language.end_lesson(edit self, edit lesson: Lesson) {
+  proved require @is_in(lesson)
+
+  claim not @is_in_lesson()
+
   @counts.settle(edit lesson.credit)
+  @credit = proof_only(none)
   @totals = Totals.of(@counts, @letter_count)
   @is_stale = true
 }
 
-// This has to be called between learning and scoring.
 pub inline fn Language.finish_learning(edit self) {
+  proved require not @is_in_lesson()
+
+  claim @is_ready()
+
   if @is_stale { @update_terms() }
 }
 
@@ -146,6 +199,8 @@ pub type Reading {
 
 // A word that has no characters yet.
 pub inline fn Language.start(self) -> Reading {
+  proved require @is_ready()
+
   pair_whole = @terms[no_letter].pair_whole
   whole = u64(pair_whole) * (@totals.pairs[0].starting + pair_weight)
   Reading { cost: 0, pending: log_points(whole), context: 0, pair_whole, row: 0 }
@@ -158,6 +213,8 @@ pub inline fn Reading.add_cost(edit self, points: Int) {
 
 // Adds a letter to a reading, or with `no_letter`, any other character.
 pub inline fn Language.read(self, edit reading: Reading, letter: Letter) {
+  proved require @is_ready()
+
   if letter != no_letter {
     @read_counted(edit reading, letter, @counts.count(reading.context | u32(letter)))
     return
@@ -176,6 +233,8 @@ pub simd fn read_both(
   first: Letter,
   second: Letter,
 ) {
+  proved require languages[0].is_ready() and languages[1].is_ready()
+
   trigrams = (readings[0].context | u32(first), readings[1].context | u32(second))
   counts = count_both(languages[0].counts, trigrams.0, languages[1].counts, trigrams.1)
   languages[0].read_counted(edit readings[0], first, counts.0)
@@ -183,6 +242,8 @@ pub simd fn read_both(
 }
 
 inline fn Language.read_counted(self, edit reading: Reading, letter: Letter, count: Count) {
+  proved require @is_ready()
+
   pair = @totals.pairs[Int(reading.row) + letter]
   terms = @terms[letter]
   part = u64(reading.pair_whole) * count + u64(@part_per_ending) * pair.ending + terms.part

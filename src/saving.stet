@@ -3,7 +3,6 @@
 import bytes { Bytes }
 import crc
 import ./keymap { KeyMap, Layout }
-import ./language { Language }
 import ./scoring { Model }
 import ./trigrams { Table }
 
@@ -48,7 +47,7 @@ fn saved_layout(model: Model, layout: Layout) -> SavedLayout {
 
 pub fn Saved.model(self) -> Model? {
   keys = KeyMap.new(@layouts[0].keys, @layouts[1].keys) catch _ { return none }
-  first = Language.new(keys.letter_count(:first), try Table.from_slots(@layouts[0].slots))
-  second = Language.new(keys.letter_count(:second), try Table.from_slots(@layouts[1].slots))
-  Model { keys, languages: [first, second] }
+  first = try Table.from_slots(@layouts[0].slots)
+  second = try Table.from_slots(@layouts[1].slots)
+  Model.of(keys, first, second)
 }

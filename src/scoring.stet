@@ -40,11 +40,17 @@ pub type Tally {
 }
 
 // A key map, and the language of each of its layouts.
-pub data Model { keys: KeyMap, languages: [Language; 2] }
+pub type Model { pub readonly keys: KeyMap, pub readonly languages: [Language; 2] }
+  // Code that has a language learn, by any route, has to finish that before the model is used.
+  claim @languages[0].is_ready() and @languages[1].is_ready()
 
 pub fn Model.new(take keys: KeyMap, slots: SlotCount) -> Model {
-  first = Language.new(keys.letter_count(:first), Table.new(slots))
-  second = Language.new(keys.letter_count(:second), Table.new(slots))
+  Model.of(keys, Table.new(slots), Table.new(slots))
+}
+
+pub fn Model.of(take keys: KeyMap, take first_counts: Table, take second_counts: Table) -> Model {
+  first = Language.new(keys.letter_count(:first), first_counts)
+  second = Language.new(keys.letter_count(:second), second_counts)
   Model { keys, languages: [first, second] }
 }
 
@@ -53,7 +59,12 @@ pub simd fn Model.learn(edit self, text: Str) {
   slots = @languages[0].counts.slot_count() + @languages[1].counts.slot_count()
   if text.size >= shortest_lesson + 4 * slots {
     var lessons = [@languages[0].start_lesson(), @languages[1].start_lesson()]
-    each_letter(@keys, text, (side, letter) => @languages[side].study(edit lessons[side], letter))
+    each_letter(@keys, text, (side, letter) => {
+      invariant @languages[0].is_in(lessons[0]) and @languages[1].is_in(lessons[1])
+
+      @languages[side].study(edit lessons[side], letter)
+    })
+
     for side in 0..2 { @languages[side].end_lesson(edit lessons[side]) }
   } else {
     var contexts: [Context; 2] = [0, 0]
@@ -61,6 +72,18 @@ pub simd fn Model.learn(edit self, text: Str) {
   }
 
   for edit language in @languages { language.finish_learning() }
+}
+
+// A character, with its code in its own layout, so that learning it needn't look that up again.
+pub data Typed { c: Char, letter: Letter }
+
+// Does what `learn` does, for a word that's all in one layout and has nothing to pass over.
+pub inline fn Model.learn_simple_word(edit self, layout: Layout, word: [Typed]) {
+  edit language = @languages[Int(layout)]
+  var context: Context = 0
+  for typed in word { language.learn(edit context, typed.letter) }
+  language.learn(edit context, no_letter)
+  language.finish_learning()
 }
 
 // Visits each character's code in each layout, and then the end of the last run.

@@ -1,13 +1,7 @@
 // The word that's being typed.
 
 import unicode
-import ./keymap { no_letter }
-import ./language { Context }
-import ./scoring { Model, Tally }
-import ./trigrams { Letter }
-
-// A character, with its code in its own layout, so that learning it needn't look that up again.
-type Typed { c: Char, letter: Letter }
+import ./scoring { Model, Tally, Typed }
 
 // The part of a word that's before the cursor. `cursor` is an offset in the text, in bytes.
 pub type CurrentWord { pub cursor: Int = 0, typed: List<Typed> = [], pub readonly tally: Tally }
@@ -56,11 +50,7 @@ pub fn CurrentWord.rescore(edit self, model: Model) {
 // Has the model learn the word, as its `learn` would.
 pub inline fn CurrentWord.teach(self, edit model: Model) {
   if @tally.is_simple and @tally.scores() is some(scores) {
-    edit language = model.languages[Int(scores.typed_in)]
-    var context: Context = 0
-    for typed in @typed { language.learn(edit context, typed.letter) }
-    language.learn(edit context, no_letter)
-    language.finish_learning()
+    model.learn_simple_word(scores.typed_in, @typed)
   } else {
     model.learn(@text())
   }
