@@ -58,6 +58,7 @@ pub type Language {
   terms: [Terms; letter_codes] = [Terms {}; letter_codes],
   credit: ProofOnly<Credit?> = proof_only(none),  // That of the lesson it's in, if any
 }
+  claim if @credit is some(credit) { @counts.backs(credit) }
   claim @is_stale or @part_per_ending == pair_weight * (@totals.trigrams + @letter_count + 1)
   claim @is_stale or every letter in 0..=Int(@letter_count) {
     are_terms_of(@terms[letter], letter, @totals, @letter_count)
