@@ -62,6 +62,14 @@ type Tables {
   keystrokes: List<Keystroke> = [],
   retyped: List<[Char; 2]> = [],
 }
+  claim every c: Char {
+    if @keystrokes.get(Int(c)) is some(key) { key == describe(@sides, c) }
+  }
+  claim every c: Char {
+    if @retyped.get(Int(c)) is some(both) {
+      both[0] == @sides[0].retype(c) and both[1] == @sides[1].retype(c)
+    }
+  }
 
 // The built-in tables are made when the program is built, and every detector shares them. Others
 // aren't shared in a Frozen, since then a caller couldn't make a KeyMap a constant.
@@ -139,16 +147,25 @@ fn Side.retype(self, c: Char) -> Char {
 
 // Returns what the keys that typed `text` in one layout would have typed in the other.
 pub fn KeyMap.retype(self, text: Str, typed_in: Layout) -> Text {
+  claim result.char_list() == @counterparts(text.char_list(), typed_in)
+
   var retyped = ""
   retyped.reserve(2 * text.size)
   tables = @tables()
   side = Int(typed_in)
   for c in text.chars {
+    invariant retyped.char_list() + @counterparts(_rest.char_list(), typed_in)
+      == @counterparts(text.char_list(), typed_in)
+
     known = tables.retyped.get(Int(c))
     retyped.push_char(if known is some(both) { both[side] } else { tables.sides[side].retype(c) })
   }
 
   retyped
+}
+
+pub spec fn KeyMap.counterparts(self, chars: [Char], typed_in: Layout) -> [Char] {
+  chars.map(c => @tables().sides[Int(typed_in)].retype(c))
 }
 
 // A layout's characters, as they were given to `new`.
@@ -159,6 +176,11 @@ internal fn KeyMap.letter_count(self, layout: Layout) -> Letter {
 }
 
 internal inline fn KeyMap.keystroke(self, c: Char) -> Keystroke {
+  claim result == describe(@tables().sides, c)
+  claim (result.kind is :space) == c.is_space() and result.size == c.utf8_size()
+  claim never panics
+  claim terminates
+
   @tables().keystrokes.get(Int(c)) else describe(@tables().sides, c)
 }
 
@@ -184,13 +206,13 @@ fn describe(sides: [Side; 2], c: Char) -> Keystroke {
 }
 
 fn kind_of(sides: [Side; 2], c: Char) -> Kind {
+  if c.is_space() { return :space }
   for layout in Layout.all {
     if sides[Int(layout)].code(c) != no_letter {
       return if unicode.is_upper(c) { :capital(layout) } else { :letter(layout) }
     }
   }
 
-  if c.is_space() { return :space }
   if is_decoration(c) { return :ignored }
   if unicode.is_letter(c) { :foreign } else { :symbol }
 }
