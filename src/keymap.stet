@@ -52,6 +52,12 @@ pub data Keystroke {
   size: u8,             // In UTF-8
 }
 
+pub spec fn Keystroke.is_consistent(self) -> Bool {
+  if @letter_in_both is some(layout) {
+    @kind == :letter(layout) and not @letters[Int(layout)].has(no_letter)
+  }
+}
+
 // One layout's half of a key map.
 type Side { counterparts: Map<Char, Char>, letters: Map<Char, Letter> }
 
@@ -176,7 +182,7 @@ internal fn KeyMap.letter_count(self, layout: Layout) -> Letter {
 }
 
 internal inline fn KeyMap.keystroke(self, c: Char) -> Keystroke {
-  claim result == describe(@tables().sides, c)
+  claim result == describe(@tables().sides, c) and result.is_consistent()
   claim (result.kind is :space) == c.is_space() and result.size == c.utf8_size()
   claim never panics
   claim terminates

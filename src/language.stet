@@ -58,6 +58,7 @@ pub type Language {
   terms: [Terms; letter_codes] = [Terms {}; letter_codes],
   credit: ProofOnly<Credit?> = proof_only(none),  // That of the lesson it's in, if any
 }
+  claim @totals.pairs.size > 0
   claim if @credit is some(credit) { @counts.backs(credit) }
   claim @is_stale or @part_per_ending == pair_weight * (@totals.trigrams + @letter_count + 1)
   claim @is_stale or every letter in 0..=Int(@letter_count) {
@@ -227,6 +228,15 @@ pub inline fn Language.read(self, edit reading: Reading, letter: Letter) {
   reading.pending += letter_after_symbol_cost
 }
 
+// `read`, in a form that claims can call. To them it's none if the costs would overflow.
+pub fn Language.after(self, take reading: Reading, letter: Letter, extra_cost: Int) -> Reading? {
+  proved require @is_ready()
+
+  @read(edit reading, letter)
+  reading.add_cost(extra_cost)
+  reading
+}
+
 // Like `read` in each language, for two letters. It's faster, since their lookups overlap.
 pub simd fn read_both(
   languages: [Language; 2],
@@ -235,6 +245,10 @@ pub simd fn read_both(
   second: Letter,
 ) {
   proved require languages[0].is_ready() and languages[1].is_ready()
+  proved require first != no_letter and second != no_letter
+
+  claim languages[0].after(old readings[0], first, 0) == readings[0]
+  claim languages[1].after(old readings[1], second, 0) == readings[1]
 
   trigrams = (readings[0].context | u32(first), readings[1].context | u32(second))
   counts = count_both(languages[0].counts, trigrams.0, languages[1].counts, trigrams.1)

@@ -1,9 +1,12 @@
 // Scores both readings of a word, one character at a time: as it was typed, and as its keys would
 // have typed it in the other layout.
 
+part scoring_spec, proofs/scoring
+
 import ./keymap { KeyMap, Keystroke, Layout, no_letter }
 import ./language { Context, Language, Reading, read_both }
 import ./trigrams { Letter, SlotCount, Table }
+import ./words { chars_of, chars_up_to, is_char_at }
 
 // Pressing Shift suggests that a capital was meant.
 const lost_capital_cost = 300
@@ -100,12 +103,16 @@ inline fn each_letter(keys: KeyMap, text: Str, visit: fn(Int, Letter)) {
 }
 
 pub fn Model.new_tally(self) -> Tally {
+  claim @is_tally_of(result, [])
+
   readings = [@languages[0].start(), @languages[1].start()]
   Tally { source: @first_source(), readings, alternatives: readings }
 }
 
 // Makes `tally` a new one.
 pub inline fn Model.restart(self, edit tally: Tally) {
+  claim @is_tally_of(tally, [])
+
   tally.source = @first_source()
   tally.is_simple = true
   tally.readings[0] = @languages[0].start()
@@ -120,6 +127,9 @@ inline fn Model.first_source(self) -> Source {
 
 // Adds a word's next character to its tally. That's at most one table lookup for each reading.
 pub inline fn Model.advance(self, edit tally: Tally, key: Keystroke) {
+  proved require key.is_consistent()
+
+  claim @is_advanced(old tally, tally, key)
   claim never allocates
   claim terminates
 
@@ -135,6 +145,8 @@ pub inline fn Model.advance(self, edit tally: Tally, key: Keystroke) {
 }
 
 simd fn Model.advance_by_any_key(self, edit tally: Tally, key: Keystroke) {
+  claim @is_advanced(old tally, tally, key)
+
   if key.kind is :ignored {
     tally.is_simple = false
     return
@@ -169,6 +181,10 @@ inline fn source_after(source: Source, key: Keystroke) -> Source {
 }
 
 inline fn Model.read(self, edit readings: [Reading; 2], typed_in: Layout, key: Keystroke) {
+  proved require key.kind is not :ignored
+
+  claim @readings_after(old readings, typed_in, key) == readings
+
   letters = key.letters[Int(typed_in)]
   @languages[0].read(edit readings[0], letters[0])
   @languages[1].read(edit readings[1], letters[1])
@@ -188,12 +204,24 @@ pub inline fn Tally.scores(self) -> Scores? {
 pub inline fn Model.tally_word(self, edit tally: Tally, text: Str) -> (Str, Str) {
   from text
 
+  claim tally.scores() == @scores_of(chars_of(result.0))
+
   @restart(edit tally)
   var rest = text
   while rest.next_char() is some(c) {
+    invariant rest.size <= text.size
+      and text.is_boundary(text.size - rest.size)
+      and rest == text[text.size - rest.size..]
+    invariant @is_tally_of(tally, chars_of(text[..text.size - rest.size]))
+
+    spec at = text.size - rest.size - c.utf8_size()
+    spec before = tally
+    prove is_char_at(text, at, c)
+    proof chars_up_to(text, at, c)
     key = @keys.keystroke(c)
     if key.kind is :space { return (text[..text.size - rest.size - key.size], rest) }
     @advance(edit tally, key)
+    proof advancing_adds_a_character(self, before, tally, chars_of(text[..at]), c)
   }
 
   (text, rest)

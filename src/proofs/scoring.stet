@@ -1,0 +1,60 @@
+part of scoring
+
+// Whether a tally still has the readings that suppose this layout.
+spec fn Tally.keeps(self, typed_in: Layout) -> Bool {
+  match @source {
+    :empty | :symbols | :capitals(_) => true
+    :letters(layout) => layout == typed_in
+    :unscored => false
+  }
+}
+
+spec fn Tally.supposing(self, typed_in: Layout) -> [Reading; 2] {
+  if @source is :empty or typed_in == (@source.layout() else :first) {
+    @readings
+  } else {
+    @alternatives
+  }
+}
+
+// Whether `tally` has read this word.
+pub spec fn Model.is_tally_of(self, tally: Tally, word: [Char]) -> Bool {
+  opaque
+
+  tally.source == @source_of(word) and every typed_in: Layout {
+    if tally.keeps(typed_in) { @readings_of(word, typed_in) == tally.supposing(typed_in) }
+  }
+}
+
+// Whether `after` has read one more key than `before`.
+pub spec fn Model.is_advanced(self, before: Tally, after: Tally, key: Keystroke) -> Bool {
+  after.source
+      == (if key.kind is :ignored { before.source } else { source_after(before.source, key) })
+    and every typed_in: Layout {
+      if after.keeps(typed_in) {
+        before.keeps(typed_in)
+          and @readings_after(before.supposing(typed_in), typed_in, key)
+            == after.supposing(typed_in)
+      }
+    }
+}
+
+pub proof fn advancing_adds_a_character(
+  model: Model,
+  before: Tally,
+  after: Tally,
+  word: [Char],
+  c: Char,
+) {
+  require model.is_tally_of(before, word), model.is_advanced(before, after, model.keys.keystroke(c))
+
+  claim model.is_tally_of(after, word + [c])
+}
+
+pub proof fn tally_has_the_scores(model: Model, tally: Tally, word: [Char]) {
+  require model.is_tally_of(tally, word)
+
+  about model.is_tally_of(tally, word)
+
+  claim tally.scores() == model.scores_of(word)
+}
