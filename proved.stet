@@ -19,3 +19,10 @@ pub proof fn save_and_load(detector: Detector, word: Str) {
     loaded.margin == detector.margin and loaded.is_protected(word) == detector.is_protected(word)
   }
 }
+
+// What `check` suggests for a text can always be converted.
+pub fn check_and_convert(detector: Detector, edit text: Text) {
+  claim succeeds
+
+  _ = Conversion.apply(edit text, detector.check(text))
+}

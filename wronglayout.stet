@@ -13,6 +13,7 @@ import ./src/saving { Saved }
 import ./src/scoring { Model }
 import ./src/trigrams
 import ./src/typing { CurrentWord }
+import ./src/words { chars_of, follows_space, has_at, is_word_at, spaces_from, words_are_apart }
 
 pub type Conversion = conversion.Conversion
 pub type KeyMap = keymap.KeyMap
@@ -36,6 +37,12 @@ pub type Detector {
   protected: ProtectedWords,
   current: CurrentWord,
 }
+  // The word that's being typed has been scored by the counts as they are now.
+  claim @current.is_scored_by(@model)
+  claim every method except [press, end_word, resume] {
+    @current.chars() == (old @current).chars()
+      and @current.before_cursor() == (old @current).before_cursor()
+  }
   // Only the user changes what's protected, so that outlasts learning and typing.
   claim every method except [protect, unprotect] { identical(@protected, old @protected) }
 
@@ -105,12 +112,28 @@ pub fn Detector.is_protected(self, word: Str) -> Bool { @protected.covers(word) 
 // Returns a suggestion for each word of `text` that should be converted, in order.
 pub simd fn Detector.check(self, text: Str) -> List<Suggestion> {
   claim every suggestion in result { @may_suggest(suggestion) }
+  claim every suggestion in result { is_word_at(text, suggestion.start, suggestion.original) }
+  claim every i in 1..result.size { result[i - 1].end() <= result[i].start }
+  claim @misses_nothing(result, text, text.size)
 
   var suggestions = List<Suggestion>(), tally = @model.new_tally(), rest = text
   while not rest.is_empty() {
+    invariant rest.size <= text.size and has_at(text, text.size - rest.size, rest)
+    invariant rest.is_empty() or follows_space(text, text.size - rest.size)
+    invariant every made in suggestions {
+      @may_suggest(made)
+        and is_word_at(text, made.start, made.original)
+        and made.end() <= text.size - rest.size
+    }
+
+    invariant every i in 1..suggestions.size { suggestions[i - 1].end() <= suggestions[i].start }
+    invariant @misses_nothing(suggestions, text, text.size - rest.size)
+
     start = text.size - rest.size
     (word, after) = @model.tally_word(edit tally, rest)
     rest = after
+    proof spaces_from(text, start)
+    proof words_are_apart(text, start, word, text.size - rest.size)
     if tally.scores() is some(scores) and @wins(scores) {
       if @suggest(word, scores, start) is some(found) { suggestions.push(found) }
     }
@@ -122,11 +145,14 @@ pub simd fn Detector.check(self, text: Str) -> List<Suggestion> {
 // Takes a character that was typed at the cursor. Whitespace ends a word, as `end_word` does.
 pub inline fn Detector.press(edit self, c: Char) -> Suggestion? {
   claim if result is some(suggestion) { (old self).may_suggest(suggestion) }
+  claim if c.is_space() { (old self).is_verdict(result) } else { result is none }
+  claim @current.before_cursor() == (old @current).before_cursor() + "{c}".bytes
+  claim @current.chars() == if c.is_space() { [] } else { (old @current).chars() + [c] }
 
   if @current.add(@model, c) { return none }
 
   suggestion = @end_word()
-  @current.cursor += c.utf8_size()
+  @current.skip(c)
   suggestion
 }
 
@@ -135,6 +161,8 @@ pub inline fn Detector.press(edit self, c: Char) -> Suggestion? {
 // until they were flagged.
 pub simd fn Detector.end_word(edit self) -> Suggestion? {
   claim if result is some(suggestion) { (old self).may_suggest(suggestion) }
+  claim (old self).is_verdict(result)
+  claim @current.before_cursor() == (old @current).before_cursor() and @current.chars().is_empty()
 
   var suggestion: Suggestion? = none
   if @scores() is some(scores) {
@@ -155,11 +183,17 @@ pub simd fn Detector.end_word(edit self) -> Suggestion? {
 
 // Picks up after any change but a typed character: a backspace, a click, a paste, a conversion or
 // an undo. It takes all the text before the cursor, but reads only the last word.
-pub fn Detector.resume(edit self, before_cursor: Str) { @current.resume(@model, before_cursor) }
+pub fn Detector.resume(edit self, before_cursor: Str) {
+  claim @current.before_cursor() == before_cursor.bytes
+  claim is_word_at(before_cursor, before_cursor.size - @current.text().size, @current.text())
+
+  @current.resume(@model, before_cursor)
+}
 
 // The scores of the word that's being typed, if it ended here. There are none until it has a
 // letter, if it mixes layouts, or while either language is unknown.
 pub inline fn Detector.scores(self) -> Scores? {
+  claim result == @model.scores_of(@current.chars())
   claim never allocates
   claim terminates
 
@@ -185,18 +219,54 @@ inline fn Detector.wins(self, scores: Scores) -> Bool { scores.lead() >= @margin
 // Every suggestion is made here.
 fn Detector.suggest(self, take word: Text, scores: Scores, start: Size) -> Suggestion? {
   require @wins(scores)
+  proved require @model.scores_of(chars_of(word)) == scores
 
-  claim if result is some(suggestion) { @may_suggest(suggestion) }
+  claim (result is none) == @is_protected(word)
+  claim if result is some(suggestion) {
+    @may_suggest(suggestion) and suggestion.start == start and suggestion.original == word
+  }
 
   if @is_protected(word) { return none }
   replacement = @model.keys.retype(word, scores.typed_in)
   Suggestion { start, original: word, replacement, scores }
 }
 
-// The other reading is the better one, by at least the margin, and the word isn't protected.
+// The scores and the replacement are the word's own. Its other reading is the better one, by at
+// least the margin, and it isn't protected.
 pub spec fn Detector.may_suggest(self, suggestion: Suggestion) -> Bool {
   scores = suggestion.scores
-  scores.converted < scores.as_typed
+  word = chars_of(suggestion.original)
+  @model.scores_of(word) == scores
+    and chars_of(suggestion.replacement) == @model.keys.counterparts(word, scores.typed_in)
+    and scores.converted < scores.as_typed
     and scores.converted + @margin <= scores.as_typed
     and not @is_protected(suggestion.original)
+}
+
+// The other reading wins by the margin, and the word isn't protected.
+pub spec fn Detector.must_flag(self, word: Str) -> Bool {
+  @model.scores_of(chars_of(word)) is some(scores)
+    and scores.converted + @margin <= scores.as_typed
+    and not @is_protected(word)
+}
+
+// Whether there's a suggestion for each word that must be flagged, and starts before `end`.
+pub spec fn Detector.misses_nothing(self, suggestions: [Suggestion], text: Str, end: Size) -> Bool {
+  every start in 0..end {
+    every word: Text {
+      if is_word_at(text, start, word) and @must_flag(word) {
+        any suggestion in suggestions { suggestion.start == start and suggestion.original == word }
+      }
+    }
+  }
+}
+
+// Whether this is the answer that's owed for the word that's being typed.
+pub spec fn Detector.is_verdict(self, answer: Suggestion?) -> Bool {
+  word = @current.text()
+  suggestion = answer else return not @must_flag(word)
+  text = @current.before_cursor()
+  suggestion.original == word
+    and suggestion.end() == text.size
+    and text[suggestion.start..] == word.bytes
 }

@@ -4,6 +4,7 @@
 // puts back the characters that the conversion kept.
 
 import ./scoring { Scores }
+import ./words { has_at, stands_alone }
 
 // A word that reads better in the other layout. `start` is its offset in the text, in bytes.
 pub data Suggestion { start: Size, original: Text, replacement: Text, scores: Scores }
@@ -87,6 +88,8 @@ pub fn Suggestion.end(self) -> Int { @start + @original.size }
 
 // Whether the word is still where it was found, and hasn't become part of a longer one.
 fn Suggestion.is_in(self, text: Str) -> Bool {
+  claim result == stands_alone(text, @start, @original)
+
   if text.slice(@start, @end()) != @original { return false }
   var before: Str = text[..@start], after: Str = text[@end()..]
   is_word_edge(before.next_back()) and is_word_edge(after.next_char())
@@ -94,11 +97,6 @@ fn Suggestion.is_in(self, text: Str) -> Bool {
 
 fn is_word_edge(neighbor: Char?) -> Bool {
   if neighbor is some(c) { c.is_space() } else { true }
-}
-
-spec fn has_at(text: Str, start: Size, part: Str) -> Bool {
-  end = start + part.size
-  text.is_boundary(start) and text.is_boundary(end) and text.bytes[start..end] == part.bytes
 }
 
 spec fn spliced(text: Str, start: Size, removed: Str, inserted: Str) -> [u8] {

@@ -6,7 +6,7 @@ part scoring_spec, proofs/scoring
 import ./keymap { KeyMap, Keystroke, Layout, no_letter }
 import ./language { Context, Language, Reading, read_both }
 import ./trigrams { Letter, SlotCount, Table }
-import ./words { chars_of, chars_up_to, is_char_at }
+import ./words { chars_of, chars_up_to, has_at, has_no_space, is_char_at, is_next_start }
 
 // Pressing Shift suggests that a capital was meant.
 const lost_capital_cost = 300
@@ -204,6 +204,9 @@ pub inline fn Tally.scores(self) -> Scores? {
 pub inline fn Model.tally_word(self, edit tally: Tally, text: Str) -> (Str, Str) {
   from text
 
+  claim has_at(text, 0, result.0) and has_no_space(text, 0, result.0.size)
+  claim result.1.size <= text.size and has_at(text, text.size - result.1.size, result.1)
+  claim is_next_start(text, result.0.size, text.size - result.1.size)
   claim tally.scores() == @scores_of(chars_of(result.0))
 
   @restart(edit tally)
@@ -212,6 +215,7 @@ pub inline fn Model.tally_word(self, edit tally: Tally, text: Str) -> (Str, Str)
     invariant rest.size <= text.size
       and text.is_boundary(text.size - rest.size)
       and rest == text[text.size - rest.size..]
+    invariant has_no_space(text, 0, text.size - rest.size)
     invariant @is_tally_of(tally, chars_of(text[..text.size - rest.size]))
 
     spec at = text.size - rest.size - c.utf8_size()

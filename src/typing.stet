@@ -1,50 +1,133 @@
 // The word that's being typed.
 
-import unicode
-import ./scoring { Model, Tally, Typed }
+import ./scoring { Model, Tally, Typed, advancing_adds_a_character }
+import ./words {
+  bytes_of, chars_of, chars_spell_their_text, chars_up_to, has_at, has_no_space, is_word_at,
+}
 
 // The part of a word that's before the cursor. `cursor` is an offset in the text, in bytes.
-pub type CurrentWord { pub cursor: Int = 0, typed: List<Typed> = [], pub readonly tally: Tally }
+pub type CurrentWord {
+  pub readonly cursor: Int = 0,
+  typed: List<Typed> = [],
+  pub readonly tally: Tally,
+  earlier: ProofOnly<List<u8>> = proof_only([]),  // The text before the word
+}
+  claim @cursor == @before_cursor().size
+
+pub spec fn CurrentWord.chars(self) -> [Char] { @typed.map(typed => typed.c) }
+pub spec fn CurrentWord.before_cursor(self) -> [u8] { @earlier + bytes_of(@chars()) }
+
+pub spec fn CurrentWord.is_scored_by(self, model: Model) -> Bool {
+  model.is_tally_of(@tally, @chars())
+}
 
 pub fn CurrentWord.new(model: Model) -> CurrentWord { CurrentWord { tally: model.new_tally() } }
 
 pub fn CurrentWord.char_count(self) -> Int { @typed.size }
 
 pub fn CurrentWord.text(self) -> Text {
+  claim result.bytes == bytes_of(@chars()) and chars_of(result) == @chars()
+
   var text = ""
   text.reserve(2 * @typed.size)
-  for typed in @typed { text.push_char(typed.c) }
+  for at, typed in @typed {
+    invariant text.bytes == bytes_of(@chars()[..at]) and chars_of(text) == @chars()[..at]
+
+    text.push_char(typed.c)
+  }
+
   text
 }
 
 // Adds a character, unless it's whitespace.
 pub inline fn CurrentWord.add(edit self, model: Model, c: Char) -> Bool {
+  proved require @is_scored_by(model)
+
+  claim result != c.is_space() and @is_scored_by(model) and @earlier == old @earlier
+  claim if result { @chars() == (old self).chars() + [c] } else { identical(self, old self) }
+
   key = model.keys.keystroke(c)
   if key.kind is :space { return false }
 
   @cursor += key.size
   @typed.push(Typed { c, letter: key.own_letter })
   model.advance(edit @tally, key)
+  proof advancing_adds_a_character(model, old @tally, @tally, (old self).chars(), c)
   true
+}
+
+// Moves past the whitespace that follows a word.
+pub inline fn CurrentWord.skip(edit self, c: Char) {
+  proved require @chars().is_empty()
+
+  claim @before_cursor() == (old self).before_cursor() + bytes_of([c])
+
+  @cursor += c.utf8_size()
+  @earlier = proof_only(@earlier + bytes_of([c]))
 }
 
 // Starts a new word at the cursor.
 pub inline fn CurrentWord.clear(edit self, model: Model) {
+  claim @chars().is_empty()
+    and @before_cursor() == (old self).before_cursor()
+    and @is_scored_by(model)
+
+  @earlier = proof_only(@before_cursor())
   @typed.clear()
   model.restart(edit @tally)
 }
 
 pub simd fn CurrentWord.resume(edit self, model: Model, before_cursor: Str) {
-  (earlier, word) = unicode.split_suffix_where(before_cursor, c => not c.is_space())
-  @cursor = earlier.size
+  claim @before_cursor() == before_cursor.bytes and @is_scored_by(model)
+  claim is_word_at(before_cursor, @earlier.size, @text())
+
+  (earlier, word) = split_last_word(before_cursor)
   @clear(model)
-  for c in word.chars { _ = @add(model, c) }
+  @cursor = earlier.size
+  @earlier = proof_only(earlier.bytes)
+  for c in word.chars {
+    invariant @earlier == earlier.bytes and @is_scored_by(model)
+    invariant @chars() + chars_of(_rest) == chars_of(word)
+
+    _ = @add(model, c)
+  }
+
+  proof chars_spell_their_text(word)
+}
+
+// Splits a text after its last whitespace.
+inline fn split_last_word(text: Str) -> (Str, Str) {
+  from text
+
+  claim result.0.bytes + result.1.bytes == text.bytes
+  claim is_word_at(text, result.0.size, result.1)
+  claim every c in chars_of(result.1) { not c.is_space() }
+
+  var earlier = text
+  loop {
+    invariant has_at(text, 0, earlier) and has_no_space(text, earlier.size, text.size)
+    invariant every later in chars_of(text[earlier.size..]) { not later.is_space() }
+
+    start = earlier.size
+    c = earlier.next_back() else return (earlier, text)
+    proof chars_up_to(text, earlier.size, c)
+    if c.is_space() { return (text[..start], text[start..]) }
+    prove chars_of(text[earlier.size..]) == [c] + chars_of(text[start..])
+  }
 }
 
 // Scores the word again, after the model has changed.
 pub fn CurrentWord.rescore(edit self, model: Model) {
+  claim @is_scored_by(model)
+
   model.restart(edit @tally)
-  for typed in @typed { model.advance(edit @tally, model.keys.keystroke(typed.c)) }
+  for at, typed in @typed {
+    invariant model.is_tally_of(@tally, @chars()[..at])
+
+    spec before = @tally
+    model.advance(edit @tally, model.keys.keystroke(typed.c))
+    proof advancing_adds_a_character(model, before, @tally, @chars()[..at], typed.c)
+  }
 }
 
 // Has the model learn the word, as its `learn` would.
