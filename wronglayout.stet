@@ -8,10 +8,11 @@ pub module
 import unicode
 import ./src/conversion
 import ./src/keymap
+import ./src/language { Language }
 import ./src/protection { ProtectedWords, covers, plain_spelling }
 import ./src/saving { Saved }
 import ./src/scoring { Model }
-import ./src/trigrams
+import ./src/trigrams { Table }
 import ./src/typing { CurrentWord }
 import ./src/words { chars_of, follows_space, has_at, is_word_at, spaces_from, words_are_apart }
 
@@ -149,6 +150,15 @@ pub inline fn Detector.press(edit self, c: Char) -> Suggestion? {
   claim @current.before_cursor() == (old @current).before_cursor() + "{c}".bytes
   claim @current.chars() == if c.is_space() { [] } else { (old @current).chars() + [c] }
 
+  // A key within a word only makes the few lookups of one `add`, however long the word is.
+  claim CurrentWord.add.calls.size <= 1
+  claim if not c.is_space() { Detector.end_word never called }
+  claim never uses Table.probe except [CurrentWord.add, Detector.end_word]
+  claim never uses Table.add except [Detector.end_word]
+  claim never uses Table.each except [Detector.end_word]
+  claim never uses Table.highest_letter except [Detector.end_word]
+  claim never uses Table.slots
+
   if @current.add(@model, c) { return none }
 
   suggestion = @end_word()
@@ -163,6 +173,16 @@ pub simd fn Detector.end_word(edit self) -> Suggestion? {
   claim if result is some(suggestion) { (old self).may_suggest(suggestion) }
   claim (old self).is_verdict(result)
   claim @current.before_cursor() == (old @current).before_cursor() and @current.chars().is_empty()
+  claim CurrentWord.teach.calls.size == Int(
+    result is none
+      and (old self).scores() is not none
+      and (old @current).char_count() <= longest_learned_word
+  )
+
+  // It doesn't score the word again, and only adds up a whole table after that has been halved.
+  claim never uses Model.advance
+  claim never uses Table.each except [Language.learn, Language.end_lesson]
+  claim Language.end_lesson never called
 
   var suggestion: Suggestion? = none
   if @scores() is some(scores) {
@@ -194,6 +214,7 @@ pub fn Detector.resume(edit self, before_cursor: Str) {
 // letter, if it mixes layouts, or while either language is unknown.
 pub inline fn Detector.scores(self) -> Scores? {
   claim result == @model.scores_of(@current.chars())
+  claim never uses Table.probe
   claim never allocates
   claim terminates
 

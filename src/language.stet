@@ -103,6 +103,8 @@ pub fn Language.trigram_count(self) -> Int {
 pub inline fn Language.learn(edit self, edit context: Context, letter: Letter) {
   proved require not @is_in_lesson()
 
+  claim before Table.each { last Table.add returned :halved }
+
   trigram = context | u32(letter)
   if letter != no_letter {
     context = context_after(trigram)

@@ -130,6 +130,7 @@ pub inline fn Model.advance(self, edit tally: Tally, key: Keystroke) {
   proved require key.is_consistent()
 
   claim @is_advanced(old tally, tally, key)
+  claim Table.probe.calls.size <= 4
   claim never allocates
   claim terminates
 

@@ -1,6 +1,7 @@
 // The word that's being typed.
 
 import ./scoring { Model, Tally, Typed, advancing_adds_a_character }
+import ./trigrams { Table }
 import ./words {
   bytes_of, chars_of, chars_spell_their_text, chars_up_to, has_at, has_no_space, is_word_at,
 }
@@ -27,6 +28,7 @@ pub fn CurrentWord.char_count(self) -> Int { @typed.size }
 
 pub fn CurrentWord.text(self) -> Text {
   claim result.bytes == bytes_of(@chars()) and chars_of(result) == @chars()
+  claim result.size <= 4 * @char_count()
 
   var text = ""
   text.reserve(2 * @typed.size)
@@ -45,6 +47,7 @@ pub inline fn CurrentWord.add(edit self, model: Model, c: Char) -> Bool {
 
   claim result != c.is_space() and @is_scored_by(model) and @earlier == old @earlier
   claim if result { @chars() == (old self).chars() + [c] } else { identical(self, old self) }
+  claim Table.probe.calls.size <= 4 and Model.advance.calls.size <= 1
 
   key = model.keys.keystroke(c)
   if key.kind is :space { return false }
