@@ -1,6 +1,6 @@
 // Laws about several calls. This file is only here for its proofs, and can't be imported by users.
 
-import ./wronglayout { Conversion, Detector, Suggestion }
+import ./wronglayout { Conversion, Detector, Layout, Suggestion }
 
 // Undoing a conversion always works, and restores every byte, even after more has been typed.
 pub fn convert_type_and_undo(edit text: Text, suggestions: [Suggestion], more: Str) {
@@ -13,10 +13,12 @@ pub fn convert_type_and_undo(edit text: Text, suggestions: [Suggestion], more: S
   if conversion is some(done) { done.undo(edit text) }
 }
 
-// A detector that has been saved and loaded has the same margin, and protects the same words.
-pub proof fn save_and_load(detector: Detector, word: Str) {
+// A detector that has been saved and loaded has the same margin, counts and protected words.
+pub proof fn save_and_load(detector: Detector, word: Str, layout: Layout) {
   claim if Detector.from_bytes(detector.to_bytes()) returns loaded {
-    loaded.margin == detector.margin and loaded.is_protected(word) == detector.is_protected(word)
+    loaded.margin == detector.margin
+      and loaded.counts(layout) == detector.counts(layout)
+      and loaded.is_protected(word) == detector.is_protected(word)
   }
 }
 

@@ -44,6 +44,12 @@ pub type Detector {
     @current.chars() == (old @current).chars()
       and @current.before_cursor() == (old @current).before_cursor()
   }
+  // The tables never grow.
+  claim every method {
+    every side in 0..2 {
+      @model.languages[side].counts.slot_count() == (old @model).languages[side].counts.slot_count()
+    }
+  }
   // Only the user changes what's protected, so that outlasts learning and typing.
   claim every method except [protect, unprotect] { identical(@protected, old @protected) }
 
@@ -265,14 +271,14 @@ pub spec fn Detector.may_suggest(self, suggestion: Suggestion) -> Bool {
 }
 
 // The other reading wins by the margin, and the word isn't protected.
-pub spec fn Detector.must_flag(self, word: Str) -> Bool {
+spec fn Detector.must_flag(self, word: Str) -> Bool {
   @model.scores_of(chars_of(word)) is some(scores)
     and scores.converted + @margin <= scores.as_typed
     and not @is_protected(word)
 }
 
 // Whether there's a suggestion for each word that must be flagged, and starts before `end`.
-pub spec fn Detector.misses_nothing(self, suggestions: [Suggestion], text: Str, end: Size) -> Bool {
+spec fn Detector.misses_nothing(self, suggestions: [Suggestion], text: Str, end: Size) -> Bool {
   every start in 0..end {
     every word: Text {
       if is_word_at(text, start, word) and @must_flag(word) {
@@ -283,11 +289,15 @@ pub spec fn Detector.misses_nothing(self, suggestions: [Suggestion], text: Str, 
 }
 
 // Whether this is the answer that's owed for the word that's being typed.
-pub spec fn Detector.is_verdict(self, answer: Suggestion?) -> Bool {
+spec fn Detector.is_verdict(self, answer: Suggestion?) -> Bool {
   word = @current.text()
   suggestion = answer else return not @must_flag(word)
   text = @current.before_cursor()
   suggestion.original == word
     and suggestion.end() == text.size
     and text[suggestion.start..] == word.bytes
+}
+
+internal spec fn Detector.counts(self, layout: Layout) -> Table {
+  @model.languages[Int(layout)].counts
 }

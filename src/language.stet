@@ -103,6 +103,15 @@ pub fn Language.trigram_count(self) -> Int {
 pub inline fn Language.learn(edit self, edit context: Context, letter: Letter) {
   proved require not @is_in_lesson()
 
+  spec learned = old context | u32(letter)
+
+  claim if learned == 0 {
+    @counts == old @counts
+  } else {
+    @counts.is_after_adding(old @counts, learned)
+  }
+
+  // It only goes through the whole table after that has been halved.
   claim before Table.each { last Table.add returned :halved }
 
   trigram = context | u32(letter)
@@ -145,7 +154,12 @@ pub fn Language.start_lesson(edit self) -> Lesson {
 pub inline fn Language.study(edit self, edit lesson: Lesson, letter: Letter) {
   proved require @is_in(lesson)
 
+  spec learned = old lesson.context | u32(letter)
+
   claim @is_in(lesson)
+  claim learned == 0
+    or @counts.settled(lesson.credit)
+      .is_after_adding((old @counts).settled(old lesson.credit), learned)
 
   trigram = lesson.context | u32(letter)
   if trigram == 0 { return }

@@ -153,12 +153,13 @@ inline fn merged(both: u32, low: u32, high: u32) -> u32 {
 pub inline fn Table.increment(edit self, trigram: Trigram) -> Bool {
   claim @slot_count() == (old self).slot_count()
   claim result == (0 < (old self).stored(trigram) < max_count)
-  claim result or self == old self
+  claim if result { (old self).halvings_for(trigram) == 0 } else { self == old self }
   claim every other: Trigram {
     @stored(other) == (old self).stored(other) + Int(result and other == trigram)
   }
 
   (left, right) = @homes(trigram)
+  prove if 0 < @stored(trigram) < max_count { @has_room(trigram, 0) }
   spec times = u32(0 < @stored(trigram) < max_count)
   var first = @buckets[left], second = @buckets[right], found: u32 = 0
   for lane in 0..bucket_size {
@@ -214,9 +215,7 @@ pub fn Table.add(edit self, trigram: Trigram) -> Added {
       :first_time
     }
 
-  claim every other: Trigram {
-    @stored(other) == ((old self).stored(other) >> halvings) + Int(other == trigram)
-  }
+  claim @is_after_adding(old self, trigram)
 
   if @add_if_room(trigram) is some(added) { return added }
 
@@ -288,12 +287,7 @@ pub inline fn Table.add_on_credit(edit self, edit credit: Credit, trigram: Trigr
   proved require @backs(credit)
 
   claim @slot_count() == (old self).slot_count()
-  claim @backs(credit)
-  claim every other: Trigram {
-    @net(credit, other)
-      == ((old self).net(old credit, other) >> (old self).halvings_on_credit(old credit, trigram))
-        + Int(other == trigram)
-  }
+  claim @backs(credit) and @settled(credit).is_after_adding((old self).settled(old credit), trigram)
 
   proof settling_takes_back(self, @settled(credit), credit, trigram)
   edit unused = credit.unused[trigram]
@@ -304,12 +298,7 @@ simd fn Table.add_ahead(edit self, edit credit: Credit, trigram: Trigram) {
   proved require trigram != 0 and credit.left(trigram) == 0 and @backs(credit)
 
   claim @slot_count() == (old self).slot_count()
-  claim @backs(credit)
-  claim every other: Trigram {
-    @net(credit, other)
-      == ((old self).net(old credit, other) >> (old self).halvings_on_credit(old credit, trigram))
-        + Int(other == trigram)
-  }
+  claim @backs(credit) and @settled(credit).is_after_adding((old self).settled(old credit), trigram)
 
   proof settling_takes_back(self, @settled(credit), credit, trigram)
   count = @count(trigram)
@@ -401,17 +390,35 @@ pub inline fn Table.highest_letter(self) -> Letter {
 }
 
 pub fn Table.slots(self) -> List<u32> {
+  claim are_slots_of(result, @buckets)
+
   var slots = List<u32>()
   slots.reserve(@slot_count())
-  for bucket in @buckets { slots.extend(bucket) }
+  for at, bucket in @buckets {
+    invariant are_slots_of(slots, @buckets[..at])
+
+    slots.extend(bucket)
+  }
+
   slots
 }
 
 // Rebuilds a table from its `slots`. Returns none unless a lookup would find each of them alone.
 pub simd fn Table.from_slots(slots: [u32]) -> Table? {
+  claim if result is some(counts) { are_slots_of(slots, counts.buckets) }
+  claim every counts: Table {
+    if are_slots_of(slots, counts.buckets) { result == counts }
+  }
+
   var buckets = empty_buckets(try SlotCount.of(slots.size))
   for at, edit bucket in buckets {
+    invariant are_slots_of(slots[..at * bucket_size], buckets[..at])
+
     bucket.copy_from(slots[at * bucket_size..(at + 1) * bucket_size])
+  }
+
+  prove every counts: Table {
+    if are_slots_of(slots, counts.buckets) { buckets == counts.buckets }
   }
 
   if is_each_at_home(buckets) and not has_repeats(buckets) { Table { buckets } } else { none }

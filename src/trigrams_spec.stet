@@ -86,6 +86,14 @@ pub spec fn Table.halvings_for(self, trigram: Trigram) -> Halvings {
   count_bits
 }
 
+// Whether this has the counts of `before`, halved as often as was needed, and one more `trigram`.
+pub spec fn Table.is_after_adding(self, before: Table, trigram: Trigram) -> Bool {
+  halvings = before.halvings_for(trigram)
+  every other: Trigram {
+    @stored(other) == (before.stored(other) >> halvings) + Int(other == trigram)
+  }
+}
+
 // How many of a trigram's counts haven't been used yet.
 pub spec fn Credit.left(self, trigram: Trigram) -> Int { @unused.get(trigram) else 0 }
 
@@ -102,13 +110,6 @@ pub spec fn Table.net(self, credit: Credit, trigram: Trigram) -> Int {
   @stored(trigram) - credit.left(trigram)
 }
 
-// The halvings that `add` would need, if the credit had been settled.
-pub spec fn Table.halvings_on_credit(self, credit: Credit, trigram: Trigram) -> Halvings {
-  require @backs(credit)
-
-  @settled(credit).halvings_for(trigram)
-}
-
 // The table without what's left of a credit.
 pub spec fn Table.settled(self, credit: Credit) -> Table {
   opaque
@@ -116,9 +117,11 @@ pub spec fn Table.settled(self, credit: Credit) -> Table {
   require @backs(credit)
 
   claim is_settled(@buckets, result.buckets, credit)
+  claim every trigram: Trigram { result.stored(trigram) == @net(credit, trigram) }
 
   buckets = @buckets.map(bucket => settled_bucket(bucket, credit))
   proof settling_keeps_a_table(self, buckets, credit)
+  proof settling_takes_back(self, Table { buckets }, credit, 0)
   Table { buckets }
 }
 
@@ -140,4 +143,10 @@ spec fn settled_bucket(bucket: Bucket, credit: Credit) -> Bucket {
 
 spec fn settled_slot(slot: u32, credit: Credit) -> u32 {
   u32(max(slot - credit.left(trigram_in(slot)), 0))
+}
+
+spec fn are_slots_of(slots: [u32], buckets: [Bucket]) -> Bool {
+  slots.size == buckets.size * bucket_size and every at in 0..buckets.size {
+    every lane in 0..bucket_size { slots[at * bucket_size + lane] == buckets[at][lane] }
+  }
 }
