@@ -29,6 +29,16 @@ const two_keys = KeyMap.new("lf", "да") catch e { panic("{e}") }
 
 test "any key map can be a constant" { expect two_keys.retype("lf", :first) == "да" }
 
+test "a key map isn't taken for the built-in one if just one layout is the same" {
+  (english, hebrew) = (keys.listing(:first), keys.listing(:second))
+  expect KeyMap.new(english, hebrew.replace("/", "?")).retype("q", :first) == "?"
+  expect KeyMap.new(english.replace("/", "?"), hebrew).retype("?", :first) == "."
+}
+
+test "a key map with no keys changes nothing" {
+  expect KeyMap.new("", "").retype("a!", :first) == "a!"
+}
+
 test "capitals are kept where both layouts have them" {
   russian = KeyMap.new("lf;:", "дажЖ")
   expect russian.retype("Lf;:", :first) == "ДажЖ"
@@ -48,6 +58,7 @@ test kind {
   ','        => :symbol
   '7'        => :symbol
   '\u{5b8}'  => :ignored
+  '\u{93e}'  => :ignored
   '\u{200f}' => :ignored
   '\u{a0}'   => :space
 }

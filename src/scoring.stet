@@ -111,7 +111,7 @@ pub fn Model.new_tally(self) -> Tally {
 
 // Makes `tally` a new one.
 pub inline fn Model.restart(self, edit tally: Tally) {
-  claim @is_tally_of(tally, [])
+  claim @is_tally_of(tally, []) and tally.is_simple
 
   tally.source = @first_source()
   tally.is_simple = true

@@ -2,15 +2,10 @@
 
 import random { Rng }
 import wronglayout { Detector, KeyMap }
-import ../src/saving { Saved }
-import ./helpers { english, hebrew }
+import ./helpers { english, hebrew, saved_by }
 import ./plain { Plain }
 
 type Both { real: Detector, plain: Plain, text: Text = "" }
-
-fn saved_by(detector: Detector) -> Saved {
-  Saved.decode(detector.to_bytes()) else panic("a detector's bytes can't be read")
-}
 
 fn Both.new(take real: Detector) -> Both {
   plain = Plain.new(saved_by(real))
@@ -166,5 +161,41 @@ test "learning a long text, after loading unusual bytes" {
   both.type_in(words[0])
   both.learn(text)
   both.type_in(words.join(" "))
+  both.reload()
+}
+
+// Words of five keys each, which are all equally likely.
+fn noise(keyboards: Keyboards, size: Size, edit rng: Rng) -> Text {
+  alphabets = keyboards.listings().map(listing => listing.char_list())
+  var text = ""
+  while text.size < size {
+    alphabet = alphabets[rng.below(2)]
+    for _ in 0..5 { text.push_char(alphabet[rng.below(alphabet.size)]) }
+    text.push(' ')
+  }
+
+  text
+}
+
+test "learning a long text that has all 63 letters" {
+  var rng = random.new(1), both = Both.new(Detector.new(Keyboards.unusual.keys(), slots: 256))
+  both.learn(noise(:unusual, 6000, edit rng))
+  both.reload()
+}
+
+// After years of use, the fractions that make a score no longer fit in 32 bits.
+test "typing, with many trigrams whose counts are all high" {
+  var rng = random.new(1), detector = Detector.new(KeyMap.english_hebrew(), slots: 16_384)
+  text = noise(:hebrew, 60_000, edit rng)
+  detector.learn(text)
+  var saved = saved_by(detector)
+  for edit layout in saved.layouts {
+    for edit slot in layout.slots {
+      if slot != 0 { slot |= 15_360 }
+    }
+  }
+
+  var both = Both.new(Detector.from_bytes(saved.encode()))
+  both.type_in(text.last_bytes(300))
   both.reload()
 }

@@ -1,4 +1,5 @@
 import wronglayout { Detector, KeyMap }
+import ../src/saving { Saved }
 
 pub const english: Str = embed "../demo/english.txt"
 pub const hebrew: Str = embed "../demo/hebrew.txt"
@@ -13,4 +14,8 @@ pub fn trained() -> Detector {
 // The replacements that are suggested for a text, with a space between them.
 pub fn offered(detector: Detector, text: Str) -> Text {
   detector.check(text).map(suggestion => suggestion.replacement).join(" ")
+}
+
+pub fn saved_by(detector: Detector) -> Saved {
+  Saved.decode(detector.to_bytes()) else panic("a detector's bytes can't be read")
 }

@@ -22,6 +22,22 @@ test "a protected word may have punctuation inside it" {
   expect ["node", "js", "node.json", "node-js"].all(word => not detector.is_protected(word))
 }
 
+test "a digit of any script is part of a word" {
+  var detector = trained()
+  detector.protect("mp")
+  expect not detector.is_protected(each("mp3", "mp\u{663}"))
+}
+
+test "a word that's protected in two ways stays so until it has lost both" {
+  (first, second) = each(("akuo", "akuo-kfuko"), ("akuo-kfuko", "akuo"), ("akuo", "kfuko"))
+  var detector = trained()
+  detector.protect("{first} {second}")
+  detector.unprotect(first)
+  expect offered(detector, "akuo-kfuko") == ""
+  detector.unprotect(second)
+  expect offered(detector, "akuo-kfuko") == "שלום-לכולם"
+}
+
 test "unprotecting one word of a phrase keeps the other" {
   var detector = trained()
   detector.protect("akuo kfuko")

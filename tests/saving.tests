@@ -1,5 +1,5 @@
 import wronglayout { Detector, KeyMap, Unreadable }
-import ./helpers { offered, trained }
+import ./helpers { offered, saved_by, trained }
 
 test "a loaded detector has the same margin, counts and protected words" {
   var detector = trained()
@@ -23,6 +23,26 @@ test "bytes that are cut short or changed anywhere are refused" {
     damaged[at] ^= 1
     expect Detector.from_bytes(damaged) fails Unreadable {}
   }
+}
+
+test "bytes with a good checksum are refused if no detector could have saved them" {
+  var saved = saved_by(Detector.new(KeyMap.new("ab", "שנ"), slots: 16))
+  expect Detector.from_bytes(saved.encode()) succeeds
+
+  side = each(0..2)
+  match each(0..4) {
+    0 => saved.margin = 0
+    1 => saved.layouts[side].keys.add(";")
+    2 => saved.layouts[side].slots.clear()
+    else => saved.layouts[side].slots[0] = 1 << 14  // Letters with no count
+  }
+
+  expect Detector.from_bytes(saved.encode()) fails Unreadable {}
+}
+
+test "a new detector has the margin and the slots that the README gives" {
+  saved = saved_by(Detector.new(KeyMap.english_hebrew()))
+  expect saved.margin == 400 and saved.layouts.all(layout => layout.slots.size == 8192)
 }
 
 const first_version: [u8] = embed "first-version.saved"
