@@ -246,10 +246,9 @@ inline fn Detector.wins(self, scores: Scores) -> Bool { scores.lead() >= @margin
 // Every suggestion is made here.
 fn Detector.suggest(self, take word: Text, scores: Scores, start: Size) -> Suggestion? {
   require @wins(scores)
-  proved require @model.scores_of(chars_of(word)) == scores
 
   claim (result is none) == @is_protected(word)
-  claim if result is some(suggestion) {
+  claim if result is some(suggestion) and @model.scores_of(chars_of(word)) == scores {
     @may_suggest(suggestion) and suggestion.start == start and suggestion.original == word
   }
 

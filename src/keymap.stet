@@ -2,6 +2,7 @@
 
 import unicode
 import ./trigrams { Letter, letter_codes }
+import ./words { chars_after_push, chars_of }
 
 pub type Layout = first | second
 
@@ -153,18 +154,21 @@ fn Side.retype(self, c: Char) -> Char {
 
 // Returns what the keys that typed `text` in one layout would have typed in the other.
 pub fn KeyMap.retype(self, text: Str, typed_in: Layout) -> Text {
-  claim result.char_list() == @counterparts(text.char_list(), typed_in)
+  claim chars_of(result) == @counterparts(chars_of(text), typed_in)
 
   var retyped = ""
   retyped.reserve(2 * text.size)
   tables = @tables()
   side = Int(typed_in)
   for c in text.chars {
-    invariant retyped.char_list() + @counterparts(_rest.char_list(), typed_in)
-      == @counterparts(text.char_list(), typed_in)
+    invariant chars_of(retyped) + @counterparts(chars_of(_rest), typed_in)
+      == @counterparts(chars_of(text), typed_in)
 
     known = tables.retyped.get(Int(c))
-    retyped.push_char(if known is some(both) { both[side] } else { tables.sides[side].retype(c) })
+    other = if known is some(both) { both[side] } else { tables.sides[side].retype(c) }
+    prove [other] == @counterparts([c], typed_in)
+    proof chars_after_push(retyped, other)
+    retyped.push_char(other)
   }
 
   retyped

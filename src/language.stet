@@ -93,14 +93,14 @@ pub fn Language.new(letter_count: Letter, take counts: Table) -> Language {
   language
 }
 
-pub fn Language.trigram_count(self) -> Int {
+internal fn Language.trigram_count(self) -> Int {
   proved require not @is_in_lesson()
 
   @totals.trigrams
 }
 
 // Counts a letter that followed `context`. With `no_letter`, it counts the end of the run, if any.
-pub inline fn Language.learn(edit self, edit context: Context, letter: Letter) {
+internal inline fn Language.learn(edit self, edit context: Context, letter: Letter) {
   proved require not @is_in_lesson()
 
   spec learned = old context | u32(letter)
@@ -140,7 +140,7 @@ simd fn Language.add(edit self, trigram: Trigram) {
 // A long text that's being learned. The language can't be used for anything else until it ends.
 pub type Lesson { context: Context, credit: Credit }
 
-pub fn Language.start_lesson(edit self) -> Lesson {
+internal fn Language.start_lesson(edit self) -> Lesson {
   proved require not @is_in_lesson()
 
   claim @is_in(result)
@@ -151,7 +151,7 @@ pub fn Language.start_lesson(edit self) -> Lesson {
 }
 
 // Does what `learn` does, but it leaves the totals for the end.
-pub inline fn Language.study(edit self, edit lesson: Lesson, letter: Letter) {
+internal inline fn Language.study(edit self, edit lesson: Lesson, letter: Letter) {
   proved require @is_in(lesson)
 
   spec learned = old lesson.context | u32(letter)
@@ -168,7 +168,7 @@ pub inline fn Language.study(edit self, edit lesson: Lesson, letter: Letter) {
   @credit = proof_only(lesson.credit)
 }
 
-pub fn Language.end_lesson(edit self, edit lesson: Lesson) {
+internal fn Language.end_lesson(edit self, edit lesson: Lesson) {
   proved require @is_in(lesson)
 
   claim not @is_in_lesson()
@@ -179,7 +179,7 @@ pub fn Language.end_lesson(edit self, edit lesson: Lesson) {
   @is_stale = true
 }
 
-pub inline fn Language.finish_learning(edit self) {
+internal inline fn Language.finish_learning(edit self) {
   proved require not @is_in_lesson()
 
   claim @is_ready()
@@ -216,7 +216,7 @@ pub type Reading {
 }
 
 // A word that has no characters yet.
-pub inline fn Language.start(self) -> Reading {
+internal inline fn Language.start(self) -> Reading {
   proved require @is_ready()
 
   pair_whole = @terms[no_letter].pair_whole
@@ -230,7 +230,7 @@ pub inline fn Reading.add_cost(edit self, points: Int) {
 }
 
 // Adds a letter to a reading, or with `no_letter`, any other character.
-pub inline fn Language.read(self, edit reading: Reading, letter: Letter) {
+internal inline fn Language.read(self, edit reading: Reading, letter: Letter) {
   proved require @is_ready()
 
   if letter != no_letter {
@@ -244,17 +244,8 @@ pub inline fn Language.read(self, edit reading: Reading, letter: Letter) {
   reading.pending += letter_after_symbol_cost
 }
 
-// `read`, in a form that claims can call. To them it's none if the costs would overflow.
-pub fn Language.after(self, take reading: Reading, letter: Letter, extra_cost: Int) -> Reading? {
-  proved require @is_ready()
-
-  @read(edit reading, letter)
-  reading.add_cost(extra_cost)
-  reading
-}
-
 // Like `read` in each language, for two letters. It's faster, since their lookups overlap.
-pub simd fn read_both(
+internal simd fn read_both(
   languages: [Language; 2],
   edit readings: [Reading; 2],
   first: Letter,
@@ -262,9 +253,6 @@ pub simd fn read_both(
 ) {
   proved require languages[0].is_ready() and languages[1].is_ready()
   proved require first != no_letter and second != no_letter
-
-  claim languages[0].after(old readings[0], first, 0) == readings[0]
-  claim languages[1].after(old readings[1], second, 0) == readings[1]
 
   trigrams = (readings[0].context | u32(first), readings[1].context | u32(second))
   counts = count_both(languages[0].counts, trigrams.0, languages[1].counts, trigrams.1)

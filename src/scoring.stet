@@ -126,7 +126,7 @@ inline fn Model.first_source(self) -> Source {
 }
 
 // Adds a word's next character to its tally. That's at most one table lookup for each reading.
-pub inline fn Model.advance(self, edit tally: Tally, key: Keystroke) {
+internal inline fn Model.advance(self, edit tally: Tally, key: Keystroke) {
   proved require key.is_consistent()
 
   claim @is_advanced(old tally, tally, key)

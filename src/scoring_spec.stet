@@ -37,9 +37,21 @@ spec fn Model.readings_after(
   if key.kind is :ignored { return readings }
   letters = key.letters[Int(typed_in)]
   lost = if key.loses_capital and key.kind == :capital(typed_in) { lost_capital_cost } else { 0 }
-  first =
-    try @languages[0].after(readings[0], letters[0], if typed_in is :first { 0 } else { lost })
-  second =
-    try @languages[1].after(readings[1], letters[1], if typed_in is :first { lost } else { 0 })
+  first = try @reading_after(0, readings[0], letters[0], if typed_in is :first { 0 } else { lost })
+  second = try @reading_after(1, readings[1], letters[1], if typed_in is :first { lost } else { 0 })
   [first, second]
+}
+
+// A language's `read`, in a form that claims can call. To them it's none if that would panic. On
+// Language it would need a `proved require`, which then fails in an importer's proofs.
+fn Model.reading_after(
+  self,
+  side: Int,
+  take reading: Reading,
+  letter: Letter,
+  extra_cost: Int,
+) -> Reading? {
+  @languages[side].read(edit reading, letter)
+  reading.add_cost(extra_cost)
+  reading
 }

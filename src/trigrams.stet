@@ -282,7 +282,7 @@ pub fn Credit.new(highest: Letter) -> Credit {
 }
 
 // Once it's settled, the table is just as `add` would have left it.
-pub inline fn Table.add_on_credit(edit self, edit credit: Credit, trigram: Trigram) {
+internal inline fn Table.add_on_credit(edit self, edit credit: Credit, trigram: Trigram) {
   require trigram != 0
   proved require @backs(credit)
 
@@ -331,7 +331,7 @@ inline fn raised(bucket: Bucket, trigram: Trigram, times: Count) -> Bucket {
 }
 
 // Takes back what was counted ahead and not used.
-pub fn Table.settle(edit self, edit credit: Credit) {
+internal fn Table.settle(edit self, edit credit: Credit) {
   proved require @backs(credit)
 
   claim @slot_count() == (old self).slot_count()

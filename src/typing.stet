@@ -43,9 +43,8 @@ pub fn CurrentWord.text(self) -> Text {
 
 // Adds a character, unless it's whitespace.
 pub inline fn CurrentWord.add(edit self, model: Model, c: Char) -> Bool {
-  proved require @is_scored_by(model)
-
-  claim result != c.is_space() and @is_scored_by(model) and @earlier == old @earlier
+  claim result != c.is_space() and @earlier == old @earlier
+  claim if (old self).is_scored_by(model) { @is_scored_by(model) }
   claim if result { @chars() == (old self).chars() + [c] } else { identical(self, old self) }
   claim Table.probe.calls.size <= 4 and Model.advance.calls.size <= 1
 
@@ -55,15 +54,18 @@ pub inline fn CurrentWord.add(edit self, model: Model, c: Char) -> Bool {
   @cursor += key.size
   @typed.push(Typed { c, letter: key.own_letter })
   model.advance(edit @tally, key)
-  proof advancing_adds_a_character(model, old @tally, @tally, (old self).chars(), c)
+  proof if (old self).is_scored_by(model) {
+    advancing_adds_a_character(model, old @tally, @tally, (old self).chars(), c)
+  }
+
   true
 }
 
 // Moves past the whitespace that follows a word.
 pub inline fn CurrentWord.skip(edit self, c: Char) {
-  proved require @chars().is_empty()
-
-  claim @before_cursor() == (old self).before_cursor() + bytes_of([c])
+  claim if @chars().is_empty() {
+    @before_cursor() == (old self).before_cursor() + bytes_of([c])
+  }
 
   @cursor += c.utf8_size()
   @earlier = proof_only(@earlier + bytes_of([c]))

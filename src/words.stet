@@ -1,9 +1,13 @@
 // The characters and words of a text, for claims to speak of. Offsets are in bytes.
 
-pub spec fn chars_of(text: Str) -> [Char] {
+// This doesn't call `char_list`, which an importer's proofs could only use on a text of known size.
+pub spec fn chars_of(text: [u8]) -> [Char] {
+  decreases text.size
+
   claim result.map(c => Int(u32(c))) == utf8_chars(text)
 
-  text.char_list()
+  if text.size == 0 or not utf8_whole(text, 0) { return [] }
+  [Char(u32(utf8_point(text, 0)))] + chars_of(text[utf8_width(text[0])..])
 }
 
 pub spec fn bytes_of(chars: [Char]) -> [u8] { chars.flat_map(c => "{c}".bytes) }
@@ -12,17 +16,17 @@ pub spec fn is_char_at(text: [u8], at: Int, c: Char) -> Bool {
   0 <= at < text.size and utf8_whole(text, at) and utf8_point(text, at) == Int(c)
 }
 
-pub spec fn has_at(text: Str, start: Size, part: Str) -> Bool {
+pub spec fn has_at(text: Str, start: Int, part: Str) -> Bool {
   end = start + part.size
   text.is_boundary(start) and text.is_boundary(end) and text.bytes[start..end] == part.bytes
 }
 
 // Whether `word` is at `start`, and is all that's between two stretches of whitespace there.
-pub spec fn is_word_at(text: Str, start: Size, word: Str) -> Bool {
+pub spec fn is_word_at(text: Str, start: Int, word: Str) -> Bool {
   stands_alone(text, start, word) and has_no_space(text, start, start + word.size)
 }
 
-pub spec fn stands_alone(text: Str, start: Size, part: Str) -> Bool {
+pub spec fn stands_alone(text: Str, start: Int, part: Str) -> Bool {
   has_at(text, start, part)
     and follows_space(text, start)
     and precedes_space(text, start + part.size)
@@ -48,7 +52,7 @@ pub spec fn is_space_at(text: [u8], at: Int) -> Bool {
 }
 
 // No other word starts in a word, or in the whitespace character that follows it.
-pub proof fn words_are_apart(text: Str, start: Size, word: Str, next: Int) {
+pub proof fn words_are_apart(text: Str, start: Int, word: Str, next: Int) {
   require is_word_at(text, start, word), is_next_start(text, start + word.size, next)
 
   claim every at in start..next {
@@ -113,4 +117,11 @@ proof fn bytes_decode(chars: [Char]) {
     bytes_decode(earlier)
     utf8_push(bytes_of(earlier), Int(last))
   }
+}
+
+pub proof fn chars_after_push(text: Str, c: Char) {
+  claim chars_of(text.bytes + "{c}".bytes) == chars_of(text) + [c]
+
+  utf8_push(text, Int(c))
+  same_points(chars_of(text.bytes + "{c}".bytes), chars_of(text) + [c])
 }
