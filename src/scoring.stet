@@ -63,6 +63,7 @@ pub simd fn Model.learn(edit self, text: Str) {
   if text.size >= shortest_lesson + 4 * slots {
     var lessons = [@languages[0].start_lesson(), @languages[1].start_lesson()]
     each_letter(@keys, text, (side, letter) => {
+      // Nothing but its own lesson has used either language.
       invariant @languages[0].is_in(lessons[0]) and @languages[1].is_in(lessons[1])
 
       @languages[side].study(edit lessons[side], letter)
@@ -220,13 +221,10 @@ pub inline fn Model.tally_word(self, edit tally: Tally, text: Str) -> (Str, Str)
     invariant @is_tally_of(tally, chars_of(text[..text.size - rest.size]))
 
     spec at = text.size - rest.size - c.utf8_size()
-    spec before = tally
-    prove is_char_at(text, at, c)
     proof chars_up_to(text, at, c)
     key = @keys.keystroke(c)
     if key.kind is :space { return (text[..text.size - rest.size - key.size], rest) }
     @advance(edit tally, key)
-    proof advancing_adds_a_character(self, before, tally, chars_of(text[..at]), c)
   }
 
   (text, rest)

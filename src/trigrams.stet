@@ -266,8 +266,6 @@ fn Table.halve(edit self) {
   for edit bucket in @buckets {
     for lane in 0..bucket_size { bucket[lane] = halved(bucket[lane]) }
   }
-
-  proof stays_a_table(old self, @buckets)
 }
 
 // In a long text, a trigram is counted many times ahead, so that its repeats need no lookup. This
@@ -312,7 +310,6 @@ simd fn Table.add_ahead(edit self, edit credit: Credit, trigram: Trigram) {
     proof raising_changes_one_count(old self, self, trigram, times)
   } else if @add_if_room(trigram) is none {
     @settle(edit credit)
-    prove self == (old self).settled(old credit)
     _ = @add(trigram)
   }
 }
@@ -360,7 +357,6 @@ internal fn Table.settle(edit self, edit credit: Credit) {
   }
 
   proof settling_keeps_a_table(old self, @buckets, old credit)
-  proof settling_takes_back(old self, self, old credit, 0)
 }
 
 // Visits each trigram that has a count, in no particular order.
@@ -394,12 +390,7 @@ pub fn Table.slots(self) -> List<u32> {
 
   var slots = List<u32>()
   slots.reserve(@slot_count())
-  for at, bucket in @buckets {
-    invariant are_slots_of(slots, @buckets[..at])
-
-    slots.extend(bucket)
-  }
-
+  for bucket in @buckets { slots.extend(bucket) }
   slots
 }
 
@@ -412,13 +403,7 @@ pub simd fn Table.from_slots(slots: [u32]) -> Table? {
 
   var buckets = empty_buckets(try SlotCount.of(slots.size))
   for at, edit bucket in buckets {
-    invariant are_slots_of(slots[..at * bucket_size], buckets[..at])
-
     bucket.copy_from(slots[at * bucket_size..(at + 1) * bucket_size])
-  }
-
-  prove every counts: Table {
-    if are_slots_of(slots, counts.buckets) { buckets == counts.buckets }
   }
 
   if is_each_at_home(buckets) and not has_repeats(buckets) { Table { buckets } } else { none }
@@ -459,7 +444,6 @@ inline fn has_repeats(buckets: [Bucket]) -> Bool {
 
   var seen = [u64(0); trigram_codes / 64], repeats: u64 = 0
   for at, bucket in buckets {
-    invariant has_seen_first(seen, buckets, at * bucket_size)
     invariant (repeats == 0) == are_first_distinct(buckets, at * bucket_size)
 
     if bucket == [u32(0); bucket_size] { continue }

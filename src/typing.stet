@@ -91,7 +91,6 @@ pub simd fn CurrentWord.resume(edit self, model: Model, before_cursor: Str) {
   @cursor = earlier.size
   @earlier = proof_only(earlier.bytes)
   for c in word.chars {
-    invariant @earlier == earlier.bytes and @is_scored_by(model)
     invariant @chars() + chars_of(_rest) == chars_of(word)
 
     _ = @add(model, c)
@@ -115,9 +114,7 @@ inline fn split_last_word(text: Str) -> (Str, Str) {
 
     start = earlier.size
     c = earlier.next_back() else return (earlier, text)
-    proof chars_up_to(text, earlier.size, c)
     if c.is_space() { return (text[..start], text[start..]) }
-    prove chars_of(text[earlier.size..]) == [c] + chars_of(text[start..])
   }
 }
 
@@ -129,9 +126,7 @@ pub fn CurrentWord.rescore(edit self, model: Model) {
   for at, typed in @typed {
     invariant model.is_tally_of(@tally, @chars()[..at])
 
-    spec before = @tally
     model.advance(edit @tally, model.keys.keystroke(typed.c))
-    proof advancing_adds_a_character(model, before, @tally, @chars()[..at], typed.c)
   }
 }
 

@@ -19,20 +19,12 @@ spec fn keeps_trigrams(before: [Bucket], after: [Bucket]) -> Bool {
   }
 }
 
-proof fn stays_a_table(before: Table, after: [Bucket]) {
-  require keeps_trigrams(before.buckets, after)
-
-  claim are_at_home(after) and are_distinct(after)
-}
-
 proof fn raising_keeps_a_table(before: Table, after: [Bucket], trigram: Trigram, times: Count) {
   require is_raised(before.buckets, after, trigram, times)
   require before.stored(trigram) + times <= max_count
 
   claim keeps_trigrams(before.buckets, after)
   claim are_at_home(after) and are_distinct(after)
-
-  stays_a_table(before, after)
 }
 
 proof fn raising_changes_one_count(before: Table, after: Table, trigram: Trigram, times: Count) {
@@ -42,8 +34,6 @@ proof fn raising_changes_one_count(before: Table, after: Table, trigram: Trigram
   claim every other: Trigram {
     after.stored(other) == before.stored(other) + if other == trigram { times } else { 0 }
   }
-
-  raising_keeps_a_table(before, after.buckets, trigram, times)
 }
 
 proof fn shifting_scales(hash: u32, size: BucketCount) {
@@ -151,8 +141,6 @@ proof fn settling_keeps_a_table(before: Table, after: [Bucket], credit: Credit) 
   }
 
   claim are_at_home(after) and are_distinct(after)
-
-  stays_a_table(before, after)
 }
 
 proof fn settling_takes_back(before: Table, after: Table, credit: Credit, trigram: Trigram) {

@@ -1,0 +1,55 @@
+part of words
+
+pub proof fn chars_up_to(text: Str, at: Int, c: Char) {
+  require is_char_at(text, at, c)
+
+  claim c.utf8_size() == utf8_width(text[at]) and is_space_at(text, at) == c.is_space()
+  claim text.is_boundary(at)
+    and text.is_boundary(at + c.utf8_size())
+    and chars_of(text[..at + c.utf8_size()]) == chars_of(text[..at]) + [c]
+
+  utf8_rest(text.bytes[at..])
+  utf8_chars_cut(text.bytes[..at + c.utf8_size()], at)
+}
+
+pub proof fn chars_after_push(text: Str, c: Char) {
+  claim chars_of(text.bytes + "{c}".bytes) == chars_of(text) + [c]
+
+  utf8_push(text, Int(c))
+}
+
+pub proof fn chars_spell_their_text(text: Str) {
+  claim bytes_of(chars_of(text)) == text.bytes
+
+  bytes_decode(chars_of(text))
+  utf8_back(bytes_of(chars_of(text)), text)
+}
+
+proof fn bytes_decode(chars: [Char]) {
+  claim is_utf8(bytes_of(chars)) and utf8_chars(bytes_of(chars)) == chars.map(c => Int(u32(c)))
+
+  if chars.last() is some(last) {
+    earlier = chars[..chars.size - 1]
+    bytes_decode(earlier)
+    utf8_push(bytes_of(earlier), Int(last))
+  }
+}
+
+pub proof fn spaces_from(text: [u8], start: Int) {
+  require 0 <= start <= text.size
+
+  claim every at in start..=text.size {
+    is_space_at(text, at) == is_space_at(text[start..], at - start)
+  }
+}
+
+// No other word starts in a word, or in the whitespace character that follows it.
+pub proof fn words_are_apart(text: Str, start: Int, word: Str, next: Int) {
+  require is_word_at(text, start, word), is_next_start(text, start + word.size, next)
+
+  claim every at in start..next {
+    every other: Text {
+      if is_word_at(text, at, other) { at == start and other == word }
+    }
+  }
+}
