@@ -82,23 +82,52 @@ learn random letters, 17 ns to check, and 20 ns to type with learning.
 
 ## What's proved
 
-- A suggestion's other reading has the better score, by at least the margin. Working out the scores
-  is only tested, against a plain version.
-- No suggestion is for a word that `is_protected`, and `protect` makes that true of each word that
-  it's given. That protection lasts, and covers other cases and punctuation, is only tested.
-- Undoing a conversion succeeds and restores every byte, even if more was typed at the end
-  (proved.stet).
-- A conversion or an undo changes nothing outside the stretch of text that the Conversion records,
-  and nothing at all if it fails. What a conversion puts in that stretch is only tested.
-- A slot gives back the letters and the count that were packed into it. Halving halves every count,
-  and empties the slots that reach zero. Counting a trigram never changes a table's size.
-- Updating or reading a word's scores always ends, and allocates nothing. That leaves out storing
-  the character, and the suggesting and learning at the end of a word. Its speed is only measured.
+**Suggestions**
+- `check` suggests a word of the text if and only if its other reading wins by the margin and it
+  isn't protected. `press` and `end_word` do the same for the word before the cursor, as far as
+  they've been told of it.
+- A suggestion has that word's own place, characters and scores, and its replacement is the word
+  retyped key for key.
+- A word has the same scores whether it's typed, resumed or checked, even if the detector learns
+  partway through it. No key is scored while a text is half learned.
+- Only tested: what each key costs, the totals that go into that, which layout a word is taken to be
+  in, and which character a key types. So it's also only tested that mistyped words are the ones
+  that win.
 
-The proofs cover calls that return. Everything else is only tested, including that mistyped words do
-get suggested, that a table finds its counts and halves only when it has to, that a long text is
-counted just as a short one is, that typing agrees with `check`, and saving. The ranges of `margin`
+**Protection**
+- `protect` protects each word that it's given, and no word loses its protection by that.
+- Protection outlasts learning, typing, saving and loading. `unprotect` only takes it from the words
+  that it's given, and from longer words that have one of those in them.
+- Only tested: that case and outer punctuation are ignored, and where a longer word's parts are.
+
+**Converting and undoing**
+- A conversion puts each replacement in place of its word, and changes nothing before, between or
+  after them. It succeeds if and only if each word is still in its place with nothing joined to it,
+  so what `check` has just suggested can always be converted.
+- Undoing a conversion succeeds and restores every byte, even if more was typed at the end. After
+  any other edit, it only replaces the converted stretch, and only if those bytes are still there.
+- Neither changes anything if it fails.
+
+**The tables**
+- A lookup finds a trigram's count. Counting a trigram adds one to it, never spills into its letters,
+  and changes no other count if there's room.
+- If there isn't, every count is first halved, just as many times as it takes. That always ends, and
+  a table's size never changes. The faster counting of a long text keeps the same rule.
+- A detector that's saved and then loads has the same margin and counts.
+- Only tested: which trigrams a text or a typed word is split into, that saved bytes do load and
+  keep their key map, and that damaged ones are refused.
+
+**The work for a key**
+- A key within a word makes at most four lookups, and doesn't score the word's earlier keys again.
+  Updating or reading the scores always ends, and allocates nothing. Storing the character may.
+- Ending a word doesn't score it again, and only adds up a whole table after halving it.
+- These count calls, so they wouldn't see a new loop that went round them. Time is only tested:
+  test/keystroke_time.stet fails if a key gets ten times slower with the largest tables, a very long
+  word or text, or many protected words. `resume` does score its whole last word.
+
+The proofs cover calls that return, and it's only tested that none panics. The ranges of `margin`
 and `slots`, and the order of the suggestions given to `apply`, are checked at run time.
 
-tests/comparing.tests gives the same calls to the detector and to a plain version of it, and expects
-the same scores, suggestions and saved bytes from both.
+`stet prove --list-claims` prints the claims. tests/comparing.tests gives the same calls to the
+detector and to a plain version of it, and expects the same scores, suggestions and saved bytes from
+both. test/importing.sh checks that a program which relies on the claims can be released.

@@ -40,6 +40,7 @@ pub type Detector {
 }
   // The word that's being typed has been scored by the counts as they are now.
   claim @current.is_scored_by(@model)
+  // Only typing and resuming move the cursor or change that word.
   claim every method except [press, end_word, resume] {
     @current.chars() == (old @current).chars()
       and @current.before_cursor() == (old @current).before_cursor()
