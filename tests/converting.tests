@@ -1,5 +1,5 @@
 import wronglayout { Conversion, TextChanged }
-import ./helpers { trained }
+import ./helpers { trained, type_in }
 
 test "undo restores the capitals and punctuation that converting lost" {
   typed = "OK: Akuo'  kfuko/ 🙂\tHקךךםת (fine)"
@@ -41,6 +41,23 @@ test "nothing is converted if a word has changed since it was checked" {
 test "a word that has been joined to the one before it isn't converted" {
   var text = "my-akuo"
   expect Conversion.apply(edit text, trained().check("my akuo")) fails TextChanged { start: 3 }
+}
+
+test "a suggestion that a backspace has outdated is refused, even beside its successor" {
+  var detector = trained(), text = "akunl "
+  var suggestions = type_in(edit detector, "akuo ")
+  detector.resume("aku")
+  suggestions += type_in(edit detector, "nl ")
+  expect Conversion.apply(edit text, suggestions) fails TextChanged { start: 0 }
+}
+
+test "a word that was suggested twice is converted once" {
+  var detector = trained(), text = "akuo "
+  var suggestions = type_in(edit detector, "akuo ")
+  detector.resume("akuo")
+  suggestions += type_in(edit detector, " ")
+  _ = Conversion.apply(edit text, suggestions)
+  expect suggestions.size == 2 and text == "שלום "
 }
 
 test "nothing is undone if the converted words have changed or moved" {

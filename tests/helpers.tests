@@ -1,4 +1,4 @@
-import wronglayout { Detector, KeyMap }
+import wronglayout { Detector, KeyMap, Suggestion }
 import ../src/saving { Saved }
 
 pub const english: Str = embed "../demo/english.txt"
@@ -14,6 +14,10 @@ pub fn trained() -> Detector {
 // The replacements that are suggested for a text, with a space between them.
 pub fn offered(detector: Detector, text: Str) -> Text {
   detector.check(text).map(suggestion => suggestion.replacement).join(" ")
+}
+
+pub fn type_in(edit detector: Detector, text: Str) -> List<Suggestion> {
+  text.char_list().filter_map(c => detector.press(c))
 }
 
 pub fn saved_by(detector: Detector) -> Saved {

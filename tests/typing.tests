@@ -1,9 +1,5 @@
-import wronglayout { Detector, Suggestion }
-import ./helpers { offered, trained }
-
-fn type_in(edit detector: Detector, text: Str) -> List<Suggestion> {
-  text.char_list().filter_map(c => detector.press(c))
-}
+import wronglayout { Detector }
+import ./helpers { offered, trained, type_in }
 
 fn lead(take detector: Detector, word: Str) -> Int {
   detector.resume(word)
