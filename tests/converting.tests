@@ -1,4 +1,5 @@
-import wronglayout { Conversion, TextChanged }
+import random
+import wronglayout { Conversion, Suggestion, TextChanged }
 import ./helpers { trained, type_in }
 
 test "undo restores the capitals and punctuation that converting lost" {
@@ -82,5 +83,49 @@ test "whatever is suggested can be converted and undone" (pieces: List<Text>) {
   conversion = Conversion.apply(edit text, suggestions)
   expect text == expected
   conversion.undo(edit text)
+  expect text == typed
+}
+
+// Types, clicks and backspaces at random. Returns the text, and all that was suggested on the way.
+fn edit_at_random(seed: u32) -> (Text, List<Suggestion>) {
+  pieces = ["akuo ", "kfuko ", "nv ", "the ", "u", " "]
+  var rng = random.new(seed), detector = trained(), text = "", suggestions = List<Suggestion>()
+  for _ in 0..rng.below(8) {
+    var cursor = if rng.chance(0.7) { text.size } else { rng.below(text.size + 1) }
+    var keys: Text = pieces[rng.below(pieces.size)]
+    if cursor > 0 and rng.chance(0.4) {
+      cursor -= 1
+      if rng.chance(0.7) { keys = text[cursor..cursor + 1] }
+      text.replace_range(cursor, cursor + 1, "")
+    }
+
+    detector.resume(text[..cursor])
+    suggestions += type_in(edit detector, keys)
+    text.insert(cursor, keys)
+  }
+
+  rng.shuffle(edit suggestions)
+  (text, suggestions)
+}
+
+test "any suggestions that were ever made are converted, unless a word has changed" (seed: u32) {
+  (typed, suggestions) = edit_at_random(seed)
+  var expected = List<Text>(), start = 0, in_place = 0
+  for word in typed.split(' ') {
+    own = suggestions.filter(found => found.start == start and found.original == word)
+    expected.push(own.first()?.replacement else word)
+    in_place += own.size
+    start += word.size + 1
+  }
+
+  var text = copy typed
+  if in_place == suggestions.size {
+    conversion = Conversion.apply(edit text, suggestions)
+    expect text == expected.join(" ")
+    conversion.undo(edit text)
+  } else {
+    expect Conversion.apply(edit text, suggestions) fails TextChanged { .. }
+  }
+
   expect text == typed
 }
