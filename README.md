@@ -45,7 +45,7 @@ demo/main.stet does the same key by key, and has a page of each language beside 
 | `end_word()` | The same for a word with no whitespace after it, as when a message is sent. |
 | `scores()` | Both readings' costs for the word so far. `lead()` is how much the other one wins by. |
 | `resume(before_cursor)` | Call this after a backspace, a click, a paste, a conversion or an undo, and with `""` for a new message. |
-| `Conversion.apply(edit text, suggestions)` | Converts some or all of the suggestions, given in the text's order. |
+| `Conversion.apply(edit text, suggestions)` | Converts some or all of the suggestions. They may be in any order, and may repeat. |
 | `conversion.undo(edit text)` | Puts the original back. Both fail with `TextChanged` if their words have changed or moved. |
 | `to_bytes()`, `Detector.from_bytes(bytes)` | Saves and loads a detector. The bytes show fragments of what was typed, so keep them private, and never pass a password to `press`. |
 
@@ -125,8 +125,8 @@ learn random letters, 17 ns to check, and 20 ns to type with learning.
   test/keystroke_time.stet fails if a key gets ten times slower with the largest tables, a very long
   word or text, or many protected words. `resume` does score its whole last word.
 
-The proofs cover calls that return, and it's only tested that none panics. The ranges of `margin`
-and `slots`, and the order of the suggestions given to `apply`, are checked at run time.
+The proofs cover calls that return, and it's only tested that none panics. A caller's mistake can:
+a `margin` or `slots` that's out of range, or suggestions of their own making that overlap.
 
 `stet prove --list-claims` prints the claims. tests/comparing.tests gives the same calls to the
 detector and to a plain version of it, and expects the same scores, suggestions and saved bytes from

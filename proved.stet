@@ -4,8 +4,6 @@ import ./wronglayout { Conversion, Detector, Layout, Suggestion }
 
 // Undoing a conversion always works, and restores every byte, even after more has been typed.
 pub fn convert_type_and_undo(edit text: Text, suggestions: [Suggestion], more: Str) {
-  require every i in 1..suggestions.size { suggestions[i - 1].end() <= suggestions[i].start }
-
   claim succeeds and text.bytes == (old text).bytes + more.bytes
 
   conversion: Conversion? = Conversion.apply(edit text, suggestions) catch _ { none }

@@ -23,32 +23,70 @@ pub type Conversion {
   pub readonly replacement: Text,
 }
 
-// Replaces each suggested word. The suggestions have to be in the order of the text.
+// Replaces each suggested word. The suggestions may be in any order, and may repeat.
 pub fn Conversion.apply(edit text: Text, suggestions: [Suggestion]) -> Conversion
     fails TextChanged {
-  require every i in 1..suggestions.size { suggestions[i - 1].end() <= suggestions[i].start }
-
   claim succeeds == every suggestion in suggestions { suggestion.is_in(old text) }
   claim if fails { text == old text }
 
   // Only the suggested words change, so the text between them stays too.
-  claim if succeeds { text.bytes == converted(old text, suggestions) }
-
-  // The Conversion records just the stretch from the first word to the last.
-  claim if succeeds and suggestions.size > 0 {
-    result.start == suggestions[0].start
-      and result.start + result.original.size == suggestions[suggestions.size - 1].end()
+  claim if succeeds {
+    text.bytes == converted(old text, in_text_order(suggestions))
   }
 
-  claim if succeeds {
-    has_at(old text, result.start, result.original)
-      and text.bytes == spliced(old text, result.start, result.original, result.replacement)
+  claim if succeeds { result.records(old text, text) }
+
+  for suggestion in suggestions {
+    if not suggestion.is_in(text) { fail TextChanged { start: suggestion.start } }
+  }
+
+  convert(edit text, in_text_order(suggestions))
+}
+
+// Sorts suggestions, and keeps one for each word. A word is suggested again if the space after it
+// is retyped.
+fn in_text_order(suggestions: [Suggestion]) -> List<Suggestion> {
+  claim every kept in result { suggestions.has(kept) }
+  claim every given in suggestions { result.any(kept => kept.repeats(given)) }
+  claim every i in 1..result.size {
+    result[i - 1].start <= result[i].start and not result[i - 1].repeats(result[i])
+  }
+
+  var ordered = List<Suggestion>()
+  sorted = suggestions.sorted_by(suggestion => suggestion.start)
+  for at, next in sorted {
+    invariant every kept in ordered { sorted[..at].has(kept) }
+    invariant every given in sorted[..at] { ordered.any(kept => kept.repeats(given)) }
+    invariant every i in 1..ordered.size {
+      ordered[i - 1].start <= ordered[i].start and not ordered[i - 1].repeats(ordered[i])
+    }
+
+    if ordered.last() is some(last) and last.repeats(next) { continue }
+    ordered.push(next)
+  }
+
+  ordered
+}
+
+fn convert(edit text: Text, suggestions: [Suggestion]) -> Conversion {
+  proved require every suggestion in suggestions {
+    stands_alone(text, suggestion.start, suggestion.original)
+  }
+
+  // A text's words don't overlap, so only suggestions that a caller has made up can.
+  require every i in 1..suggestions.size { suggestions[i - 1].end() <= suggestions[i].start }
+
+  claim text.bytes == converted(old text, suggestions) and result.records(old text, text)
+
+  // The Conversion records just the stretch from the first word to the last.
+  claim if suggestions.size > 0 {
+    result.start == suggestions[0].start
+      and result.start + result.original.size == suggestions[suggestions.size - 1].end()
   }
 
   start = suggestions.first()?.start else 0
   var replacement = "", end = start
   for at, suggestion in suggestions {
-    invariant every done in suggestions[..at] { done.is_in(text) }
     invariant end == if at == 0 { start } else { suggestions[at - 1].end() }
     invariant if at == 0 {
       replacement == ""
@@ -58,7 +96,6 @@ pub fn Conversion.apply(edit text: Text, suggestions: [Suggestion]) -> Conversio
           == converted(text.bytes[..end], suggestions[..at])
     }
 
-    if not suggestion.is_in(text) { fail TextChanged { start: suggestion.start } }
     proof converting_keeps_the_end(text.bytes[..suggestion.start], suggestions[..at], end)
     replacement.add(text[end..suggestion.start])
     replacement.add(suggestion.replacement)
@@ -86,6 +123,11 @@ pub fn Conversion.undo(self, edit text: Text) fails TextChanged {
 
 pub fn Suggestion.end(self) -> Int { @start + @original.size }
 
+// The scores don't matter, since the detector may have learned in between.
+fn Suggestion.repeats(self, other: Suggestion) -> Bool {
+  @start == other.start and @original == other.original and @replacement == other.replacement
+}
+
 // Whether the word is still where it was found, and hasn't become part of a longer one.
 fn Suggestion.is_in(self, text: Str) -> Bool {
   claim result == stands_alone(text, @start, @original)
@@ -97,6 +139,11 @@ fn Suggestion.is_in(self, text: Str) -> Bool {
 
 fn is_word_edge(neighbor: Char?) -> Bool {
   if neighbor is some(c) { c.is_space() } else { true }
+}
+
+spec fn Conversion.records(self, before: Str, after: Str) -> Bool {
+  has_at(before, @start, @original)
+    and after.bytes == spliced(before, @start, @original, @replacement)
 }
 
 spec fn spliced(text: Str, start: Size, removed: Str, inserted: Str) -> [u8] {
