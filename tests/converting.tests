@@ -70,6 +70,15 @@ test "nothing is undone if the converted words have changed or moved" {
   expect text == edited
 }
 
+test "nothing is undone inside a longer word" {
+  var text = "a akuo"
+  conversion = Conversion.apply(edit text, trained().check(text))
+  edited = each("ושלום", "a שלוםים", "a שלום-עולם", "a שלום2")
+  text = edited
+  expect conversion.undo(edit text) fails TextChanged { start: 2 }
+  expect text == edited
+}
+
 test "whatever is suggested can be converted and undone" (pieces: List<Text>) {
   var detector = trained()
   detector.margin = 1
