@@ -4,7 +4,7 @@
 // puts back the characters that the conversion kept.
 
 import ./scoring { Scores }
-import ./words { has_at, stands_alone }
+import ./words { follows_space, has_at, stands_alone, word_goes_on }
 
 // A word that reads better in the other layout. `start` is its offset in the text, in bytes.
 pub data Suggestion { start: Size, original: Text, replacement: Text, scores: Scores }
@@ -111,6 +111,12 @@ fn convert(edit text: Text, suggestions: [Suggestion]) -> Conversion {
 // Puts back the characters that were replaced. Whatever has been typed after them stays.
 pub fn Conversion.undo(self, edit text: Text) fails TextChanged {
   claim succeeds == has_at(old text, @start, @replacement)
+
+  // It never changes just a part of a word, which would leave that in two layouts.
+  claim if text != old text {
+    follows_space(old text, @start) and not word_goes_on(old text, @start + @replacement.size)
+  }
+
   claim if fails { text == old text }
   claim if succeeds {
     text.bytes == spliced(old text, @start, @replacement, @original)

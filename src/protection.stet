@@ -2,6 +2,7 @@
 
 import unicode
 import ./keymap { is_decoration }
+import ./words { is_letter_or_digit }
 
 pub type ProtectedWords { pub readonly spellings: Set<Text>, longest: Size }
   claim every spelling in @spellings { spelling.size <= @longest }
@@ -116,5 +117,3 @@ fn runs_in(spelling: Str) -> List<Run> {
 
   runs
 }
-
-fn is_letter_or_digit(c: Char) -> Bool { unicode.is_letter(c) or unicode.is_digit(c) }

@@ -1,6 +1,10 @@
-// The characters and words of a text, for claims to speak of. Offsets are in bytes.
+// The characters and words of a text, mostly for claims to speak of. Offsets are in bytes.
 
 part proofs/words
+
+import unicode
+
+pub fn is_letter_or_digit(c: Char) -> Bool { unicode.is_letter(c) or unicode.is_digit(c) }
 
 // This doesn't call `char_list`, which an importer's proofs could only use on a text of known size.
 pub spec fn chars_of(text: [u8]) -> [Char] {
@@ -36,6 +40,17 @@ pub spec fn stands_alone(text: Str, start: Int, part: Str) -> Bool {
 
 pub spec fn has_no_space(text: [u8], start: Int, end: Int) -> Bool {
   every at in start..end { not is_space_at(text, at) }
+}
+
+// Whether a letter or a digit comes after `end`, before any whitespace does.
+pub spec fn word_goes_on(text: [u8], end: Int) -> Bool {
+  any at in end..text.size {
+    is_letter_or_digit_at(text, at) and has_no_space(text, end, at)
+  }
+}
+
+pub spec fn is_letter_or_digit_at(text: [u8], at: Int) -> Bool {
+  any c: Char { is_char_at(text, at, c) and is_letter_or_digit(c) }
 }
 
 // For these two, the text's edges count as whitespace.
