@@ -5,8 +5,8 @@
   short word that is real in both layouts, such as "do" (גם), stays as typed even when its neighbors
   are converted.
 - Should undoing a conversion protect the word? Here it doesn't. Only the user protects a word.
-- Should an undo work once its last word has grown? Here it does, since that can't be told from
-  typing on. So after converting "akuo" and typing "ים", an undo leaves "akuoים".
+- Should an undo work once its last word has gained a letter or a digit? Here it's refused, by rule
+  4. Otherwise converting "akuo", typing "ים" and undoing would leave "akuoים".
 
 ## Rules that must always hold
 1. I'm offered a conversion only when the other reading wins by the margin that I chose.

@@ -104,8 +104,10 @@ learn random letters, 17 ns to check, and 20 ns to type with learning.
 - A conversion puts each replacement in place of its word, and changes nothing before, between or
   after them. It succeeds if and only if each word is still in its place with nothing joined to it,
   so what `check` has just suggested can always be converted.
-- Undoing a conversion succeeds and restores every byte, even if more was typed at the end. After
-  any other edit, it only replaces the converted stretch, and only if those bytes are still there.
+- Undoing a conversion succeeds and restores every byte, even if more was typed at the end, unless
+  that added a letter or a digit to a converted word. After any other edit, it only replaces the
+  converted stretch, and only if those bytes are still there, with nothing but punctuation joined
+  to their end. It can't tell if the same words from elsewhere in the text have taken their place.
 - Neither changes anything if it fails.
 
 **The tables**

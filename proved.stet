@@ -1,14 +1,25 @@
 // Laws about several calls. This file is only here for its proofs, and can't be imported by users.
 
+import ./src/words { replacing_keeps_the_edges, word_goes_on }
 import ./wronglayout { Conversion, Detector, Layout, Suggestion }
 
-// Undoing a conversion always works, and restores every byte, even after more has been typed.
+// Undoing a conversion restores every byte, even after more has been typed. It always works,
+// unless that has added a letter or a digit to a converted word.
 pub fn convert_type_and_undo(edit text: Text, suggestions: [Suggestion], more: Str) {
-  claim succeeds and text.bytes == (old text).bytes + more.bytes
+  claim if succeeds { text.bytes == (old text).bytes + more.bytes }
+  claim if fails {
+    word_goes_on(more, 0) and suggestions.any(last => last.end() == (old text).size)
+  }
 
   conversion: Conversion? = Conversion.apply(edit text, suggestions) catch _ { none }
   text.add(more)
-  if conversion is some(done) { done.undo(edit text) }
+  done = conversion else return
+  proof if suggestions.size > 0 {
+    end = done.start + done.original.size
+    replacing_keeps_the_edges(old text, done.start, end, done.replacement, more)
+  }
+
+  done.undo(edit text)
 }
 
 // A detector that has been saved and loaded has the same margin, counts and protected words.

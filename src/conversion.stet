@@ -4,7 +4,10 @@
 // puts back the characters that the conversion kept.
 
 import ./scoring { Scores }
-import ./words { follows_space, has_at, stands_alone, word_goes_on }
+import ./words {
+  chars_up_to, follows_space, has_at, is_letter_or_digit, is_letter_or_digit_at, is_space_at,
+  stands_alone, word_goes_on,
+}
 
 // A word that reads better in the other layout. `start` is its offset in the text, in bytes.
 pub data Suggestion { start: Size, original: Text, replacement: Text, scores: Scores }
@@ -34,7 +37,7 @@ pub fn Conversion.apply(edit text: Text, suggestions: [Suggestion]) -> Conversio
     text.bytes == converted(old text, in_text_order(suggestions))
   }
 
-  claim if succeeds { result.records(old text, text) }
+  claim if succeeds { result.records(old text, text) and result.spans(suggestions) }
 
   for suggestion in suggestions {
     if not suggestion.is_in(text) { fail TextChanged { start: suggestion.start } }
@@ -108,23 +111,55 @@ fn convert(edit text: Text, suggestions: [Suggestion]) -> Conversion {
   conversion
 }
 
-// Puts back the characters that were replaced. Whatever has been typed after them stays.
+// Puts back the characters that were replaced. Punctuation and words that were typed later stay.
 pub fn Conversion.undo(self, edit text: Text) fails TextChanged {
-  claim succeeds == has_at(old text, @start, @replacement)
-
-  // It never changes just a part of a word, which would leave that in two layouts.
-  claim if text != old text {
-    follows_space(old text, @start) and not word_goes_on(old text, @start + @replacement.size)
-  }
-
+  claim succeeds == @is_in(old text)
   claim if fails { text == old text }
   claim if succeeds {
     text.bytes == spliced(old text, @start, @replacement, @original)
   }
 
+  // It never changes just a part of a word, which would leave that in two layouts.
+  claim if text != old text { has_whole_words(old text, @start, @replacement) }
+
+  if not @is_in(text) { fail TextChanged { start: @start } }
+  text.replace_range(@start, @start + @replacement.size, @original)
+}
+
+// Whether the converted words, if any, are still in their place and no part of longer ones.
+fn Conversion.is_in(self, text: Str) -> Bool {
+  claim result
+    == if @original == @replacement {
+      has_at(text, @start, @replacement)
+    } else {
+      has_whole_words(text, @start, @replacement)
+    }
+
   end = @start + @replacement.size
-  if text.slice(@start, end) != @replacement { fail TextChanged { start: @start } }
-  text.replace_range(@start, end, @original)
+  if text.slice(@start, end) != @replacement { return false }
+  if @original == @replacement { return true }
+  var before: Str = text[..@start]
+  is_word_edge(before.next_back()) and not goes_on(text, end)
+}
+
+fn goes_on(text: Str, end: Size) -> Bool {
+  require text.is_boundary(end)
+
+  claim result == word_goes_on(text, end)
+
+  var rest: Str = text[end..]
+  while rest.next_char() is some(c) {
+    invariant end <= text.size - rest.size and has_at(text, text.size - rest.size, rest)
+    invariant every at in end..text.size - rest.size {
+      not is_space_at(text, at) and not is_letter_or_digit_at(text, at)
+    }
+
+    proof chars_up_to(text, text.size - rest.size - c.utf8_size(), c)
+    if c.is_space() { return false }
+    if is_letter_or_digit(c) { return true }
+  }
+
+  false
 }
 
 pub fn Suggestion.end(self) -> Int { @start + @original.size }
@@ -147,9 +182,23 @@ fn is_word_edge(neighbor: Char?) -> Bool {
   if neighbor is some(c) { c.is_space() } else { true }
 }
 
+// Whether it runs from the start of a suggested word to the end of one, or there are none.
+spec fn Conversion.spans(self, suggestions: [Suggestion]) -> Bool {
+  if suggestions.size == 0 { return @original == "" and @replacement == "" }
+  suggestions.any(first => first.start == @start)
+    and suggestions.any(last => last.end() == @start + @original.size)
+}
+
 spec fn Conversion.records(self, before: Str, after: Str) -> Bool {
   has_at(before, @start, @original)
     and after.bytes == spliced(before, @start, @original, @replacement)
+}
+
+// Punctuation may follow them, since that's often the next thing to be typed.
+spec fn has_whole_words(text: Str, start: Size, words: Str) -> Bool {
+  has_at(text, start, words)
+    and follows_space(text, start)
+    and not word_goes_on(text, start + words.size)
 }
 
 spec fn spliced(text: Str, start: Size, removed: Str, inserted: Str) -> [u8] {

@@ -45,7 +45,7 @@ pub spec fn has_no_space(text: [u8], start: Int, end: Int) -> Bool {
 // Whether a letter or a digit comes after `end`, before any whitespace does.
 pub spec fn word_goes_on(text: [u8], end: Int) -> Bool {
   any at in end..text.size {
-    is_letter_or_digit_at(text, at) and has_no_space(text, end, at)
+    is_letter_or_digit_at(text, at) and has_no_space(text, end, at + 1)
   }
 }
 

@@ -53,3 +53,50 @@ pub proof fn words_are_apart(text: Str, start: Int, word: Str, next: Int) {
     }
   }
 }
+
+proof fn spaces_before(text: [u8], other: [u8], end: Int) {
+  require 0 <= end <= min(text.size, other.size), text[..end] == other[..end]
+
+  claim every at in 0..end {
+    if is_space_at(text, at) and at + utf8_width(text[at]) <= end { is_space_at(other, at) }
+  }
+}
+
+proof fn word_goes_on_from(text: [u8], end: Int) {
+  require 0 <= end <= text.size
+
+  claim if word_goes_on(text, end) { word_goes_on(text[end..], 0) }
+
+  spaces_from(text, end)
+  prove every at in end..text.size {
+    if is_letter_or_digit_at(text, at) { is_letter_or_digit_at(text[end..], at - end) }
+  }
+
+  prove every at in 0..text.size - end {
+    is_space_at(text[end..], at) == is_space_at(text, end + at)
+  }
+}
+
+// Whatever replaces some words has the same neighbors, apart from `more` that's added to the text.
+pub proof fn replacing_keeps_the_edges(
+  text: [u8],
+  start: Int,
+  end: Int,
+  inserted: [u8],
+  more: [u8],
+) {
+  require 0 <= start <= end <= text.size, follows_space(text, start), precedes_space(text, end)
+
+  spec edited = text[..start] + inserted + text[end..] + more
+
+  claim follows_space(edited, start)
+  claim if word_goes_on(edited, start + inserted.size) {
+    end == text.size and word_goes_on(more, 0)
+  }
+
+  spaces_before(text, edited, start)
+  word_goes_on_from(edited, start + inserted.size)
+  prove edited[start + inserted.size..] == text[end..] + more
+  spaces_from(text, end)
+  spaces_before(text[end..], text[end..] + more, text.size - end)
+}
