@@ -27,6 +27,14 @@ test "backspacing over a space doesn't flag the tail of a protected word" {
   expect type_in(edit detector, "akuo ").is_empty()
 }
 
+test "typing on after end_word doesn't flag the tail of a protected word" {
+  var detector = trained()
+  detector.protect("uakuo")
+  _ = type_in(edit detector, "u")
+  _ = detector.end_word()
+  expect type_in(edit detector, "akuo ").is_empty()
+}
+
 test "a word that's left as typed is learned, even if it was a close call" {
   word = each("interesting", "do")
   var detector = trained()
