@@ -3,7 +3,7 @@
 import ./scoring { Model, Tally, Typed, advancing_adds_a_character }
 import ./trigrams { Table }
 import ./words {
-  bytes_of, chars_of, chars_spell_their_text, chars_up_to, has_at, has_no_space, is_word_at,
+  bytes_of, chars_of, chars_spell_their_text, chars_up_to, follows_space, has_at, has_no_space, is_word_at,
 }
 
 // The part of a word that's before the cursor. `cursor` is an offset in the text, in bytes.
@@ -14,6 +14,8 @@ pub type CurrentWord {
   earlier: ProofOnly<List<u8>> = proof_only([]),  // The text before the word
 }
   claim @cursor == @before_cursor().size
+  // It's all that comes after the last whitespace, so no word is ever judged by its tail.
+  claim follows_space(@earlier, @earlier.size) and every c in @chars() { not c.is_space() }
 
 pub spec fn CurrentWord.chars(self) -> [Char] { @typed.map(typed => typed.c) }
 pub spec fn CurrentWord.before_cursor(self) -> [u8] { @earlier + bytes_of(@chars()) }

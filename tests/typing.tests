@@ -72,18 +72,19 @@ table Piece        | letters: Str {
   comma            | ","
 }
 
-type Step = enter(Piece) | space | backspace | learn(Piece) | protect(Piece)
+type Step = enter(Piece) | space | backspace | end_word | learn(Piece) | protect(Piece)
 
 test "typing and editing suggest what checking the whole text would" (steps: List<Step>) {
-  var detector = trained(), text = ""
+  var detector = trained(), text = "", is_answered = false
   for step in steps + [Step.space] {
+    expected = detector.check(text).filter(found => found.end() == text.size and not is_answered)
+    if step is not :learn(_) | :protect(_) { is_answered = step is :end_word }
     match step {
       :enter(piece) => {
         text.add(piece.letters)
         expect type_in(edit detector, piece.letters).is_empty()
       }
       :space => {
-        expected = detector.check(text).filter(found => found.end() == text.size)
         text.add(" ")
         expect type_in(edit detector, " ") == expected
       }
@@ -91,6 +92,7 @@ test "typing and editing suggest what checking the whole text would" (steps: Lis
         _ = text.pop()
         detector.resume(text)
       }
+      :end_word => expect detector.end_word() == expected.first()
       :learn(piece) => detector.learn(piece.letters)
       :protect(piece) => detector.protect(piece.letters)
     }
