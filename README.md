@@ -42,9 +42,9 @@ demo/main.stet does the same key by key, and has a page of each language beside 
 | `protect(text)`, `unprotect(text)`, `is_protected(word)` | The words that are never flagged. |
 | `check(text)` | Returns a `Suggestion` for each word to convert, with its `start` in bytes, `original`, `replacement` and `scores`. It learns nothing. |
 | `press(c)` | Takes a typed character. At whitespace it returns the word's suggestion, or else learns the word. |
-| `end_word()` | The same for a word with no whitespace after it, as when a message is sent. |
+| `end_word()` | The same for a word with no whitespace after it, as when a message is sent. Any further keys go on with that word, until whitespace or `resume`. |
 | `scores()` | Both readings' costs for the word so far. `lead()` is how much the other one wins by. |
-| `resume(before_cursor)` | Call this after a backspace, a click, a paste, a conversion or an undo, and with `""` for a new message. |
+| `resume(before_cursor)` | Call this after a backspace, a click, a paste, a conversion, an undo or loading, and with `""` for a new message. |
 | `Conversion.apply(edit text, suggestions)` | Converts some or all of the suggestions. They may be in any order, and may repeat. |
 | `conversion.undo(edit text)` | Puts the original back. Both fail with `TextChanged` if their words have changed or moved. |
 | `to_bytes()`, `Detector.from_bytes(bytes)` | Saves and loads a detector. The bytes show fragments of what was typed, so keep them private, and never pass a password to `press`. |
@@ -122,7 +122,8 @@ learn random letters, 17 ns to check, and 20 ns to type with learning.
 **The work for a key**
 - A key within a word makes at most four lookups, and doesn't score the word's earlier keys again.
   Updating or reading the scores always ends, and allocates nothing. Storing the character may.
-- Ending a word doesn't score it again, and only adds up a whole table after halving it.
+- Whitespace doesn't score its word again, and `end_word` only does so for one of at most 40
+  characters that it has just learned. Both only add up a whole table after halving it.
 - These count calls, so they wouldn't see a new loop that went round them. Time is only tested:
   test/keystroke_time.stet fails if a key gets ten times slower with the largest tables, a very long
   word or text, or many protected words. `resume` does score its whole last word.

@@ -41,9 +41,12 @@ pub type Detector {
   // The word that's being typed has been scored by the counts as they are now.
   claim @current.is_scored_by(@model)
   // Only typing and resuming move the cursor or change that word.
-  claim every method except [press, end_word, resume] {
+  claim every method except [press, judge, resume] {
     @current.chars() == (old @current).chars()
       and @current.before_cursor() == (old @current).before_cursor()
+  }
+  claim every method except [press, end_word, judge, resume] {
+    @current.is_ended == old @current.is_ended
   }
   // The tables never grow.
   claim every method {
@@ -156,38 +159,55 @@ pub inline fn Detector.press(edit self, c: Char) -> Suggestion? {
   claim if c.is_space() { (old self).is_verdict(result) } else { result is none }
   claim @current.before_cursor() == (old @current).before_cursor() + "{c}".bytes
   claim @current.chars() == if c.is_space() { [] } else { (old @current).chars() + [c] }
+  claim not @current.is_ended
 
   // A key within a word only makes the few lookups of one `add`, however long the word is.
   claim CurrentWord.add.calls.size <= 1
-  claim if not c.is_space() { Detector.end_word never called }
-  claim never uses Table.probe except [CurrentWord.add, Detector.end_word]
-  claim never uses Table.add except [Detector.end_word]
-  claim never uses Table.each except [Detector.end_word]
-  claim never uses Table.highest_letter except [Detector.end_word]
+  claim if not c.is_space() { Detector.judge never called }
+  claim never uses Table.probe except [CurrentWord.add, Detector.judge]
+  claim never uses Table.add except [Detector.judge]
+  claim never uses Table.each except [Detector.judge]
+  claim never uses Table.highest_letter except [Detector.judge]
   claim never uses Table.slots
 
-  if @current.add(@model, c) { return none }
-
-  suggestion = @end_word()
-  @current.skip(c)
-  suggestion
+  if @current.add(@model, c) { none } else { @judge(c) }
 }
 
 // Ends the word that's being typed, as when a message is sent, and says if it should be converted.
 // If not, it's learned. That goes for close calls too, or their counts would fall behind the rest
-// until they were flagged.
-pub simd fn Detector.end_word(edit self) -> Suggestion? {
+// until they were flagged. If more of the word is typed after all, the whole of it is judged again.
+pub fn Detector.end_word(edit self) -> Suggestion? {
   claim if result is some(suggestion) { (old self).may_suggest(suggestion) }
-  claim (old self).is_verdict(result)
-  claim @current.before_cursor() == (old @current).before_cursor() and @current.chars().is_empty()
+  claim (old self).is_verdict(result) and @current.is_ended
+
+  @judge(none)
+}
+
+// Suggests or learns the word that's being typed, and moves past the whitespace after it, if any.
+simd fn Detector.judge(edit self, space: Char?) -> Suggestion? {
+  require if space is some(c) { c.is_space() }
+
+  claim if result is some(suggestion) { (old self).may_suggest(suggestion) }
+  claim (old self).is_verdict(result) and @current.is_ended == (space is none)
+  claim @current.chars() == if space is none { (old @current).chars() } else { [] }
+  claim if space is some(c) {
+    @current.before_cursor() == (old @current).before_cursor() + "{c}".bytes
+  } else {
+    @current.before_cursor() == (old @current).before_cursor()
+  }
+
   claim CurrentWord.teach.calls.size == Int(
     result is none
       and (old self).scores() is not none
       and (old @current).char_count() <= longest_learned_word
   )
 
-  // It doesn't score the word again, and only adds up a whole table after that has been halved.
-  claim never uses Model.advance
+  // It only scores the word again if that may go on, and was short enough to be learned.
+  claim never uses Model.advance except [CurrentWord.rescore]
+  claim CurrentWord.rescore.calls.size
+    == if space is none { CurrentWord.teach.calls.size } else { 0 }
+
+  // It only adds up a whole table after that has been halved.
   claim never uses Table.each except [Language.learn, Language.end_lesson]
   claim Language.end_lesson never called
 
@@ -201,31 +221,32 @@ pub simd fn Detector.end_word(edit self) -> Suggestion? {
 
     if suggestion is none and @current.char_count() <= longest_learned_word {
       @current.teach(edit @model)
+      if space is none { @current.rescore(@model) }
     }
   }
 
-  @current.clear(@model)
+  if space is some(c) { @current.skip(@model, c) } else { @current.end() }
   suggestion
 }
 
 // Picks up after any change but a typed character: a backspace, a click, a paste, a conversion or
 // an undo. It takes all the text before the cursor, but reads only the last word.
 pub fn Detector.resume(edit self, before_cursor: Str) {
-  claim @current.before_cursor() == before_cursor.bytes
+  claim @current.before_cursor() == before_cursor.bytes and not @current.is_ended
   claim is_word_at(before_cursor, before_cursor.size - @current.text().size, @current.text())
 
   @current.resume(@model, before_cursor)
 }
 
 // The scores of the word that's being typed, if it ended here. There are none until it has a
-// letter, if it mixes layouts, or while either language is unknown.
+// letter, once it has ended, if it mixes layouts, or while either language is unknown.
 pub inline fn Detector.scores(self) -> Scores? {
-  claim result == @model.scores_of(@current.chars())
+  claim result == if @current.is_ended { none } else { @model.scores_of(@current.chars()) }
   claim never uses Table.probe
   claim never allocates
   claim terminates
 
-  @current.tally.scores()
+  if @current.is_ended { none } else { @current.tally.scores() }
 }
 
 // Saves the key map, the margin, the counts and the protected words, but not the word being typed.
@@ -290,12 +311,14 @@ spec fn Detector.misses_nothing(self, suggestions: [Suggestion], text: Str, end:
 
 // Whether this is the answer that's owed for the word that's being typed.
 spec fn Detector.is_verdict(self, answer: Suggestion?) -> Bool {
+  if @current.is_ended { return answer is none }
   word = @current.text()
   suggestion = answer else return not @must_flag(word)
   text = @current.before_cursor()
   suggestion.original == word
     and suggestion.end() == text.size
     and text[suggestion.start..] == word.bytes
+    and follows_space(text[..suggestion.start], suggestion.start)
 }
 
 internal spec fn Detector.counts(self, layout: Layout) -> Table {

@@ -3,7 +3,8 @@
 import ./scoring { Model, Tally, Typed, advancing_adds_a_character }
 import ./trigrams { Table }
 import ./words {
-  bytes_of, chars_of, chars_spell_their_text, chars_up_to, follows_space, has_at, has_no_space, is_word_at,
+  bytes_of, chars_of, chars_spell_their_text, chars_up_to, follows_space, has_at, has_no_space,
+  is_word_at, space_ends_a_word,
 }
 
 // The part of a word that's before the cursor. `cursor` is an offset in the text, in bytes.
@@ -11,6 +12,7 @@ pub type CurrentWord {
   pub readonly cursor: Int = 0,
   typed: List<Typed> = [],
   pub readonly tally: Tally,
+  pub readonly is_ended: Bool = false,  // Whether it has been judged since it last changed
   earlier: ProofOnly<List<u8>> = proof_only([]),  // The text before the word
 }
   claim @cursor == @before_cursor().size
@@ -47,13 +49,19 @@ pub fn CurrentWord.text(self) -> Text {
 pub inline fn CurrentWord.add(edit self, model: Model, c: Char) -> Bool {
   claim result != c.is_space() and @earlier == old @earlier
   claim if (old self).is_scored_by(model) { @is_scored_by(model) }
-  claim if result { @chars() == (old self).chars() + [c] } else { identical(self, old self) }
+  claim if result {
+    @chars() == (old self).chars() + [c] and not @is_ended
+  } else {
+    identical(self, old self)
+  }
+
   claim Table.probe.calls.size <= 4 and Model.advance.calls.size <= 1
 
   key = model.keys.keystroke(c)
   if key.kind is :space { return false }
 
   @cursor += key.size
+  @is_ended = false
   @typed.push(Typed { c, letter: key.own_letter })
   model.advance(edit @tally, key)
   proof if (old self).is_scored_by(model) {
@@ -63,35 +71,34 @@ pub inline fn CurrentWord.add(edit self, model: Model, c: Char) -> Bool {
   true
 }
 
-// Moves past the whitespace that follows a word.
-pub inline fn CurrentWord.skip(edit self, c: Char) {
-  claim if @chars().is_empty() {
-    @before_cursor() == (old self).before_cursor() + bytes_of([c])
-  }
+// The word stays, since more of it may yet be typed.
+pub inline fn CurrentWord.end(edit self) { @is_ended = true }
 
+// Moves past the whitespace that follows a word, and starts a new one.
+pub inline fn CurrentWord.skip(edit self, model: Model, c: Char) {
+  require c.is_space()
+
+  claim @before_cursor() == (old self).before_cursor() + "{c}".bytes
+  claim @chars().is_empty() and not @is_ended and @is_scored_by(model)
+
+  proof space_ends_a_word(@before_cursor(), c)
+  @earlier = proof_only(@before_cursor() + "{c}".bytes)
   @cursor += c.utf8_size()
-  @earlier = proof_only(@earlier + bytes_of([c]))
-}
-
-// Starts a new word at the cursor.
-pub inline fn CurrentWord.clear(edit self, model: Model) {
-  claim @chars().is_empty()
-    and @before_cursor() == (old self).before_cursor()
-    and @is_scored_by(model)
-
-  @earlier = proof_only(@before_cursor())
+  @is_ended = false
   @typed.clear()
   model.restart(edit @tally)
 }
 
 pub simd fn CurrentWord.resume(edit self, model: Model, before_cursor: Str) {
-  claim @before_cursor() == before_cursor.bytes and @is_scored_by(model)
+  claim @before_cursor() == before_cursor.bytes and not @is_ended and @is_scored_by(model)
   claim is_word_at(before_cursor, @earlier.size, @text())
 
   (earlier, word) = split_last_word(before_cursor)
-  @clear(model)
-  @cursor = earlier.size
   @earlier = proof_only(earlier.bytes)
+  @cursor = earlier.size
+  @is_ended = false
+  @typed.clear()
+  model.restart(edit @tally)
   for c in word.chars {
     invariant @chars() + chars_of(_rest) == chars_of(word)
 

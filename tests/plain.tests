@@ -128,6 +128,7 @@ pub type Plain {
   protected: List<Text>,
   before_cursor: Text = "",
   word_start: Size = 0,
+  is_ended: Bool = false,
 }
 
 pub fn Plain.new(saved: Saved) -> Plain {
@@ -236,24 +237,29 @@ pub fn Plain.check(self, text: Str) -> List<Suggestion> {
   found
 }
 
-pub fn Plain.scores(self) -> Scores? { @score(@before_cursor[@word_start..]) }
+pub fn Plain.scores(self) -> Scores? {
+  if @is_ended { none } else { @score(@before_cursor[@word_start..]) }
+}
 
 pub fn Plain.end_word(edit self) -> Suggestion? {
+  if @is_ended { return none }
   word: Text = @before_cursor[@word_start..]
   suggestion = @suggest(word, @word_start)
   if suggestion is none and @scores() is not none and word.char_count() <= 40 { @learn(word) }
-  @word_start = @before_cursor.size
+  @is_ended = true
   suggestion
 }
 
 pub fn Plain.press(edit self, c: Char) -> Suggestion? {
   suggestion = if c.is_space() { @end_word() } else { none }
   @before_cursor.push_char(c)
+  @is_ended = false
   if c.is_space() { @word_start = @before_cursor.size }
   suggestion
 }
 
 pub fn Plain.resume(edit self, before_cursor: Str) {
   @before_cursor = before_cursor
+  @is_ended = false
   @word_start = unicode.split_suffix_where(before_cursor, c => not c.is_space()).0.size
 }

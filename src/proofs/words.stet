@@ -100,3 +100,14 @@ pub proof fn replacing_keeps_the_edges(
   spaces_from(text, end)
   spaces_before(text[end..], text[end..] + more, text.size - end)
 }
+
+pub proof fn space_ends_a_word(text: [u8], c: Char) {
+  require c.is_space()
+
+  spec longer = text + "{c}".bytes
+
+  claim follows_space(longer, longer.size)
+
+  prove is_char_at(longer, text.size, c)
+  prove is_space_at(longer, text.size)
+}
