@@ -46,6 +46,14 @@ test "unprotecting one word of a phrase keeps the other" {
   expect offered(detector, "akuo kfuko") == "שלום"
 }
 
+test "unprotecting a word keeps another that has the same letters" {
+  (kept, dropped) = each(("@akuo", "#akuo"), ("C++", "C#"), ("C", "C#"), (".NET", "net"))
+  var detector = trained()
+  detector.protect("{kept} {dropped}")
+  detector.unprotect(dropped)
+  expect offered(detector, kept) == "" and detector.is_protected(kept)
+}
+
 test "protection outlasts any amount of learning" {
   var detector = trained()
   detector.protect("akuo")
