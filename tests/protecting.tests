@@ -1,3 +1,4 @@
+import wronglayout { Detector, KeyMap }
 import ./helpers { offered, trained }
 
 test "a protected word isn't flagged, however it's dressed" {
@@ -67,4 +68,44 @@ test "protecting what was flagged leaves nothing to flag" (text: Text) {
   typed = "{text} {text}akuo יקךךם{text} ,usv"
   for suggestion in detector.check(typed) { detector.protect(suggestion.original) }
   expect detector.check(typed).is_empty()
+}
+
+table Name | word: Str {
+  bare     | "c"
+  plus     | "c++"
+  sharp    | "c#"
+  dotted   | ".c"
+  option   | "-c"
+  handle   | "@c"
+}
+
+table Setting | before: Str | after: Str {
+  alone       | ""          | ""
+  asked       | ""          | "?!"
+  quoted      | "“"         | "”,"
+  aside       | "(\u{200f}" | ")."
+}
+
+type Change = protect(Name, Setting) | unprotect(Name, Setting) | reload
+
+fn Setting.around(self, name: Name) -> Text { "{@before}{name.word}{@after}" }
+
+test "a word stays protected until that very word is unprotected" (changes: List<Change>) {
+  var detector = Detector.new(KeyMap.english_hebrew(), slots: 16), kept = Set<Name>()
+  for change in changes {
+    match change {
+      :protect(name, setting) => {
+        detector.protect(setting.around(name).upper_ascii())
+        kept.add(name)
+      }
+      :unprotect(name, setting) => {
+        detector.unprotect(setting.around(name))
+        kept.swap_remove(name)
+      }
+      :reload => detector = Detector.from_bytes(detector.to_bytes())
+    }
+
+    // They have the same letters, so any one of them covers the rest.
+    expect Name.all.all(name => detector.is_protected(name.word) != kept.is_empty())
+  }
 }
