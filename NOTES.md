@@ -28,5 +28,7 @@
 - Vowel points and invisible marks are passed over in scoring, learning and protecting.
 - Protection goes by the word as typed. It also covers a longer word in which punctuation sets the
   protected one off, so "API" covers "API/SDK" and "API's", but not "APIs".
+- Unprotecting ignores case, quotes, brackets and a final `.,:;!?`, but no other punctuation. So
+  unprotecting "C#" or "C" leaves "C++" protected, and that goes on covering all three.
 - A conversion runs from its first word to its last, so an edit between them stops its undo.
 - Saved bytes that have been damaged are refused whole.

@@ -96,9 +96,10 @@ learn random letters, 17 ns to check, and 20 ns to type with learning.
 
 **Protection**
 - `protect` protects each word that it's given, and no word loses its protection by that.
-- Protection outlasts learning, typing, saving and loading. `unprotect` only takes it from the words
-  that it's given, and from longer words that have one of those in them.
-- Only tested: that case and outer punctuation are ignored, and where a longer word's parts are.
+- Protection outlasts learning, typing, saving and loading. `unprotect` takes back just the words
+  that it's given, so any other that was given to `protect` stays protected.
+- Only tested: which differences of case and outer punctuation are ignored, and where a longer word's
+  parts are.
 
 **Converting and undoing**
 - A conversion puts each replacement in place of its word, and changes nothing before, between or

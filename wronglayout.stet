@@ -9,7 +9,7 @@ import unicode
 import ./src/conversion
 import ./src/keymap
 import ./src/language { Language }
-import ./src/protection { ProtectedWords, covers, plain_spelling }
+import ./src/protection { ProtectedWords, covers, name_of }
 import ./src/saving { Saved }
 import ./src/scoring { Model }
 import ./src/trigrams { Table }
@@ -77,48 +77,56 @@ pub fn Detector.learn(edit self, text: Str) {
 pub fn Detector.protect(edit self, text: Str) {
   claim every word in unicode.words(text) { @is_protected(word) }
   claim every word: Text {
-    @is_protected(word)
-      == ((old self).is_protected(word) or any given in unicode.words(text) { covers(given, word) })
+    @protected.has_cover(word)
+      == ((old @protected).has_cover(word)
+        or any given in unicode.words(text) { covers(name_of(given), word) })
   }
 
   words = unicode.words(text)
   for at, word in words {
     invariant every other: Text {
-      @is_protected(other)
-        == ((old self).is_protected(other) or any given in words[..at] { covers(given, other) })
+      @protected.has_cover(other)
+        == ((old @protected).has_cover(other)
+          or any given in words[..at] { covers(name_of(given), other) })
     }
 
-    @protected.add(word)
+    @protected.add(name_of(word))
   }
 }
 
+// Takes back `protect` for each word of `text`. It ignores case, quotes, brackets and the
+// punctuation that ends a clause, but "C#" isn't "C++".
 pub fn Detector.unprotect(edit self, text: Str) {
-  // It forgets just the words that it's given, so another can only lose its protection by having
-  // one of those in it.
-  claim every spelling: Text {
-    @protected.spellings.has(spelling)
-      == ((old @protected.spellings).has(spelling)
-        and every given in unicode.words(text) { plain_spelling(given) != spelling })
+  // It forgets just the words that it's given, so another can only lose its protection if one
+  // of those covered it.
+  claim every name: Text {
+    @protected.names.has(name)
+      == ((old @protected.names).has(name)
+        and every given in unicode.words(text) { name_of(given) != name })
   }
 
   claim every word: Text {
-    @is_protected(word) == (old self).is_protected(word)
-      or any given in unicode.words(text) { covers(given, word) }
+    @protected.has_cover(word) == (old @protected).has_cover(word)
+      or any given in unicode.words(text) { covers(name_of(given), word) }
   }
 
   words = unicode.words(text)
   for at, word in words {
-    invariant every spelling: Text {
-      @protected.spellings.has(spelling)
-        == ((old @protected.spellings).has(spelling)
-          and every given in words[..at] { plain_spelling(given) != spelling })
+    invariant every name: Text {
+      @protected.names.has(name)
+        == ((old @protected.names).has(name)
+          and every given in words[..at] { name_of(given) != name })
     }
 
-    @protected.remove(word)
+    @protected.remove(name_of(word))
   }
 }
 
-pub fn Detector.is_protected(self, word: Str) -> Bool { @protected.covers(word) }
+pub fn Detector.is_protected(self, word: Str) -> Bool {
+  claim result == @protected.has_cover(word)
+
+  @protected.covers(word)
+}
 
 // Returns a suggestion for each word of `text` that should be converted, in order.
 pub simd fn Detector.check(self, text: Str) -> List<Suggestion> {
@@ -252,7 +260,7 @@ pub inline fn Detector.scores(self) -> Scores? {
 // Saves the key map, the margin, the counts and the protected words, but not the word being typed.
 pub fn Detector.to_bytes(self) -> List<u8> {
   layouts = saving.layouts_of(@model)
-  Saved { margin: @margin, layouts, protected: @protected.spellings.keys() }.encode()
+  Saved { margin: @margin, layouts, protected: @protected.names.keys() }.encode()
 }
 
 pub fn Detector.from_bytes(encoded: [u8]) -> Detector fails Unreadable {

@@ -1,50 +1,79 @@
 // The words that the user never wants flagged.
+//
+// Each is kept by its name, such as "c++" for "(C++),", so that unprotecting "C#" leaves it alone.
+// It's matched by its spelling, which has no punctuation at either end, such as "c".
 
 import unicode
 import ./keymap { is_decoration }
 import ./words { is_letter_or_digit }
 
-pub type ProtectedWords { pub readonly spellings: Set<Text>, longest: Size }
-  claim every spelling in @spellings { spelling.size <= @longest }
-
-pub fn ProtectedWords.new(spellings: [Text] = []) -> ProtectedWords {
-  claim every spelling: Text { result.spellings.has(spelling) == spellings.has(spelling) }
-
-  longest = spellings.map(spelling => spelling.size).max() else 0
-  ProtectedWords { spellings: Set.of(spellings), longest }
-}
-
-pub fn ProtectedWords.add(edit self, word: Str) {
+// `spellings` says how many of the names have each one.
+pub type ProtectedWords { pub readonly names: Set<Text>, spellings: Map<Text, Int>, longest: Size }
   claim every spelling: Text {
-    @spellings.has(spelling) == ((old @spellings).has(spelling) or spelling == plain_spelling(word))
+    (@spellings.get(spelling) else 0) == @names.count(name => spelling_of(name) == spelling)
+  }
+  claim every spelling, count in @spellings { count > 0 and spelling.size <= @longest }
+
+pub fn ProtectedWords.new(names: [Text] = []) -> ProtectedWords {
+  claim every name: Text { result.names.has(name) == names.has(name) }
+  claim every word: Text {
+    result.has_cover(word) == any name in names { covers(name, word) }
   }
 
-  spelling = plain_spelling(word)
+  var words = ProtectedWords { names: Set(), spellings: Map(), longest: 0 }
+  for at, name in names {
+    invariant every other: Text { words.names.has(other) == names[..at].has(other) }
+
+    words.add(name)
+  }
+
+  words
+}
+
+pub fn ProtectedWords.add(edit self, name: Str) {
+  claim every other: Text {
+    @names.has(other) == ((old @names).has(other) or other == name)
+  }
+
+  claim every word: Text {
+    @has_cover(word) == ((old self).has_cover(word) or covers(name, word))
+  }
+
+  if not @names.add(name) { return }
+  spelling = spelling_of(name)
+  @spellings.increment(spelling)
   @longest = max(@longest, spelling.size)
-  @spellings.put(spelling)
 }
 
-pub fn ProtectedWords.remove(edit self, word: Str) {
-  claim every spelling: Text {
-    @spellings.has(spelling)
-      == ((old @spellings).has(spelling) and spelling != plain_spelling(word))
+pub fn ProtectedWords.remove(edit self, name: Str) {
+  claim every other: Text {
+    @names.has(other) == ((old @names).has(other) and other != name)
   }
 
-  @spellings.swap_remove(plain_spelling(word))
+  claim every word: Text {
+    @has_cover(word) == (old self).has_cover(word) or covers(name, word)
+  }
+
+  if not @names.swap_remove(name) { return }
+  spelling = spelling_of(name)
+  edit count = @spellings.get(spelling) else panic("a name's spelling wasn't counted")
+  if count > 1 { count -= 1 } else { _ = @spellings.swap_remove(spelling) }
 }
 
 // Whether `word` is protected, or has a protected word in it that's set off by punctuation, as
 // "API/SDK" has "API".
 pub fn ProtectedWords.covers(self, word: Str) -> Bool {
-  claim result == any spelling in @spellings { is_part(spelling, plain_spelling(word)) }
+  claim result == @has_cover(word)
 
-  if @spellings.is_empty() { return false }
-  spelling = plain_spelling(word)
+  if @names.is_empty() { return false }
+  name = name_of(word)
+  spelling = spelling_of(name)
+  prove every kept in @names { @spellings.has(spelling_of(kept)) }
   @spellings.has(spelling) or @covers_part(spelling)
 }
 
 fn ProtectedWords.covers_part(self, spelling: Str) -> Bool {
-  claim result == any part in @spellings { is_set_off(part, spelling) }
+  claim result == any part, _ in @spellings { is_set_off(part, spelling) }
 
   if spelling.chars.all(is_letter_or_digit) { return false }  // Its only part is the whole.
   runs = runs_in(spelling)
@@ -64,9 +93,19 @@ fn ProtectedWords.covers_part(self, spelling: Str) -> Bool {
   false
 }
 
-// Whether protecting `given` protects `word`.
-pub spec fn covers(given: Str, word: Str) -> Bool {
-  is_part(plain_spelling(given), plain_spelling(word))
+pub spec fn ProtectedWords.has_cover(self, word: Str) -> Bool {
+  opaque
+
+  any name in @names { covers(name, word) }
+}
+
+// Whether protecting `name` protects `word`.
+pub spec fn covers(name: Str, word: Str) -> Bool {
+  opaque
+
+  claim result or name != name_of(word)
+
+  is_part(spelling_of(name), spelling_of(name_of(word)))
 }
 
 spec fn is_part(part: Str, spelling: Str) -> Bool { part == spelling or is_set_off(part, spelling) }
@@ -82,15 +121,27 @@ spec fn is_set_off(part: Str, spelling: Str) -> Bool {
   }
 }
 
-// A word without its case, its vowel points, its invisible marks or the punctuation around it.
-pub fn plain_spelling(word: Str) -> Text {
-  var spelling = ""
-  for c in unicode.trim_where(word, c => not is_letter_or_digit(c)).chars {
-    if not is_decoration(c) { spelling.push_char(unicode.fold_char(c)) }
+// A word without its case, its vowel points, its invisible marks or a sentence's punctuation.
+pub fn name_of(word: Str) -> Text {
+  (_, rest) = unicode.split_prefix_where(word, can_surround)
+  (bare, _) = unicode.split_suffix_where(rest, c => can_surround(c) or can_follow(c))
+  var name = ""
+  for c in bare.chars {
+    if not is_decoration(c) { name.push_char(unicode.fold_char(c)) }
   }
 
-  spelling
+  name
 }
+
+fn can_surround(c: Char) -> Bool {
+  if c is '"' | '\'' or is_decoration(c) { return true }
+  unicode.category(c) is :open_punctuation | :close_punctuation | :initial_punctuation
+    | :final_punctuation
+}
+
+fn can_follow(c: Char) -> Bool { c is '.' | ',' | ':' | ';' | '!' | '?' }
+
+fn spelling_of(name: Str) -> Str { unicode.trim_where(name, c => not is_letter_or_digit(c)) }
 
 // A stretch of letters and digits, by its offsets in bytes.
 type Run { start: Int, end: Int }

@@ -188,35 +188,47 @@ fn Plain.score(self, word: Str) -> Scores? {
   }
 }
 
-fn spelling_of(word: Str) -> List<Char> {
-  trimmed = unicode.trim_where(word, c => not is_alphanumeric(c))
-  trimmed.char_list().filter(c => not is_decoration(c)).map(c => unicode.fold_char(c))
+fn is_quote_or_bracket(c: Char) -> Bool {
+  c is '"' | '\'' or unicode.category(c).label is "Ps" | "Pe" | "Pi" | "Pf"
+}
+
+fn name_of(word: Str) -> Text {
+  var chars = word.char_list().filter(c => not is_decoration(c)).map(c => unicode.fold_char(c))
+  while chars.first() is some(c) and is_quote_or_bracket(c) { chars.remove(0) }
+  while chars.last() is some(c) and (is_quote_or_bracket(c) or ".,:;!?".char_list().has(c)) {
+    _ = chars.pop()
+  }
+
+  Text.from_chars(chars)
+}
+
+fn spelling_of(name: Str) -> List<Char> {
+  unicode.trim_where(name, c => not is_alphanumeric(c)).char_list()
 }
 
 pub fn Plain.protect(edit self, text: Str) {
-  for word in unicode.words(text) { @protected.push_unique(Text.from_chars(spelling_of(word))) }
+  for word in unicode.words(text) { @protected.push_unique(name_of(word)) }
 }
 
 pub fn Plain.unprotect(edit self, text: Str) {
   for word in unicode.words(text) {
-    if @protected.find(Text.from_chars(spelling_of(word))) is some(at) {
-      @protected.swap_remove(at)
-    }
+    if @protected.find(name_of(word)) is some(at) { @protected.swap_remove(at) }
   }
 }
 
 pub fn Plain.is_protected(self, word: Str) -> Bool {
-  spelling = spelling_of(word)
+  spelling = spelling_of(name_of(word))
+  protected = @protected.map(name => spelling_of(name))
   is_inside = [false] + spelling.map(c => is_alphanumeric(c)) + [false]
   for start in 0..spelling.size {
     if is_inside[start] or not is_inside[start + 1] { continue }
     for end in start + 1..=spelling.size {
       if not is_inside[end] or is_inside[end + 1] { continue }
-      if @protected.has(Text.from_chars(spelling[start..end])) { return true }
+      if protected.has(spelling[start..end]) { return true }
     }
   }
 
-  @protected.has(Text.from_chars(spelling))
+  protected.has(spelling)
 }
 
 fn Plain.suggest(self, word: Str, start: Size) -> Suggestion? {
