@@ -42,12 +42,15 @@ fn main() -> u8 {
   var protective = trained(), usual = trained()
   for n in 0..10_000 { protective.protect("word{n}") }
   for n in 0..10 { usual.protect("word{n}") }
+  var with_link = copy usual
+  with_link.protect("example.com/?id=" + "x".repeat(4000))
 
   cases = [
     ("the largest tables", best_time(trained(524_288), "", words)),
     ("one long word", best_time(trained(), "", one_word)),
     ("a long text before the cursor", best_time(trained(), words.repeat(1000), words)),
     ("many protected words", best_time(protective, "", words)),
+    ("a long protected word", best_time(with_link, "", "t,".repeat(words.char_count() / 2) + " ")),
   ]
 
   usual_time = best_time(usual, "", words)
