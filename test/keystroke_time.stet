@@ -35,25 +35,44 @@ fn best_time(take detector: Detector, earlier: Str, keys: Str) -> Duration {
   best
 }
 
+fn protecting(take detector: Detector, count: Size, also: Str = "") -> Detector {
+  for n in 0..count { detector.protect("word{n}") }
+  detector.protect(also)
+  detector
+}
+
+data Typing { title: Text, earlier: Text = "", keys: Text }
+
+// Times each kind of typing on each kind of detector, since a cost may take both to show.
 fn main() -> u8 {
   // These take each route: plain, flagged, with punctuation, with a capital and with a vowel point.
   words = "hello akuo akuo-kfuko (don't) Hקךךם ש\u{5b8}לום ".repeat(120)
-  one_word = "Hello,".repeat(words.char_count() / 6)
-  var protective = trained(), usual = trained()
-  for n in 0..10_000 { protective.protect("word{n}") }
-  for n in 0..10 { usual.protect("word{n}") }
-  var with_link = copy usual
-  with_link.protect("example.com/?id=" + "x".repeat(4000))
-
-  cases = [
-    ("the largest tables", best_time(trained(524_288), "", words)),
-    ("one long word", best_time(trained(), "", one_word)),
-    ("a long text before the cursor", best_time(trained(), words.repeat(1000), words)),
-    ("many protected words", best_time(protective, "", words)),
-    ("a long protected word", best_time(with_link, "", "t,".repeat(words.char_count() / 2) + " ")),
+  size = words.char_count()
+  typings = [
+    Typing { title: "short words", keys: words },
+    Typing { title: "a long text before the cursor", earlier: words.repeat(1000), keys: words },
+    Typing { title: "one long word", keys: "Hello,".repeat(size / 6) + " " },
+    Typing { title: "one long mistyped word", keys: "akuo".repeat(size / 4) + " " },
+    Typing { title: "a mistyped word of many parts", keys: "akuo,".repeat(size / 5) + " " },
+    Typing { title: "a word of one-letter parts", keys: "t,".repeat(size / 2) + " " },
   ]
 
-  usual_time = best_time(usual, "", words)
-  for (title, time) in cases { Console.print("{title}: {time}, against {usual_time}") }
-  u8(cases.any(((_, time)) => time > usual_time * most_slowdown))
+  detectors = [
+    ("the largest tables", protecting(trained(524_288), 10)),
+    ("many protected words", protecting(trained(), 10_000)),
+    ("a long protected word", protecting(trained(), 10, "x".repeat(3999))),
+    ("a protected word of many parts", protecting(trained(), 10, "akuo,".repeat(799) + "link")),
+  ]
+
+  usual_time = best_time(protecting(trained(), 10), "", words)
+  var slowest = 0s
+  for (title, detector) in detectors {
+    for typing in typings {
+      time = best_time(copy detector, typing.earlier, typing.keys)
+      Console.print("{typing.title}, with {title}: {time}, against {usual_time}")
+      slowest = max(slowest, time)
+    }
+  }
+
+  u8(slowest > usual_time * most_slowdown)
 }
