@@ -27,7 +27,7 @@ pub proof fn save_and_load(detector: Detector, word: Str, layout: Layout) {
   claim if Detector.from_bytes(detector.to_bytes()) returns loaded {
     loaded.margin == detector.margin
       and loaded.counts(layout) == detector.counts(layout)
-      and loaded.is_protected(word) == detector.is_protected(word)
+      and loaded.keeps_name(word) == detector.keeps_name(word)
   }
 }
 

@@ -75,7 +75,7 @@ pub fn Detector.learn(edit self, text: Str) {
 
 // Stops each word of `text` from being flagged, whatever its case and the punctuation around it.
 pub fn Detector.protect(edit self, text: Str) {
-  claim every word in unicode.words(text) { @is_protected(word) }
+  claim every word in unicode.words(text) { @protected.has_cover(word) }
   claim every word: Text {
     @protected.has_cover(word)
       == ((old @protected).has_cover(word)
@@ -332,3 +332,6 @@ spec fn Detector.is_verdict(self, answer: Suggestion?) -> Bool {
 internal spec fn Detector.counts(self, layout: Layout) -> Table {
   @model.languages[Int(layout)].counts
 }
+
+// These alone decide `is_protected`.
+internal spec fn Detector.keeps_name(self, name: Str) -> Bool { @protected.names.has(name) }

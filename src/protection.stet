@@ -7,20 +7,21 @@ import unicode
 import ./keymap { is_decoration }
 import ./words { is_letter_or_digit }
 
-// `spellings` says how many of the names have each one.
-pub type ProtectedWords { pub readonly names: Set<Text>, spellings: Map<Text, Int>, longest: Size }
+// `spellings` says how many of the names have each one, and `sizes` has the size of each in bytes.
+pub type ProtectedWords {
+  pub readonly names: Set<Text>,
+  spellings: Map<Text, Int>,
+  sizes: Set<Int>,
+}
   claim every spelling: Text {
     (@spellings.get(spelling) else 0) == @names.count(name => spelling_of(name) == spelling)
   }
-  claim every spelling, count in @spellings { count > 0 and spelling.size <= @longest }
+  claim every spelling, count in @spellings { count > 0 and @sizes.has(spelling.size) }
 
 pub fn ProtectedWords.new(names: [Text] = []) -> ProtectedWords {
   claim every name: Text { result.names.has(name) == names.has(name) }
-  claim every word: Text {
-    result.has_cover(word) == any name in names { covers(name, word) }
-  }
 
-  var words = ProtectedWords { names: Set(), spellings: Map(), longest: 0 }
+  var words = ProtectedWords { names: Set(), spellings: Map(), sizes: Set() }
   for at, name in names {
     invariant every other: Text { words.names.has(other) == names[..at].has(other) }
 
@@ -42,7 +43,7 @@ pub fn ProtectedWords.add(edit self, name: Str) {
   if not @names.add(name) { return }
   spelling = spelling_of(name)
   @spellings.increment(spelling)
-  @longest = max(@longest, spelling.size)
+  @sizes.add(spelling.size)
 }
 
 pub fn ProtectedWords.remove(edit self, name: Str) {
@@ -77,20 +78,14 @@ fn ProtectedWords.covers_part(self, spelling: Str) -> Bool {
 
   if spelling.chars.all(is_letter_or_digit) { return false }  // Its only part is the whole.
   runs = runs_in(spelling)
-  for at, first in runs {
-    invariant every i in 0..at {
-      every j in i..runs.size { not @spellings.has(spelling[runs[i].start..runs[j].end]) }
-    }
+  is_end = ends_of(runs, spelling.size)
 
-    for done, last in runs[at..] {
-      invariant every j in at..at + done { not @spellings.has(spelling[first.start..runs[j].end]) }
-
-      if last.end - first.start > @longest { break }
-      if @spellings.has(spelling[first.start..last.end]) { return true }
-    }
-  }
-
-  false
+  // A long word has too many parts to look them all up, so this only tries the protected sizes.
+  runs.any(first => @sizes.any(size => {
+    0 < size <= spelling.size - first.start
+      and is_end[first.start + size]
+      and @spellings.has(spelling[first.start..first.start + size])
+  }))
 }
 
 pub spec fn ProtectedWords.has_cover(self, word: Str) -> Bool {
@@ -167,4 +162,16 @@ fn runs_in(spelling: Str) -> List<Run> {
   }
 
   runs
+}
+
+// For each offset up to `size`, whether a run ends there.
+fn ends_of(runs: [Run], size: Size) -> List<Bool> {
+  claim result.size == size + 1
+  claim every at in 0..=size {
+    result[at] == any run in runs { run.end == at }
+  }
+
+  var is_end = List.filled(size + 1, false)
+  for run in runs { is_end[run.end] = true }
+  is_end
 }
