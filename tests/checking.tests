@@ -42,6 +42,13 @@ test "another pair of layouts works the same way" {
   expect offered(detector, "Ghbdtn/ hello привет Руддщ") == "Привет. Hello"
 }
 
+test "a layout may be listed in capitals, as its keys are printed" {
+  keys = KeyMap.new("QWERTYUIOPASDFGHJKL;'ZXCVBNM,./", "/'קראטוןםפשדגכעיחלךף,זסבהנמצתץ.")
+  var detector = Detector.new(keys)
+  detector.learn(helpers.english + helpers.hebrew)
+  expect offered(detector, "akuo jazz יקךךם") == "שלום hello"
+}
+
 // Neither passage is in the training text.
 const unseen = [
   "Scientists studying the northern lakes noticed that several species of birds had begun "
