@@ -47,6 +47,24 @@ test "capitals are kept where both layouts have them" {
   expect russian.letter_count(:second) == 3
 }
 
+fn with_capitals(listing: Str, chosen: [Bool; 8]) -> Text {
+  chars = listing.char_list()
+  Text.from_chars(List.filled_by(8, i => if chosen[i] {
+    unicode.upper_char(chars[i])
+  } else {
+    chars[i]
+  }))
+}
+
+test "the case that a key is listed in doesn't matter" (ours: [Bool; 8], theirs: [Bool; 8]) {
+  (first, second) = ("qakuo;,/", each("/שלוםףת.", "йфлгщжб."))
+  small = KeyMap.new(first, second)
+  mixed = KeyMap.new(with_capitals(first, ours), with_capitals(second, theirs))
+  text = first + second + unicode.upper(first + second)
+  expect Layout.all.all(layout => mixed.retype(text, layout) == small.retype(text, layout))
+  expect text.chars.all(c => mixed.keystroke(c) == small.keystroke(c))
+}
+
 fn kind(c: Char) -> Kind { keys.keystroke(c).kind }
 
 test kind {
