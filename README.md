@@ -35,7 +35,7 @@ demo/main.stet does the same key by key, and has a page of each language beside 
 | Call | What it does |
 |-|-|
 | `KeyMap.english_hebrew()` | US QWERTY as the `:first` layout, and standard Hebrew as the `:second`. |
-| `KeyMap.new("qwe…", "йцу…")` | Any two layouts, key by key. Each may have up to 63 letters, and they can't share one. |
+| `KeyMap.new("qwe…", "йцу…")` | Any two layouts, key by key. Each may have up to 63 letters, and they can't share one. Capitals are implied, but list shifted punctuation too, as `:` for `Ж`. |
 | `keys.retype(text, typed_in)` | What the same keys type in the other layout. |
 | `Detector.new(keys, margin: 400, slots: 8192)` | A detector that knows nothing yet. `slots` is a power of two from 16 to 524,288. You can set `detector.margin` at any time. |
 | `learn(text)` | Learns correct text, in either language or both. Also give it a suggestion's `replacement` if the user keeps that, or its `original` if they don't. |

@@ -94,7 +94,9 @@ inline fn KeyMap.tables(self) -> read Tables {
 }
 
 // Pairs the characters that the same keys type in two layouts, which are listed in the same order.
-// Leave out keys that type the same in both, and capitals that are just a letter's shifted form.
+// Leave out keys that type the same in both. A letter's key is listed once, in either case. List
+// its capital too only where the other layout has a shifted character of its own, as ":" is for
+// "Ж".
 pub fn KeyMap.new(first: Str, second: Str) -> KeyMap fails KeyMapError {
   if first == built_in.listings[0] and second == built_in.listings[1] {
     return KeyMap.english_hebrew()
@@ -107,7 +109,7 @@ pub fn KeyMap.new(first: Str, second: Str) -> KeyMap fails KeyMapError {
 pub fn KeyMap.english_hebrew() -> KeyMap { KeyMap { custom: none } }
 
 fn Tables.new(first: Str, second: Str) -> Tables fails KeyMapError {
-  (firsts, seconds) = (first.char_list(), second.char_list())
+  (firsts, seconds) = (keys_in(first), keys_in(second))
   if firsts.size != seconds.size { fail :different_lengths }
 
   sides = [Side.new(firsts, seconds), Side.new(seconds, firsts)]
@@ -123,6 +125,17 @@ fn Tables.new(first: Str, second: Str) -> Tables fails KeyMapError {
   }
 
   tables
+}
+
+// A capital that's listed without its small letter stands for that, as it does on a keyboard.
+fn keys_in(listing: Str) -> List<Char> {
+  var keys = listing.char_list(), listed = Set.of(keys)
+  for edit key in keys {
+    small = unicode.lower_char(key)
+    if listed.add(small) { key = small }
+  }
+
+  keys
 }
 
 fn Side.new(own: [Char], other: [Char]) -> Side fails KeyMapError {

@@ -6,14 +6,22 @@ import wronglayout { Layout, Scores, Suggestion }
 import ../src/saving { Saved, SavedLayout }
 
 // A layout's keys and its language. `totals` has the sums over `slots`, with -1 for any letter.
-type Side { keys: List<Char>, letters: List<Char>, slots: List<u32>, totals: Map<Total, Int> }
+type Side {
+  listing: Text,
+  keys: List<Char>,
+  letters: List<Char>,
+  slots: List<u32>,
+  totals: Map<Total, Int>,
+}
 
 type Total = counts(Int, Int) | kinds(Int, Int)
 
 fn Side.new(saved: SavedLayout) -> Side {
-  var side = Side { keys: saved.keys.char_list(), letters: [], slots: saved.slots, totals: Map() }
-  for c in side.keys {
-    if unicode.is_letter(c) or is_mark(c) { side.letters.push_unique(unicode.lower_char(c)) }
+  var side = Side { listing: saved.keys, keys: [], letters: [], slots: saved.slots, totals: Map() }
+  for c in saved.keys.chars {
+    small = unicode.lower_char(c)
+    side.keys.push(if saved.keys.contains("{small}") or side.keys.has(small) { c } else { small })
+    if unicode.is_letter(c) or is_mark(c) { side.letters.push_unique(small) }
   }
 
   side.recount()
@@ -137,8 +145,7 @@ pub fn Plain.new(saved: Saved) -> Plain {
 }
 
 pub fn Plain.saved(self) -> Saved {
-  layouts =
-    [0, 1].map(n => SavedLayout { keys: Text.from_chars(@sides[n].keys), slots: @sides[n].slots })
+  layouts = [0, 1].map(n => SavedLayout { keys: @sides[n].listing, slots: @sides[n].slots })
   Saved { margin: @margin, layouts: [layouts[0], layouts[1]], protected: @protected }
 }
 
