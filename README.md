@@ -90,6 +90,8 @@ learn random letters, 17 ns to check, and 20 ns to type with learning.
   retyped key for key.
 - A word has the same scores whether it's typed, resumed or checked, even if the detector learns
   partway through it. No key is scored while a text is half learned.
+- No call changes the margin or the key map. Only `learn` and the end of a word that isn't flagged
+  change the counts.
 - Only tested: what each key costs, the totals that go into that, which layout a word is taken to be
   in, and which character a key types. So it's also only tested that mistyped words are the ones
   that win.
@@ -116,9 +118,9 @@ learn random letters, 17 ns to check, and 20 ns to type with learning.
   and changes no other count if there's room.
 - If there isn't, every count is first halved, just as many times as it takes. That always ends, and
   a table's size never changes. The faster counting of a long text keeps the same rule.
-- A detector that's saved and then loads has the same margin and counts.
-- Only tested: which trigrams a text or a typed word is split into, that saved bytes do load and
-  keep their key map, and that damaged ones are refused.
+- A detector that's saved and then loads has the same margin, listed keys and counts.
+- Only tested: which trigrams a text or a typed word is split into, that saved bytes do load, and
+  that damaged ones are refused.
 
 **The work for a key**
 - A key within a word makes at most four lookups, and doesn't score the word's earlier keys again.

@@ -48,6 +48,10 @@ pub type Detector {
   claim every method except [press, end_word, judge, resume] {
     @current.is_ended == old @current.is_ended
   }
+  // The key map never changes. Each method says that of `margin` for itself, since it's public.
+  claim every method { identical(@model.keys, old @model.keys) }
+  // It only learns from the text that it's given and the words that have ended.
+  claim every method except [learn, press, end_word, judge] { identical(@model, old @model) }
   // The tables never grow.
   claim every method {
     every side in 0..2 {
@@ -69,12 +73,15 @@ pub fn Detector.new(take keys: KeyMap, margin: Margin = 400, slots: SlotCount = 
 // Learns from text that was typed correctly, in either language or a mix of the two. Also give it
 // the replacement of a suggestion that the user kept, or the original of one that they turned down.
 pub fn Detector.learn(edit self, text: Str) {
+  claim @margin == old @margin
+
   @model.learn(text)
   @current.rescore(@model)
 }
 
 // Stops each word of `text` from being flagged, whatever its case and the punctuation around it.
 pub fn Detector.protect(edit self, text: Str) {
+  claim @margin == old @margin
   claim every word in unicode.words(text) { @protected.has_cover(word) }
   claim every word: Text {
     @protected.has_cover(word)
@@ -97,6 +104,8 @@ pub fn Detector.protect(edit self, text: Str) {
 // Takes back `protect` for each word of `text`. It ignores case, quotes, brackets and the
 // punctuation that ends a clause, but "C#" isn't "C++".
 pub fn Detector.unprotect(edit self, text: Str) {
+  claim @margin == old @margin
+
   // It forgets just the words that it's given, so another can only lose its protection if one
   // of those covered it.
   claim every name: Text {
@@ -163,11 +172,13 @@ pub simd fn Detector.check(self, text: Str) -> List<Suggestion> {
 
 // Takes a character that was typed at the cursor. Whitespace ends a word, as `end_word` does.
 pub inline fn Detector.press(edit self, c: Char) -> Suggestion? {
+  claim @margin == old @margin
   claim if result is some(suggestion) { (old self).may_suggest(suggestion) }
   claim if c.is_space() { (old self).is_verdict(result) } else { result is none }
   claim @current.before_cursor() == (old @current).before_cursor() + "{c}".bytes
   claim @current.chars() == if c.is_space() { [] } else { (old @current).chars() + [c] }
   claim not @current.is_ended
+  claim if not c.is_space() or result is not none { identical(@model, old @model) }
 
   // A key within a word only makes the few lookups of one `add`, however long the word is.
   claim CurrentWord.add.calls.size <= 1
@@ -185,8 +196,10 @@ pub inline fn Detector.press(edit self, c: Char) -> Suggestion? {
 // If not, it's learned. That goes for close calls too, or their counts would fall behind the rest
 // until they were flagged. If more of the word is typed after all, the whole of it is judged again.
 pub fn Detector.end_word(edit self) -> Suggestion? {
+  claim @margin == old @margin
   claim if result is some(suggestion) { (old self).may_suggest(suggestion) }
   claim (old self).is_verdict(result) and @current.is_ended
+  claim if result is not none { identical(@model, old @model) }
 
   @judge(none)
 }
@@ -195,6 +208,7 @@ pub fn Detector.end_word(edit self) -> Suggestion? {
 simd fn Detector.judge(edit self, space: Char?) -> Suggestion? {
   require if space is some(c) { c.is_space() }
 
+  claim @margin == old @margin
   claim if result is some(suggestion) { (old self).may_suggest(suggestion) }
   claim (old self).is_verdict(result) and @current.is_ended == (space is none)
   claim @current.chars() == if space is none { (old @current).chars() } else { [] }
@@ -204,6 +218,7 @@ simd fn Detector.judge(edit self, space: Char?) -> Suggestion? {
     @current.before_cursor() == (old @current).before_cursor()
   }
 
+  claim if result is not none { identical(@model, old @model) }
   claim CurrentWord.teach.calls.size == Int(
     result is none
       and (old self).scores() is not none
@@ -240,6 +255,7 @@ simd fn Detector.judge(edit self, space: Char?) -> Suggestion? {
 // Picks up after any change but a typed character: a backspace, a click, a paste, a conversion or
 // an undo. It takes all the text before the cursor, but reads only the last word.
 pub fn Detector.resume(edit self, before_cursor: Str) {
+  claim @margin == old @margin
   claim @current.before_cursor() == before_cursor.bytes and not @current.is_ended
   claim is_word_at(before_cursor, before_cursor.size - @current.text().size, @current.text())
 
@@ -332,6 +348,8 @@ spec fn Detector.is_verdict(self, answer: Suggestion?) -> Bool {
 internal spec fn Detector.counts(self, layout: Layout) -> Table {
   @model.languages[Int(layout)].counts
 }
+
+internal spec fn Detector.listing(self, layout: Layout) -> [u8] { @model.keys.listed(layout) }
 
 // These alone decide `is_protected`.
 internal spec fn Detector.keeps_name(self, name: Str) -> Bool { @protected.names.has(name) }

@@ -98,6 +98,10 @@ inline fn KeyMap.tables(self) -> read Tables {
 // its capital too only where the other layout has a shifted character of its own, as ":" is for
 // "Ж".
 pub fn KeyMap.new(first: Str, second: Str) -> KeyMap fails KeyMapError {
+  claim if succeeds {
+    result.listed(:first) == first.bytes and result.listed(:second) == second.bytes
+  }
+
   if first == built_in.listings[0] and second == built_in.listings[1] {
     return KeyMap.english_hebrew()
   }
@@ -190,6 +194,8 @@ pub fn KeyMap.retype(self, text: Str, typed_in: Layout) -> Text {
 pub spec fn KeyMap.counterparts(self, chars: [Char], typed_in: Layout) -> [Char] {
   chars.map(c => @tables().sides[Int(typed_in)].retype(c))
 }
+
+pub spec fn KeyMap.listed(self, layout: Layout) -> [u8] { @tables().listings[Int(layout)].bytes }
 
 // A layout's characters, as they were given to `new`.
 internal fn KeyMap.listing(self, layout: Layout) -> Str { @tables().listings[Int(layout)] }
