@@ -89,16 +89,7 @@ pub fn Detector.protect(edit self, text: Str) {
         or any given in unicode.words(text) { covers(name_of(given), word) })
   }
 
-  words = unicode.words(text)
-  for at, word in words {
-    invariant every other: Text {
-      @protected.has_cover(other)
-        == ((old @protected).has_cover(other)
-          or any given in words[..at] { covers(name_of(given), other) })
-    }
-
-    @protected.add(name_of(word))
-  }
+  for word in unicode.words(text) { @protected.add(name_of(word)) }
 }
 
 // Takes back `protect` for each word of `text`. It ignores case, quotes, brackets and the
@@ -119,16 +110,7 @@ pub fn Detector.unprotect(edit self, text: Str) {
       or any given in unicode.words(text) { covers(name_of(given), word) }
   }
 
-  words = unicode.words(text)
-  for at, word in words {
-    invariant every name: Text {
-      @protected.names.has(name)
-        == ((old @protected.names).has(name)
-          and every given in words[..at] { name_of(given) != name })
-    }
-
-    @protected.remove(name_of(word))
-  }
+  for word in unicode.words(text) { @protected.remove(name_of(word)) }
 }
 
 pub fn Detector.is_protected(self, word: Str) -> Bool {

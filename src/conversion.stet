@@ -60,9 +60,6 @@ fn in_text_order(suggestions: [Suggestion]) -> List<Suggestion> {
   for at, next in sorted {
     invariant every kept in ordered { sorted[..at].has(kept) }
     invariant every given in sorted[..at] { ordered.any(kept => kept.repeats(given)) }
-    invariant every i in 1..ordered.size {
-      ordered[i - 1].start <= ordered[i].start and not ordered[i - 1].repeats(ordered[i])
-    }
 
     if ordered.last() is some(last) and last.repeats(next) { continue }
     ordered.push(next)
@@ -105,7 +102,6 @@ fn convert(edit text: Text, suggestions: [Suggestion]) -> Conversion {
     end = suggestion.end()
   }
 
-  proof converting_keeps_the_end(text, suggestions, end)
   conversion = Conversion { start, original: text[start..end], replacement }
   text.replace_range(start, end, conversion.replacement)
   conversion

@@ -22,12 +22,7 @@ pub fn ProtectedWords.new(names: [Text] = []) -> ProtectedWords {
   claim every name: Text { result.names.has(name) == names.has(name) }
 
   var words = ProtectedWords { names: Set(), spellings: Map(), sizes: Set() }
-  for at, name in names {
-    invariant every other: Text { words.names.has(other) == names[..at].has(other) }
-
-    words.add(name)
-  }
-
+  for name in names { words.add(name) }
   words
 }
 
@@ -69,7 +64,14 @@ pub fn ProtectedWords.covers(self, word: Str) -> Bool {
   if @names.is_empty() { return false }
   name = name_of(word)
   spelling = spelling_of(name)
+
+  // The spellings are just those of the names, so it's enough to search them.
   prove every kept in @names { @spellings.has(spelling_of(kept)) }
+  prove every part, _ in @spellings {
+    any kept in @names { spelling_of(kept) == part }
+  }
+
+  prove every kept in @names { covers(kept, word) == is_part(spelling_of(kept), spelling) }
   @spellings.has(spelling) or @covers_part(spelling)
 }
 

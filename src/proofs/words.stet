@@ -8,14 +8,11 @@ pub proof fn chars_up_to(text: Str, at: Int, c: Char) {
     and text.is_boundary(at + c.utf8_size())
     and chars_of(text[..at + c.utf8_size()]) == chars_of(text[..at]) + [c]
 
-  utf8_rest(text.bytes[at..])
   utf8_chars_cut(text.bytes[..at + c.utf8_size()], at)
 }
 
 pub proof fn chars_after_push(text: Str, c: Char) {
   claim chars_of(text.bytes + "{c}".bytes) == chars_of(text) + [c]
-
-  utf8_push(text, Int(c))
 }
 
 pub proof fn chars_spell_their_text(text: Str) {
@@ -66,15 +63,6 @@ proof fn word_goes_on_from(text: [u8], end: Int) {
   require 0 <= end <= text.size
 
   claim if word_goes_on(text, end) { word_goes_on(text[end..], 0) }
-
-  spaces_from(text, end)
-  prove every at in end..text.size {
-    if is_letter_or_digit_at(text, at) { is_letter_or_digit_at(text[end..], at - end) }
-  }
-
-  prove every at in 0..text.size - end {
-    is_space_at(text[end..], at) == is_space_at(text, end + at)
-  }
 }
 
 // Whatever replaces some words has the same neighbors, apart from `more` that's added to the text.
@@ -94,10 +82,7 @@ pub proof fn replacing_keeps_the_edges(
     end == text.size and word_goes_on(more, 0)
   }
 
-  spaces_before(text, edited, start)
   word_goes_on_from(edited, start + inserted.size)
-  prove edited[start + inserted.size..] == text[end..] + more
-  spaces_from(text, end)
   spaces_before(text[end..], text[end..] + more, text.size - end)
 }
 
@@ -107,7 +92,4 @@ pub proof fn space_ends_a_word(text: [u8], c: Char) {
   spec longer = text + "{c}".bytes
 
   claim follows_space(longer, longer.size)
-
-  prove is_char_at(longer, text.size, c)
-  prove is_space_at(longer, text.size)
 }
