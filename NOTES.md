@@ -7,6 +7,15 @@
 - Should undoing a conversion protect the word? Here it doesn't. Only the user protects a word.
 - Should an undo work once its last word has gained a letter or a digit? Here it's refused, by rule
   4. Otherwise converting "akuo", typing "ים" and undoing would leave "akuoים".
+- Should an undo be refused after any edit but typing on? Here it only checks its own stretch. So
+  after converting "akuo שלום" and deleting the first word, it turns the second into "akuo".
+- Should punctuation that's a letter in the other layout set off a protected word? Here it does, so
+  that "API" covers "API,SDK". But then protecting "R" also hides "hu,r" (יותר), and "C++" hides
+  "c,ul" (בתוך).
+- Should a conversion that leaves no letters be suggested? Here it is, which mends "ץץץ" to "...",
+  but also offers "/3" for "Q3" and three apostrophes for "www".
+- Should a capital within a word count as mixing layouts? Here it does, so "ה-API" is left alone,
+  but so is "GןאHונ" (GitHub).
 
 ## Rules that must always hold
 1. I'm offered a conversion only when the other reading wins by the margin that I chose.

@@ -47,7 +47,7 @@ demo/main.stet does the same key by key, and has a page of each language beside 
 | `resume(before_cursor)` | Call this after a backspace, a click, a paste, a conversion, an undo or loading, and with `""` for a new message. |
 | `Conversion.apply(edit text, suggestions)` | Converts some or all of the suggestions. They may be in any order, and may repeat. |
 | `conversion.undo(edit text)` | Puts the original back. Both fail with `TextChanged` if their words have changed or moved. |
-| `to_bytes()`, `Detector.from_bytes(bytes)` | Saves and loads a detector. The bytes show fragments of what was typed, so keep them private, and never pass a password to `press`. |
+| `to_bytes()`, `Detector.from_bytes(bytes)` | Saves and loads a detector. The bytes show fragments of what was typed, so keep them private, and never pass a password to `press` or `resume`. |
 
 Scores and margins are in points, and each 100 means twice as likely. So the default margin asks
 for a reading that's 16 times as likely as what was typed.
@@ -66,13 +66,14 @@ and those that reach zero give up their slots.
 ## Speed and size
 
 With English and Hebrew and the default settings, a detector takes 80 KB: 32 KB for each table, and
-the rest mostly for running totals. 200 protected words add 13 KB. Learning a long text borrows
+the rest mostly for running totals. 200 protected words add 36 KB. Learning a long text borrows
 another 220 KB until it's done. All detectors share the built-in key map, but any other is copied.
 
 bench/team.stet times a team of 50, who each learn 1 MB of prose and then send 20,000 messages.
 That's 78 million keys, and 1,000 saves and loads. On one core of a shared server, its best runs
 took 2.3 s when each person sent 1,000 messages at a turn. They took 3.2 s when the turn passed
 after every message, which depends more on the processor's cache and varies by a factor of two.
+Those were measured before some fixes that added about 8%.
 
     stet build bench/team.stet -o tmp/team
     tmp/team 1000
@@ -100,13 +101,14 @@ learn random letters, 17 ns to check, and 20 ns to type with learning.
 - `protect` protects each word that it's given, and no word loses its protection by that.
 - Protection outlasts learning, typing, saving and loading. `unprotect` takes back just the words
   that it's given, so any other that was given to `protect` stays protected.
-- Only tested: which differences of case and outer punctuation are ignored, and where a longer word's
-  parts are.
+- Only tested: which differences of case and outer punctuation are ignored, and where a longer
+  word's parts are.
 
 **Converting and undoing**
 - A conversion puts each replacement in place of its word, and changes nothing before, between or
   after them. It succeeds if and only if each word is still in its place with nothing joined to it,
-  so what `check` has just suggested can always be converted.
+  so what `check` has just suggested can always be converted. It's only tested that suggestions from
+  different times don't make it panic.
 - Undoing a conversion succeeds and restores every byte, even if more was typed at the end, unless
   that added a letter or a digit to a converted word. After any other edit, it only replaces the
   converted stretch, and only if those bytes are still there, with nothing but punctuation joined
@@ -129,7 +131,8 @@ learn random letters, 17 ns to check, and 20 ns to type with learning.
   characters that it has just learned. Both only add up a whole table after halving it.
 - These count calls, so they wouldn't see a new loop that went round them. Time is only tested:
   test/keystroke_time.stet fails if a key gets ten times slower with the largest tables, a very long
-  word or text, or many protected words. `resume` does score its whole last word.
+  word or text, or many or long protected words. `resume` does score its whole last word, and a word
+  that wins takes a lookup for each of its parts and each size of protected word.
 
 The proofs cover calls that return, and it's only tested that none panics. A caller's mistake can:
 a `margin` or `slots` that's out of range, or suggestions of their own making that overlap.
