@@ -286,7 +286,7 @@ fn Detector.suggest(self, take word: Text, scores: Scores, start: Size) -> Sugge
 }
 
 // The scores and the replacement are the word's own. Its other reading is the better one, by at
-// least the margin, and it isn't protected.
+// least the margin, it stays legible, and it isn't protected.
 pub spec fn Detector.may_suggest(self, suggestion: Suggestion) -> Bool {
   scores = suggestion.scores
   word = chars_of(suggestion.original)
@@ -294,6 +294,7 @@ pub spec fn Detector.may_suggest(self, suggestion: Suggestion) -> Bool {
     and chars_of(suggestion.replacement) == @model.keys.counterparts(word, scores.typed_in)
     and scores.converted < scores.as_typed
     and scores.converted + @margin <= scores.as_typed
+    and @model.keys.stays_legible(word, scores.typed_in)
     and not @is_protected(suggestion.original)
 }
 

@@ -195,6 +195,20 @@ pub spec fn KeyMap.counterparts(self, chars: [Char], typed_in: Layout) -> [Char]
   chars.map(c => @tables().sides[Int(typed_in)].retype(c))
 }
 
+// Whether retyping leaves the word some letter, or else makes each of its letters a period or a
+// comma.
+pub spec fn KeyMap.stays_legible(self, word: [Char], typed_in: Layout) -> Bool {
+  retyped = @counterparts(word, typed_in)
+  retyped.any(c => @is_letter(c)) or every at, c in word {
+    if @is_letter(c) { retyped[at] is '.' | ',' }
+  }
+}
+
+// A mark is only a letter if a layout lists it, as Thai does its vowels.
+inline fn KeyMap.is_letter(self, c: Char) -> Bool {
+  @keystroke(c).kind is :letter(_) | :capital(_) | :foreign
+}
+
 pub spec fn KeyMap.listed(self, layout: Layout) -> [u8] { @tables().listings[Int(layout)].bytes }
 
 // A layout's characters, as they were given to `new`.

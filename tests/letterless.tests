@@ -1,6 +1,6 @@
 // Conversions that would leave a word with no letter.
 
-import wronglayout { Conversion }
+import wronglayout { Conversion, Detector, KeyMap, Layout }
 import ./helpers { offered, trained, type_in }
 
 test "a word isn't turned into punctuation, at any margin" {
@@ -28,4 +28,38 @@ test "a word that's held back keeps its scores, and is learned" {
 
   taught.learn("www")
   expect detector.to_bytes() == taught.to_bytes()
+}
+
+// What a character of a word turns into, with the key map below.
+table Fate         | typed: Str {
+  letter           | "a"
+  listed_mark      | "b"
+  period           | "c"
+  comma            | "D"
+  semicolon        | "e"
+  digit            | "F"
+  symbol_to_letter | "["
+  same_period      | "."
+  same_symbol      | "!"
+  same_vowel_point | "\u{5b8}"
+}
+
+test "with any key map, a word keeps a letter unless each becomes a period or a comma" (
+  fates: [Fate; 3],
+  typed_in: Layout,
+) {
+  listings = ["xabcdef[", "סש\u{5b4}.,;7ת"]
+  keys = KeyMap.new(listings[Int(typed_in)], listings[Int(typed_in.other())])
+  var detector = Detector.new(keys, margin: 1, slots: 64)
+  detector.learn("x ".repeat(10_000) + "ס")  // So any other word reads better converted.
+
+  word = fates.map(fate => fate.typed).join("")
+  detector.resume(word)
+  scores = detector.scores() else return
+  expect scores.lead() >= 1
+
+  is_offered = fates.any(fate => fate is :letter | :listed_mark | :symbol_to_letter)
+    or fates.all(fate => fate is not :semicolon | :digit)
+  expect detector.check(word).size == Int(is_offered)
+  expect type_in(edit detector, " ").size == Int(is_offered)
 }
