@@ -12,8 +12,6 @@
 - Should punctuation that's a letter in the other layout set off a protected word? Here it does, so
   that "API" covers "API,SDK". But then protecting "R" also hides "hu,r" (יותר), and "C++" hides
   "c,ul" (בתוך).
-- Should a conversion that leaves no letters be suggested? Here it is, which mends "ץץץ" to "...",
-  but also offers "/3" for "Q3" and three apostrophes for "www".
 - Should a capital within a word count as mixing layouts? Here it does, so "ה-API" is left alone,
   but so is "GןאHונ" (GitHub).
 
@@ -24,6 +22,11 @@
 4. Converting and undoing never damage the rest of my text, even if I've edited it since.
 5. The tables never grow and never stop learning: a full one halves its counts to make room.
 6. Typing never lags: a keystroke is scored in a few probes, however much has been learned.
+7. I'm never offered a conversion that leaves no letter, unless each letter becomes a period or a
+   comma.
+8. Apart from that, a word is flagged if and only if its other reading wins by my margin and I
+   haven't protected it.
+9. A word gets the same scores and the same answer whether it's typed, resumed or checked.
 
 ## Other rules
 - A word is everything between two stretches of whitespace, and its punctuation is converted with it.
@@ -31,6 +34,8 @@
 - A word isn't scored if it has no letters, has a letter of neither layout, or mixes the two layouts.
   Leading capitals don't count as mixing, since Shift types them in the Hebrew layout too.
 - A capital that converting would lose counts against the conversion.
+- A word that rule 7 holds back keeps its scores, and counts as not flagged. Only ASCII's "." and ","
+  are a period and a comma there, and a vowel point is only a letter if a layout lists it.
 - Nothing is scored until some text of each language has been learned.
 - A typed word is learned if it was scored, wasn't flagged, and has at most 40 characters. `learn`
   has no such limits.

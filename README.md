@@ -59,6 +59,10 @@ license, it caught 87% to 93% of mistyped words, and flagged up to 1% of correct
 words drawn from those messages had been typed, that was 96% and 0.4%. A word that's natural in
 both layouts, such as `do` (גם) or `bang` (נשמע), is usually left as typed.
 
+A conversion that would leave no letter is only suggested if every letter becomes a period or a
+comma. So `Q3` and `www` are left alone at any margin, and `ץץץ` is mended to `...`, but a mistyped
+`;)` isn't.
+
 Each layout has a hash table whose 32-bit slots hold three 6-bit letters and a 14-bit count. A
 lookup probes two buckets of eight slots. When both are full, or a count is, every count is halved
 and those that reach zero give up their slots.
@@ -84,9 +88,9 @@ learn random letters, 17 ns to check, and 20 ns to type with learning.
 ## What's proved
 
 **Suggestions**
-- `check` suggests a word of the text if and only if its other reading wins by the margin and it
-  isn't protected. `press` and `end_word` do the same for the word before the cursor, as far as
-  they've been told of it.
+- `check` suggests a word of the text if and only if its other reading wins by the margin, it isn't
+  protected, and converting it leaves a letter or makes each letter a period or a comma. `press` and
+  `end_word` do the same for the word before the cursor, as far as they've been told of it.
 - A suggestion has that word's own place, characters and scores, and its replacement is the word
   retyped key for key.
 - A word has the same scores whether it's typed, resumed or checked, even if the detector learns
@@ -94,8 +98,8 @@ learn random letters, 17 ns to check, and 20 ns to type with learning.
 - No call changes the margin or the key map. Only `learn` and the end of a word that isn't flagged
   change the counts.
 - Only tested: what each key costs, the totals that go into that, which layout a word is taken to be
-  in, and which character a key types. So it's also only tested that mistyped words are the ones
-  that win.
+  in, which characters are letters, and which character a key types. So it's also only tested that
+  mistyped words are the ones that win.
 
 **Protection**
 - `protect` protects each word that it's given, and no word loses its protection by that.

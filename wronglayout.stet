@@ -275,12 +275,13 @@ inline fn Detector.wins(self, scores: Scores) -> Bool { scores.lead() >= @margin
 fn Detector.suggest(self, take word: Text, scores: Scores, start: Size) -> Suggestion? {
   require @wins(scores)
 
-  claim (result is none) == @is_protected(word)
+  claim (result is none)
+    == (@is_protected(word) or not @model.keys.stays_legible(chars_of(word), scores.typed_in))
   claim if result is some(suggestion) and @model.scores_of(chars_of(word)) == scores {
     @may_suggest(suggestion) and suggestion.start == start and suggestion.original == word
   }
 
-  if @is_protected(word) { return none }
+  if @is_protected(word) or keymap.garbles(@model.keys, word, scores.typed_in) { return none }
   replacement = @model.keys.retype(word, scores.typed_in)
   Suggestion { start, original: word, replacement, scores }
 }
@@ -298,10 +299,11 @@ pub spec fn Detector.may_suggest(self, suggestion: Suggestion) -> Bool {
     and not @is_protected(suggestion.original)
 }
 
-// The other reading wins by the margin, and the word isn't protected.
+// The other reading wins by the margin, the word stays legible, and it isn't protected.
 spec fn Detector.must_flag(self, word: Str) -> Bool {
   @model.scores_of(chars_of(word)) is some(scores)
     and scores.converted + @margin <= scores.as_typed
+    and @model.keys.stays_legible(chars_of(word), scores.typed_in)
     and not @is_protected(word)
 }
 

@@ -175,15 +175,11 @@ pub fn KeyMap.retype(self, text: Str, typed_in: Layout) -> Text {
 
   var retyped = ""
   retyped.reserve(2 * text.size)
-  tables = @tables()
-  side = Int(typed_in)
   for c in text.chars {
     invariant chars_of(retyped) + @counterparts(chars_of(_rest), typed_in)
       == @counterparts(chars_of(text), typed_in)
 
-    known = tables.retyped.get(Int(c))
-    other = if known is some(both) { both[side] } else { tables.sides[side].retype(c) }
-    prove [other] == @counterparts([c], typed_in)
+    other = @counterpart(c, typed_in)
     proof chars_after_push(retyped, other)
     retyped.push_char(other)
   }
@@ -191,8 +187,36 @@ pub fn KeyMap.retype(self, text: Str, typed_in: Layout) -> Text {
   retyped
 }
 
+inline fn KeyMap.counterpart(self, c: Char, typed_in: Layout) -> Char {
+  claim [result] == @counterparts([c], typed_in)
+
+  tables = @tables()
+  side = Int(typed_in)
+  if tables.retyped.get(Int(c)) is some(both) { both[side] } else { tables.sides[side].retype(c) }
+}
+
 pub spec fn KeyMap.counterparts(self, chars: [Char], typed_in: Layout) -> [Char] {
   chars.map(c => @tables().sides[Int(typed_in)].retype(c))
+}
+
+// Whether retyping would make mere symbols of the word, as it makes "/3" of "Q3".
+pub fn garbles(keys: KeyMap, word: Str, typed_in: Layout) -> Bool {
+  claim result != keys.stays_legible(chars_of(word), typed_in)
+
+  var loses_letter = false
+  spec var done: [Char] = []
+  for c in word.chars {
+    invariant done + chars_of(_rest) == chars_of(word)
+    invariant every other in keys.counterparts(done, typed_in) { not keys.is_letter(other) }
+    invariant loses_letter != keys.stays_legible(done, typed_in)
+
+    other = keys.counterpart(c, typed_in)
+    if keys.is_letter(other) { return false }
+    if keys.is_letter(c) and other is not '.' | ',' { loses_letter = true }
+    spec done = done + [c]
+  }
+
+  loses_letter
 }
 
 // Whether retyping leaves the word some letter, or else makes each of its letters a period or a

@@ -44,22 +44,21 @@ table Fate         | typed: Str {
   same_vowel_point | "\u{5b8}"
 }
 
-test "with any key map, a word keeps a letter unless each becomes a period or a comma" (
-  fates: [Fate; 3],
-  typed_in: Layout,
-) {
-  listings = ["xabcdef[", "סש\u{5b4}.,;7ת"]
+test "with any key map, a word keeps a letter unless each becomes a period or a comma" {
+  typed_in = each(Layout.all)
+  listings = ["abcdef[stuvwxyz", "ש\u{5b4}.,;7ת01234568"]
   keys = KeyMap.new(listings[Int(typed_in)], listings[Int(typed_in.other())])
   var detector = Detector.new(keys, margin: 1, slots: 64)
-  detector.learn("x ".repeat(10_000) + "ס")  // So any other word reads better converted.
+  detector.learn("x ".repeat(10_000) + "ש ת")  // So each word below reads better converted.
 
-  word = fates.map(fate => fate.typed).join("")
-  detector.resume(word)
-  scores = detector.scores() else return
-  expect scores.lead() >= 1
+  for fates in Fate.all.flat_map(a => Fate.all.flat_map(b => Fate.all.map(c => [a, b, c]))) {
+    word = fates.map(fate => fate.typed).join("")
+    detector.resume(word)
+    scores = detector.scores() else continue
+    expect scores.lead() >= 1
 
-  is_offered = fates.any(fate => fate is :letter | :listed_mark | :symbol_to_letter)
-    or fates.all(fate => fate is not :semicolon | :digit)
-  expect detector.check(word).size == Int(is_offered)
-  expect type_in(edit detector, " ").size == Int(is_offered)
+    is_offered = fates.any(fate => fate is :letter | :listed_mark | :symbol_to_letter)
+      or fates.all(fate => fate is not :semicolon | :digit)
+    expect detector.check(word).size == Int(is_offered)
+  }
 }

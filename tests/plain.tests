@@ -151,6 +151,10 @@ pub fn Plain.saved(self) -> Saved {
 
 fn Plain.side_of(self, c: Char) -> Int? { @sides.find_where(side => side.code(c) != 0) }
 
+fn Plain.is_letter(self, c: Char) -> Bool {
+  @side_of(c) is not none or (unicode.is_letter(c) and not is_decoration(c))
+}
+
 fn Plain.scored_chars(self, text: Str) -> List<Char> {
   text.char_list().filter(c => @side_of(c) is not none or not is_decoration(c))
 }
@@ -241,7 +245,14 @@ pub fn Plain.is_protected(self, word: Str) -> Bool {
 fn Plain.suggest(self, word: Str, start: Size) -> Suggestion? {
   scores = try @score(word)
   if scores.as_typed - scores.converted < @margin or @is_protected(word) { return none }
-  replacement = Text.from_chars(word.char_list().map(c => @retype(c, Int(scores.typed_in))))
+  changes = word.char_list().map(c => (c, @retype(c, Int(scores.typed_in))))
+  if changes.all(((_, after)) => not @is_letter(after)) {
+    for (before, after) in changes {
+      if @is_letter(before) and after != '.' and after != ',' { return none }
+    }
+  }
+
+  replacement = Text.from_chars(changes.map(((_, after)) => after))
   Suggestion { start, original: word, replacement, scores }
 }
 
