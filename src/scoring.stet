@@ -3,7 +3,7 @@
 
 part scoring_spec, proofs/scoring
 
-import ./keymap { KeyMap, Keystroke, Layout, no_letter }
+import ./keymap { KeyMap, Keystroke, Kind, Layout, no_letter }
 import ./language { Context, Language, Reading, read_both }
 import ./trigrams { Letter, SlotCount, Table }
 import ./words { chars_of, chars_up_to, has_at, has_no_space, is_char_at, is_next_start }

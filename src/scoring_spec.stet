@@ -5,7 +5,7 @@ part of scoring
 pub spec fn Model.scores_of(self, word: [Char]) -> Scores? {
   opaque
 
-  typed_in = try @source_of(word).layout()
+  typed_in = try @layout_of(word)
   readings = try @readings_of(word, typed_in)
   Scores {
     typed_in,
@@ -14,11 +14,26 @@ pub spec fn Model.scores_of(self, word: [Char]) -> Scores? {
   }
 }
 
-spec fn Model.source_of(self, word: [Char]) -> Source {
-  last = word.last() else return @first_source()
-  before = @source_of(word[..word.size - 1])
-  key = @keys.keystroke(last)
-  if key.kind is :ignored { before } else { source_after(before, key) }
+spec fn Model.layout_of(self, word: [Char]) -> Layout? {
+  if @languages[0].trigram_count() == 0 or @languages[1].trigram_count() == 0 { return none }
+  letters = @letters_of(word)
+  if is_typed_in(letters, :first) { return :first }
+  if is_typed_in(letters, :second) { :second } else { none }
+}
+
+spec fn Model.letters_of(self, word: [Char]) -> [Kind] {
+  word.map(c => @keys.keystroke(c).kind).filter(kind => kind is not :symbol | :ignored)
+}
+
+// Some letter is this layout's. Any that aren't are capitals of the other, as the first letter is.
+spec fn is_typed_in(letters: [Kind], layout: Layout) -> Bool {
+  letters.any(kind => is_own(kind, layout)) and every kind in letters {
+    is_own(kind, layout) or (kind == :capital(layout.other()) and kind == letters[0])
+  }
+}
+
+spec fn is_own(kind: Kind, layout: Layout) -> Bool {
+  kind == :letter(layout) or kind == :capital(layout)
 }
 
 // How each language reads a word's keys, supposing that it was typed in this layout.

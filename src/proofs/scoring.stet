@@ -1,5 +1,12 @@
 part of scoring
 
+spec fn Model.source_of(self, word: [Char]) -> Source {
+  last = word.last() else return @first_source()
+  before = @source_of(word[..word.size - 1])
+  key = @keys.keystroke(last)
+  if key.kind is :ignored { before } else { source_after(before, key) }
+}
+
 // Whether a tally still has the readings that suppose this layout.
 spec fn Tally.keeps(self, typed_in: Layout) -> Bool {
   match @source {
