@@ -12,8 +12,6 @@
 - Should punctuation that's a letter in the other layout set off a protected word? Here it does, so
   that "API" covers "API,SDK". But then protecting "R" also hides "hu,r" (יותר), and "C++" hides
   "c,ul" (בתוך).
-- Should a capital within a word count as mixing layouts? Here it does, so "ה-API" is left alone,
-  but so is "GןאHונ" (GitHub).
 
 ## Rules that must always hold
 1. I'm offered a conversion only when the other reading wins by the margin that I chose.
@@ -32,7 +30,9 @@
 - A word is everything between two stretches of whitespace, and its punctuation is converted with it.
 - A margin is at least 1, so a tie is never suggested. Winning by exactly the margin is enough.
 - A word isn't scored if it has no letters, has a letter of neither layout, or mixes the two layouts.
-  Leading capitals don't count as mixing, since Shift types them in the Hebrew layout too.
+  If its first letter is a capital, no capital of that layout counts as mixing, since Shift types
+  them in the Hebrew layout too. Its other letters then say which layout it was typed in, even if
+  they're capitals themselves, as in the Russian "GШЕHГИ".
 - A capital that converting would lose counts against the conversion.
 - A word that rule 7 holds back keeps its scores, and counts as not flagged. Only ASCII's "." and ","
   are a period and a comma there, and a vowel point is only a letter if a layout lists it.

@@ -63,6 +63,11 @@ A conversion that would leave no letter is only suggested if every letter become
 comma. So `Q3` and `www` are left alone at any margin, and `ץץץ` is mended to `...`, but a mistyped
 `;)` isn't.
 
+Shift types Latin capitals in the Hebrew layout too. So a word whose first letter is a capital may
+have more of that layout's, and `GןאHונ` is mended to `GitHub`. A word that starts with a Hebrew
+letter and has a Latin capital later isn't scored. That leaves `ה-API` and `בAWS` alone, but
+`ןPיםמק` (iPhone) is never caught.
+
 Each layout has a hash table whose 32-bit slots hold three 6-bit letters and a 14-bit count. A
 lookup probes two buckets of eight slots. When both are full, or a count is, every count is halved
 and those that reach zero give up their slots.
@@ -93,13 +98,15 @@ learn random letters, 17 ns to check, and 20 ns to type with learning.
   `end_word` do the same for the word before the cursor, as far as they've been told of it.
 - A suggestion has that word's own place, characters and scores, and its replacement is the word
   retyped key for key.
+- Once both languages have counts, a word is scored as typed in a layout if and only if it has a
+  letter of that layout, and any others are capitals of the other one, as its first letter then is.
 - A word has the same scores whether it's typed, resumed or checked, even if the detector learns
   partway through it. No key is scored while a text is half learned.
 - No call changes the margin or the key map. Only `learn` and the end of a word that isn't flagged
   change the counts.
-- Only tested: what each key costs, the totals that go into that, which layout a word is taken to be
-  in, which characters are letters, and which character a key types. So it's also only tested that
-  mistyped words are the ones that win.
+- Only tested: what each key costs, the totals that go into that, which characters are a layout's
+  letters and capitals, and which character a key types. So it's also only tested that mistyped words
+  are the ones that win, and that the other layout's capitals stay as they are.
 
 **Protection**
 - `protect` protects each word that it's given, and no word loses its protection by that.

@@ -22,10 +22,16 @@ pub fn Scores.lead(self) -> Int { @as_typed - @converted }
 
 // What a word's characters show about the layout that typed it. Capitals at its start don't settle
 // that, since Shift types Latin capitals in the Hebrew layout too, as in "Hקךךם".
-type Source = empty | symbols | capitals(Layout) | letters(Layout) | unscored
+type Source =
+  | empty
+  | symbols
+  | capitals(Layout)
+  | letters(Layout)
+  | shifted(Layout)  // It began with a capital of the other layout, so more may come: "GןאHונ"
+  | unscored
 
 inline fn Source.layout(self) -> Layout? {
-  if self is :capitals(layout) | :letters(layout) { layout } else { none }
+  if self is :capitals(layout) | :letters(layout) | :shifted(layout) { layout } else { none }
 }
 
 // The score of a word so far, with a reading in each language.
@@ -137,8 +143,10 @@ internal inline fn Model.advance(self, edit tally: Tally, key: Keystroke) {
 
   // Most keys type a letter in both layouts, and start a word or go on with its layout.
   if key.letter_in_both is some(layout)
-      and (tally.source is :empty or tally.source == :letters(layout)) {
-    tally.source = :letters(layout)
+      and (tally.source is :empty
+        or tally.source == :letters(layout)
+        or tally.source == :shifted(layout)) {
+    if tally.source is :empty { tally.source = :letters(layout) }
     letters = key.letters[Int(layout)]
     read_both(@languages, edit tally.readings, letters[0], letters[1])
   } else {
@@ -167,13 +175,17 @@ simd fn Model.advance_by_any_key(self, edit tally: Tally, key: Keystroke) {
   }
 
   @read(edit tally.readings, typed_in, key)
-  if tally.source is not :letters(_) { @read(edit tally.alternatives, typed_in.other(), key) }
+  if tally.source is :symbols | :capitals(_) {
+    @read(edit tally.alternatives, typed_in.other(), key)
+  }
 }
 
 inline fn source_after(source: Source, key: Keystroke) -> Source {
   match (source, key.kind) {
     (:letters(before), :letter(layout) | :capital(layout)) if before == layout => source
-    (:capitals(before), :capital(layout)) if before == layout => source
+    (:shifted(before), :letter(layout)) if before == layout => source
+    (:capitals(before), :letter(layout) | :capital(layout)) if before != layout => :shifted(layout)
+    (:capitals(_) | :shifted(_), :capital(_)) => source
     (:empty | :symbols | :capitals(_), :letter(layout)) => :letters(layout)
     (:empty | :symbols, :capital(layout)) => :capitals(layout)
     (:empty, :symbol) => :symbols

@@ -45,14 +45,15 @@ data Typing { title: Text, earlier: Text = "", keys: Text }
 
 // Times each kind of typing on each kind of detector, since a cost may take both to show.
 fn main() -> u8 {
-  // These take each route: plain, flagged, with punctuation, with a capital and with a vowel point.
-  words = "hello akuo akuo-kfuko (don't) Hקךךם ש\u{5b8}לום ".repeat(120)
+  // These take each route: plain, flagged, held back, and with punctuation, capitals or a point.
+  words = "hello akuo www akuo-kfuko (don't) Hקךךם GןאHונ ש\u{5b8}לום ".repeat(120)
   size = words.char_count()
   typings = [
     Typing { title: "short words", keys: words },
     Typing { title: "a long text before the cursor", earlier: words.repeat(1000), keys: words },
     Typing { title: "one long word", keys: "Hello,".repeat(size / 6) + " " },
     Typing { title: "one long mistyped word", keys: "akuo".repeat(size / 4) + " " },
+    Typing { title: "one long word that's held back", keys: "w".repeat(size) + " " },
     Typing { title: "a mistyped word of many parts", keys: "akuo,".repeat(size / 5) + " " },
     Typing { title: "a word of one-letter parts", keys: "t,".repeat(size / 2) + " " },
   ]

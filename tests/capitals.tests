@@ -1,6 +1,6 @@
 // Words with capitals inside, which Shift types in Latin even in the Hebrew layout.
 
-import wronglayout { Conversion }
+import wronglayout { Conversion, Detector, KeyMap }
 import ./helpers { offered, trained, type_in }
 
 test "names with a capital inside are converted, and undone" {
@@ -57,4 +57,12 @@ test "a correct word with capitals inside is scored, left alone and learned in b
 
   taught.learn(word)
   expect detector.to_bytes() == taught.to_bytes()
+}
+
+test "where both layouts have capitals, only the first letter's stay as they are" {
+  keys = KeyMap.new("qwertyuiop[]asdfghjkl;'zxcvbnm,./", "йцукенгшщзхъфывапролджэячсмитьбю.")
+  var detector = Detector.new(keys, margin: 1, slots: 256)
+  detector.learn("GitHub, привет")
+  expect offered(detector, "GшеHги GшеРги GШЕHГИ ПhbВtn") == "GitHub GitHub GITHUB ПриВет"
+  expect offered(detector, "ПшеHги пшеHги gшеHги") == ""
 }

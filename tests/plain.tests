@@ -172,16 +172,18 @@ pub fn Plain.learn(edit self, text: Str) {
   }
 }
 
-// The leading capitals have to be of one layout, and the letters after them of one layout.
+// If the first letter is a capital, that layout's capitals are set aside. The other letters have to
+// be of one layout.
 fn Plain.typed_in(self, chars: [Char]) -> Int? {
   if chars.any(c => unicode.is_letter(c) and @side_of(c) is none) { return none }
   letters = chars.filter(c => @side_of(c) is not none)
-  capitals = letters.find_where(c => not unicode.is_upper(c)) else letters.size
-  for part in [letters[..capitals], letters[capitals..]] {
-    if part.any(c => @side_of(c) != @side_of(part[0])) { return none }
-  }
+  first = try letters.first()
+  others = letters.filter(c => {
+    not (unicode.is_upper(first) and unicode.is_upper(c) and @side_of(c) == @side_of(first))
+  })
 
-  @side_of(try letters.last())
+  side = @side_of(others.first() else first)
+  if others.all(c => @side_of(c) == side) { side } else { none }
 }
 
 fn Plain.score(self, word: Str) -> Scores? {

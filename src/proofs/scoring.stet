@@ -7,11 +7,47 @@ spec fn Model.source_of(self, word: [Char]) -> Source {
   if key.kind is :ignored { before } else { source_after(before, key) }
 }
 
+// What each source says about the letters so far.
+spec fn Source.describes(self, letters: [Kind]) -> Bool {
+  match self {
+    :empty | :symbols => letters.size == 0
+    :capitals(layout) => letters.size > 0 and letters.all(kind => kind == :capital(layout))
+    :letters(layout) => letters.has(:letter(layout)) and letters.all(kind => is_own(kind, layout))
+    :shifted(layout) => is_typed_in(letters, layout) and letters[0] == :capital(layout.other())
+    :unscored =>
+      letters.size > 0 and not is_typed_in(letters, :first) and not is_typed_in(letters, :second)
+  }
+}
+
+proof fn source_follows_a_letter(source: Source, letters: [Kind], key: Keystroke) {
+  require source.describes(letters), key.kind is not :symbol | :ignored
+
+  claim source_after(source, key).describes(letters + [key.kind])
+}
+
+proof fn source_describes_the_word(model: Model, word: [Char]) {
+  claim if model.first_source() is :unscored {
+    model.source_of(word) is :unscored
+  } else {
+    model.source_of(word).describes(model.letters_of(word))
+  }
+
+  if word.last() is some(last) {
+    earlier = word[..word.size - 1]
+    key = model.keys.keystroke(last)
+    source_describes_the_word(model, earlier)
+    if model.first_source() is :empty and key.kind is not :symbol | :ignored {
+      prove model.letters_of(word) == model.letters_of(earlier) + [key.kind]
+      source_follows_a_letter(model.source_of(earlier), model.letters_of(earlier), key)
+    }
+  }
+}
+
 // Whether a tally still has the readings that suppose this layout.
 spec fn Tally.keeps(self, typed_in: Layout) -> Bool {
   match @source {
     :empty | :symbols | :capitals(_) => true
-    :letters(layout) => layout == typed_in
+    :letters(layout) | :shifted(layout) => layout == typed_in
     :unscored => false
   }
 }
@@ -64,4 +100,6 @@ pub proof fn tally_has_the_scores(model: Model, tally: Tally, word: [Char]) {
   about model.is_tally_of(tally, word)
 
   claim tally.scores() == model.scores_of(word)
+
+  source_describes_the_word(model, word)
 }
