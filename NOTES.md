@@ -1,17 +1,7 @@
 # Notes
 
 ## Open questions
-- Does the margin apply to each word, or to a run of words? Here each word has to win alone. So a
-  short word that is real in both layouts, such as "do" (גם), stays as typed even when its neighbors
-  are converted.
-- Should undoing a conversion protect the word? Here it doesn't. Only the user protects a word.
-- Should an undo work once its last word has gained a letter or a digit? Here it's refused, by rule
-  4. Otherwise converting "akuo", typing "ים" and undoing would leave "akuoים".
-- Should an undo be refused after any edit but typing on? Here it only checks its own stretch. So
-  after converting "akuo שלום" and deleting the first word, it turns the second into "akuo".
-- Should punctuation that's a letter in the other layout set off a protected word? Here it does, so
-  that "API" covers "API,SDK". But then protecting "R" also hides "hu,r" (יותר), and "C++" hides
-  "c,ul" (בתוך).
+None.
 
 ## Rules that must always hold
 1. I'm offered a conversion only when the other reading wins by the margin that I chose.
@@ -29,6 +19,7 @@
 ## Other rules
 - A word is everything between two stretches of whitespace, and its punctuation is converted with it.
 - A margin is at least 1, so a tie is never suggested. Winning by exactly the margin is enough.
+- Each word has to win alone, so "do" (גם) stays as typed even when its neighbors are converted.
 - A word isn't scored if it has no letters, has a letter of neither layout, or mixes the two layouts.
   If its first letter is a capital, no capital of that layout counts as mixing, since Shift types
   them in the Hebrew layout too. Its other letters then say which layout it was typed in, even if
@@ -45,4 +36,5 @@
 - Unprotecting ignores case, quotes, brackets and a final `.,:;!?`, but no other punctuation. So
   unprotecting "C#" or "C" leaves "C++" protected, and that goes on covering all three.
 - A conversion runs from its first word to its last, so an edit between them stops its undo.
+- Undoing doesn't protect a word. Only the user does.
 - Saved bytes that have been damaged are refused whole.

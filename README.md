@@ -68,6 +68,9 @@ have more of that layout's, and `GןאHונ` is mended to `GitHub`. A word that 
 letter and has a Latin capital later isn't scored. That leaves `ה-API` and `בAWS` alone, but
 `ןPיםמק` (iPhone) is never caught.
 
+Punctuation sets off a protected word within a longer one, even where its key is a letter in the
+other layout. So protecting `API` covers `API,SDK`, but protecting `R` also hides `hu,r` (יותר).
+
 Each layout has a hash table whose 32-bit slots hold three 6-bit letters and a 14-bit count. A
 lookup probes two buckets of eight slots. When both are full, or a count is, every count is halved
 and those that reach zero give up their slots.

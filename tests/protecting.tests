@@ -23,6 +23,13 @@ test "a protected word may have punctuation inside it" {
   expect ["node", "js", "node.json", "node-js"].all(word => not detector.is_protected(word))
 }
 
+test "punctuation sets off a protected word, even if its key is a letter in the other layout" {
+  var detector = trained()
+  expect offered(detector, "hu,r") == "יותר"
+  detector.protect("R")
+  expect offered(detector, "hu,r") == ""
+}
+
 test "a digit of any script is part of a word" {
   var detector = trained()
   detector.protect("mp")
