@@ -356,6 +356,7 @@ internal fn Table.settle(edit self, edit credit: Credit) {
     }
   }
 
+  // No slot has lost its trigram, so each is still in its place, and there just once.
   proof settling_keeps_a_table(old self, @buckets, old credit)
 }
 
