@@ -1,7 +1,8 @@
 # Notes
 
 ## Open questions
-None.
+- Where both layouts have capitals, should "GШЕ" or "IT-Отдел" be scored? Here they are, as Russian,
+  since the letters besides the Latin capitals are all of one layout. Hebrew isn't affected.
 
 ## Rules that must always hold
 1. I'm offered a conversion only when the other reading wins by the margin that I chose.
@@ -22,11 +23,10 @@ None.
 - Each word has to win alone, so "do" (גם) stays as typed even when its neighbors are converted.
 - A word isn't scored if it has no letters, has a letter of neither layout, or mixes the two layouts.
   If its first letter is a capital, no capital of that layout counts as mixing, since Shift types
-  them in the Hebrew layout too. Its other letters then say which layout it was typed in, even if
-  they're capitals themselves, as in the Russian "GШЕHГИ".
+  them in the Hebrew layout too. Its other letters then say which layout it was typed in.
 - A capital that converting would lose counts against the conversion.
-- A word that rule 7 holds back keeps its scores, and counts as not flagged. Only ASCII's "." and ","
-  are a period and a comma there, and a vowel point is only a letter if a layout lists it.
+- A word that rule 7 holds back keeps its scores, and counts as not flagged. Only ASCII's "." and
+  "," are a period and a comma there, and a vowel point is only a letter if a layout lists it.
 - Nothing is scored until some text of each language has been learned.
 - A typed word is learned if it was scored, wasn't flagged, and has at most 40 characters. `learn`
   has no such limits.

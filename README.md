@@ -102,14 +102,15 @@ learn random letters, 17 ns to check, and 20 ns to type with learning.
 - A suggestion has that word's own place, characters and scores, and its replacement is the word
   retyped key for key.
 - Once both languages have counts, a word is scored as typed in a layout if and only if it has a
-  letter of that layout, and any others are capitals of the other one, as its first letter then is.
+  letter of that layout and no other letters. The exception is that a word whose first letter is a
+  capital of the other layout may have any number of those capitals.
 - A word has the same scores whether it's typed, resumed or checked, even if the detector learns
   partway through it. No key is scored while a text is half learned.
 - No call changes the margin or the key map. Only `learn` and the end of a word that isn't flagged
   change the counts.
 - Only tested: what each key costs, the totals that go into that, which characters are a layout's
-  letters and capitals, and which character a key types. So it's also only tested that mistyped words
-  are the ones that win, and that the other layout's capitals stay as they are.
+  letters and capitals, and which character a key types. So it's also only tested that mistyped
+  words are the ones that win, and that the other layout's capitals stay as they are.
 
 **Protection**
 - `protect` protects each word that it's given, and no word loses its protection by that.
