@@ -1,12 +1,12 @@
 # Notes
 
 ## Open questions
-- Where both layouts have capitals, should "GШЕ" or "IT-Отдел" be scored? Here they are, as Russian,
-  since the letters besides the Latin capitals are all of one layout. Hebrew isn't affected.
+None.
 
 ## Rules that must always hold
-1. I'm offered a conversion only when the other reading wins by the margin that I chose.
-2. A word that I've protected is never flagged.
+1. I'm offered a conversion only when the other reading wins by the margin that I chose. A run
+   has to win by it as a whole.
+2. A word that I've protected is never flagged, and is never in a run.
 3. Undo gives me back exactly what I typed, with its punctuation and capitals.
 4. Converting and undoing never damage the rest of my text, even if I've edited it since.
 5. The tables never grow and never stop learning: a full one halves its counts to make room.
@@ -16,20 +16,29 @@
 8. Apart from that, a word is flagged if and only if its other reading wins by my margin and I
    haven't protected it.
 9. A word gets the same scores and the same answer whether it's typed, resumed or checked.
+10. Every flagged word is in exactly one run, and no word is in two.
+11. The run at the cursor is one that the text before the cursor has, and a long document doesn't
+    slow it. Asking for it, or for a text's runs, changes nothing.
+12. A sent message teaches nothing from its runs.
+13. While teaching by typing is off, typing and ending a word change no count.
 
 ## Other rules
 - A word is everything between two stretches of whitespace, and its punctuation is converted with it.
 - A margin is at least 1, so a tie is never suggested. Winning by exactly the margin is enough.
-- Each word has to win alone, so "do" (גם) stays as typed even when its neighbors are converted.
+- A word has to win alone to be flagged, so "do" (גם) is only converted as part of a run.
 - A word isn't scored if it has no letters, has a letter of neither layout, or mixes the two layouts.
   If its first letter is a capital, no capital of that layout counts as mixing, since Shift types
-  them in the Hebrew layout too. Its other letters then say which layout it was typed in.
+  them in the Hebrew layout too. Its other letters then say which layout it was typed in, so
+  "GШЕ" and "IT-Отдел" are scored as Russian.
 - A capital that converting would lose counts against the conversion.
 - A word that rule 7 holds back keeps its scores, and counts as not flagged. Only ASCII's "." and
   "," are a period and a comma there, and a vowel point is only a letter if a layout lists it.
 - Nothing is scored until some text of each language has been learned.
-- A typed word is learned if it was scored, wasn't flagged, and has at most 40 characters. `learn`
-  has no such limits.
+- While typing teaches, a typed word is learned if it was scored, wasn't flagged, and has at most 40
+  characters. The setting counts as it is when the word ends. `learn` has no such limits.
+- A sent message's word is learned if it was scored, is in no run, and has at most 40 characters.
+  That's so even if typing has already taught it.
+- Teaching by typing is on in a new detector, and in one that was saved before it had that setting.
 - Vowel points and invisible marks are passed over in scoring, learning and protecting.
 - Protection goes by the word as typed. It also covers a longer word in which punctuation sets the
   protected one off, so "API" covers "API/SDK" and "API's", but not "APIs".
@@ -38,3 +47,18 @@
 - A conversion runs from its first word to its last, so an edit between them stops its undo.
 - Undoing doesn't protect a word. Only the user does.
 - Saved bytes that have been damaged are refused whole.
+
+## How runs are found
+1. A word may join a run if it's scored, isn't protected, isn't held back by rule 7, and has a lead
+   of at least -400, whatever the margin.
+2. A stretch is as many such words in a row as there are, on one line and typed in one layout. Only
+   a line feed or a carriage return ends a line. A word with no letter ends nothing, is in no run,
+   and stays as typed. One with a letter of neither layout does end a stretch.
+3. A stretch with no flagged word gives no run.
+4. If the word just before the stretch, on its line, is scored as typed in the same layout, the
+   words before its first flagged one are dropped. The same goes for the word just after it, and
+   those after its last flagged one.
+5. What's left is one run if its leads add up to at least the margin. Otherwise each of its flagged
+   words is a run by itself.
+
+The run at the cursor is the one that has the last word with a letter on the cursor's line.
