@@ -22,10 +22,11 @@ pub fn convert_type_and_undo(edit text: Text, suggestions: [Suggestion], more: S
   done.undo(edit text)
 }
 
-// A detector that has been saved and loaded has the same margin, keys, counts and protected words.
+// A detector that's saved and then loaded has the same settings, keys, counts and protected words.
 pub proof fn save_and_load(detector: Detector, word: Str, layout: Layout) {
   claim if Detector.from_bytes(detector.to_bytes()) returns loaded {
     loaded.margin == detector.margin
+      and loaded.learns_from_typing == detector.learns_from_typing
       and loaded.listing(layout) == detector.listing(layout)
       and loaded.counts(layout) == detector.counts(layout)
       and loaded.keeps_name(word) == detector.keeps_name(word)

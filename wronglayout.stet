@@ -34,6 +34,7 @@ const longest_learned_word = 40
 
 pub type Detector {
   pub margin: Margin,
+  pub learns_from_typing: Bool = true,
   model: Model,
   protected: ProtectedWords,
   current: CurrentWord,
@@ -48,7 +49,7 @@ pub type Detector {
   claim every method except [press, end_word, judge, resume] {
     @current.is_ended == old @current.is_ended
   }
-  // The key map never changes. Each method says that of `margin` for itself, since it's public.
+  // The key map never changes. Each method says that of the two settings, since they're public.
   claim every method { identical(@model.keys, old @model.keys) }
   // It only learns from the text that it's given and the words that have ended.
   claim every method except [learn, press, end_word, judge] { identical(@model, old @model) }
@@ -63,7 +64,7 @@ pub type Detector {
 
 // Makes a detector that knows nothing yet. Each layout gets a table with `slots` slots of 4 bytes.
 pub fn Detector.new(take keys: KeyMap, margin: Margin = 400, slots: SlotCount = 8192) -> Detector {
-  claim result.margin == margin
+  claim result.margin == margin and result.learns_from_typing
   claim every word: Text { not result.is_protected(word) }
 
   model = Model.new(keys, slots)
@@ -73,7 +74,7 @@ pub fn Detector.new(take keys: KeyMap, margin: Margin = 400, slots: SlotCount = 
 // Learns from text that was typed correctly, in either language or a mix of the two. Also give it
 // the replacement of a suggestion that the user kept, or the original of one that they turned down.
 pub fn Detector.learn(edit self, text: Str) {
-  claim @margin == old @margin
+  claim @margin == old @margin and @learns_from_typing == old @learns_from_typing
 
   @model.learn(text)
   @current.rescore(@model)
@@ -81,7 +82,7 @@ pub fn Detector.learn(edit self, text: Str) {
 
 // Stops each word of `text` from being flagged, whatever its case and the punctuation around it.
 pub fn Detector.protect(edit self, text: Str) {
-  claim @margin == old @margin
+  claim @margin == old @margin and @learns_from_typing == old @learns_from_typing
   claim every word in unicode.words(text) { @protected.has_cover(word) }
   claim every word: Text {
     @protected.has_cover(word)
@@ -95,7 +96,7 @@ pub fn Detector.protect(edit self, text: Str) {
 // Takes back `protect` for each word of `text`. It ignores case, quotes, brackets and the
 // punctuation that ends a clause, but "C#" isn't "C++".
 pub fn Detector.unprotect(edit self, text: Str) {
-  claim @margin == old @margin
+  claim @margin == old @margin and @learns_from_typing == old @learns_from_typing
 
   // It forgets just the words that it's given, so another can only lose its protection if one
   // of those covered it.
@@ -154,13 +155,15 @@ pub simd fn Detector.check(self, text: Str) -> List<Suggestion> {
 
 // Takes a character that was typed at the cursor. Whitespace ends a word, as `end_word` does.
 pub inline fn Detector.press(edit self, c: Char) -> Suggestion? {
-  claim @margin == old @margin
+  claim @margin == old @margin and @learns_from_typing == old @learns_from_typing
   claim if result is some(suggestion) { (old self).may_suggest(suggestion) }
   claim if c.is_space() { (old self).is_verdict(result) } else { result is none }
   claim @current.before_cursor() == (old @current).before_cursor() + "{c}".bytes
   claim @current.chars() == if c.is_space() { [] } else { (old @current).chars() + [c] }
   claim not @current.is_ended
-  claim if not c.is_space() or result is not none { identical(@model, old @model) }
+  claim if not c.is_space() or result is not none or not @learns_from_typing {
+    identical(@model, old @model)
+  }
 
   // A key within a word only makes the few lookups of one `add`, however long the word is.
   claim CurrentWord.add.calls.size <= 1
@@ -175,13 +178,14 @@ pub inline fn Detector.press(edit self, c: Char) -> Suggestion? {
 }
 
 // Ends the word that's being typed, as when a message is sent, and says if it should be converted.
-// If not, it's learned. That goes for close calls too, or their counts would fall behind the rest
-// until they were flagged. If more of the word is typed after all, the whole of it is judged again.
+// If not, it's learned, unless `learns_from_typing` is off. That goes for close calls too, or their
+// counts would fall behind the rest until they were flagged. If more of the word is typed after
+// all, the whole of it is judged again.
 pub fn Detector.end_word(edit self) -> Suggestion? {
-  claim @margin == old @margin
+  claim @margin == old @margin and @learns_from_typing == old @learns_from_typing
   claim if result is some(suggestion) { (old self).may_suggest(suggestion) }
   claim (old self).is_verdict(result) and @current.is_ended
-  claim if result is not none { identical(@model, old @model) }
+  claim if result is not none or not @learns_from_typing { identical(@model, old @model) }
 
   @judge(none)
 }
@@ -190,7 +194,7 @@ pub fn Detector.end_word(edit self) -> Suggestion? {
 simd fn Detector.judge(edit self, space: Char?) -> Suggestion? {
   require if space is some(c) { c.is_space() }
 
-  claim @margin == old @margin
+  claim @margin == old @margin and @learns_from_typing == old @learns_from_typing
   claim if result is some(suggestion) { (old self).may_suggest(suggestion) }
   claim (old self).is_verdict(result) and @current.is_ended == (space is none)
   claim @current.chars() == if space is none { (old @current).chars() } else { [] }
@@ -200,9 +204,10 @@ simd fn Detector.judge(edit self, space: Char?) -> Suggestion? {
     @current.before_cursor() == (old @current).before_cursor()
   }
 
-  claim if result is not none { identical(@model, old @model) }
+  claim if result is not none or not @learns_from_typing { identical(@model, old @model) }
   claim CurrentWord.teach.calls.size == Int(
     result is none
+      and @learns_from_typing
       and (old self).scores() is not none
       and (old @current).char_count() <= longest_learned_word
   )
@@ -224,7 +229,9 @@ simd fn Detector.judge(edit self, space: Char?) -> Suggestion? {
       suggestion = @suggest(word, scores, start)
     }
 
-    if suggestion is none and @current.char_count() <= longest_learned_word {
+    if suggestion is none
+        and @learns_from_typing
+        and @current.char_count() <= longest_learned_word {
       @current.teach(edit @model)
       if space is none { @current.rescore(@model) }
     }
@@ -237,7 +244,7 @@ simd fn Detector.judge(edit self, space: Char?) -> Suggestion? {
 // Picks up after any change but a typed character: a backspace, a click, a paste, a conversion or
 // an undo. It takes all the text before the cursor, but reads only the last word.
 pub fn Detector.resume(edit self, before_cursor: Str) {
-  claim @margin == old @margin
+  claim @margin == old @margin and @learns_from_typing == old @learns_from_typing
   claim @current.before_cursor() == before_cursor.bytes and not @current.is_ended
   claim is_word_at(before_cursor, before_cursor.size - @current.text().size, @current.text())
 
@@ -255,18 +262,24 @@ pub inline fn Detector.scores(self) -> Scores? {
   if @current.is_ended { none } else { @current.tally.scores() }
 }
 
-// Saves the key map, the margin, the counts and the protected words, but not the word being typed.
+// Saves the key map, the settings, the counts and the protected words, but not the current word.
 pub fn Detector.to_bytes(self) -> List<u8> {
   layouts = saving.layouts_of(@model)
-  Saved { margin: @margin, layouts, protected: @protected.names.keys() }.encode()
+  protected = @protected.names.keys()
+  Saved { margin: @margin, learns_from_typing: @learns_from_typing, layouts, protected }.encode()
 }
 
 pub fn Detector.from_bytes(encoded: [u8]) -> Detector fails Unreadable {
   saved = Saved.decode(encoded) else fail Unreadable {}
   margin = Margin.of(saved.margin) else fail Unreadable {}
   model = saved.model() else fail Unreadable {}
-  protected = ProtectedWords.new(saved.protected)
-  Detector { margin, current: CurrentWord.new(model), model, protected }
+  Detector {
+    margin,
+    learns_from_typing: saved.learns_from_typing,
+    current: CurrentWord.new(model),
+    model,
+    protected: ProtectedWords.new(saved.protected),
+  }
 }
 
 inline fn Detector.wins(self, scores: Scores) -> Bool { scores.lead() >= @margin }

@@ -16,7 +16,12 @@ Unreadable is Shown {
 // The slots are saved where they lie, so a change to the table's hash needs a new version of this.
 pub data SavedLayout { keys: Text, slots: List<u32> }
 
-pub data Saved { margin: Int, layouts: [SavedLayout; 2], protected: List<Text> }
+pub data Saved {
+  margin: Int,
+  learns_from_typing: Bool = true,  // Bytes from before this setting don't have it.
+  layouts: [SavedLayout; 2],
+  protected: List<Text>,
+}
 
 Saved is Bytes
 

@@ -81,7 +81,7 @@ fn any_word(keyboards: Keyboards, edit rng: Rng) -> Text {
 }
 
 fn Both.act(edit self, word: Str, edit rng: Rng) {
-  match rng.below(16) {
+  match rng.below(17) {
     0 | 1 => {
       _ = @text.pop()
       @resume()
@@ -103,6 +103,10 @@ fn Both.act(edit self, word: Str, edit rng: Rng) {
     7 => expect @real.check(@text.last_bytes(60)) == @plain.check(@text.last_bytes(60))
     8 => if rng.chance(0.3) { @reload() }
     9 | 10 => @type_in(word)
+    11 => {
+      @real.learns_from_typing = rng.chance(0.5)
+      @plain.learns_from_typing = @real.learns_from_typing
+    }
     else => @type_in("{word} ")
   }
 

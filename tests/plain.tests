@@ -132,6 +132,7 @@ fn Side.cost(self, chars: [Char]) -> Int {
 
 pub type Plain {
   margin: Int,
+  pub learns_from_typing: Bool,
   sides: [Side; 2],
   protected: List<Text>,
   before_cursor: Text = "",
@@ -141,12 +142,18 @@ pub type Plain {
 
 pub fn Plain.new(saved: Saved) -> Plain {
   sides = [Side.new(saved.layouts[0]), Side.new(saved.layouts[1])]
-  Plain { margin: saved.margin, sides, protected: Set.of(saved.protected).keys() }
+  protected = Set.of(saved.protected).keys()
+  Plain { margin: saved.margin, learns_from_typing: saved.learns_from_typing, sides, protected }
 }
 
 pub fn Plain.saved(self) -> Saved {
   layouts = [0, 1].map(n => SavedLayout { keys: @sides[n].listing, slots: @sides[n].slots })
-  Saved { margin: @margin, layouts: [layouts[0], layouts[1]], protected: @protected }
+  Saved {
+    margin: @margin,
+    learns_from_typing: @learns_from_typing,
+    layouts: [layouts[0], layouts[1]],
+    protected: @protected,
+  }
 }
 
 fn Plain.side_of(self, c: Char) -> Int? { @sides.find_where(side => side.code(c) != 0) }
@@ -277,7 +284,8 @@ pub fn Plain.end_word(edit self) -> Suggestion? {
   if @is_ended { return none }
   word: Text = @before_cursor[@word_start..]
   suggestion = @suggest(word, @word_start)
-  if suggestion is none and @scores() is not none and word.char_count() <= 40 { @learn(word) }
+  may_learn = suggestion is none and @scores() is not none and word.char_count() <= 40
+  if may_learn and @learns_from_typing { @learn(word) }
   @is_ended = true
   suggestion
 }

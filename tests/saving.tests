@@ -45,6 +45,13 @@ test "a new detector has the margin and the slots that the README gives" {
   expect saved.margin == 400 and saved.layouts.all(layout => layout.slots.size == 8192)
 }
 
+test "whether typing teaches is saved" {
+  var detector = trained()
+  expect detector.learns_from_typing
+  detector.learns_from_typing = each(false, true)
+  expect Detector.from_bytes(detector.to_bytes()).learns_from_typing == detector.learns_from_typing
+}
+
 const first_version: [u8] = embed "first-version.saved"
 
 // This fails if the hash or the letters' codes change, which no saved type would show.
@@ -54,4 +61,5 @@ test "a detector that the first version saved still loads" {
   loaded = Detector.from_bytes(first_version)
   expect offered(loaded, "akuo") == "שלום" and loaded.is_protected("ok")
   expect loaded.check("akuo") == detector.check("akuo")
+  expect loaded.learns_from_typing
 }

@@ -63,6 +63,31 @@ test "a suggestion that was turned down and learned stops coming up" {
   expect offered(detector, "zero") == ""
 }
 
+test "with teaching off, typing suggests as usual and changes no count" {
+  var detector = trained()
+  detector.learns_from_typing = false
+  before = detector.to_bytes()
+  for _ in 0..10 {
+    suggestions = type_in(edit detector, "jd anj kfuko! ")
+    expect suggestions.map(found => found.original) == ["kfuko!"]
+    expect suggestions[0].scores.lead() == 2474
+  }
+
+  _ = type_in(edit detector, "anj")
+  expect detector.scores()?.lead() == -3 and detector.end_word() is none
+  expect detector.to_bytes() == before
+}
+
+test "a word is learned if teaching is on when it ends" {
+  is_on = each(true, false)
+  var detector = trained()
+  detector.learns_from_typing = not is_on
+  _ = type_in(edit detector, "anj")
+  detector.learns_from_typing = is_on
+  _ = detector.press(' ')
+  expect (lead(detector, "anj") < -3) == is_on
+}
+
 table Piece        | letters: Str {
   mistyped_hebrew  | "akuo"
   mistyped_english | "יקךךם"
