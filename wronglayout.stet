@@ -10,16 +10,20 @@ import ./src/conversion
 import ./src/keymap
 import ./src/language { Language }
 import ./src/protection { ProtectedWords, covers, name_of }
+import ./src/runs { RunFinder, lowest_lead_in_run }
 import ./src/saving { Saved }
 import ./src/scoring { Model }
 import ./src/trigrams { Table }
 import ./src/typing { CurrentWord }
-import ./src/words { chars_of, follows_space, has_at, is_word_at, spaces_from, words_are_apart }
+import ./src/words {
+  chars_of, follows_space, has_at, is_line_end, is_word_at, spaces_from, words_are_apart,
+}
 
 pub type Conversion = conversion.Conversion
 pub type KeyMap = keymap.KeyMap
 pub type KeyMapError = keymap.KeyMapError
 pub type Layout = keymap.Layout
+pub type Run = runs.Run
 pub type Scores = scoring.Scores
 pub type SlotCount = trigrams.SlotCount
 pub type Suggestion = conversion.Suggestion
@@ -153,6 +157,26 @@ pub simd fn Detector.check(self, text: Str) -> List<Suggestion> {
   suggestions
 }
 
+// Returns the runs of `text`, in order. Each has a flagged word, and may take in its neighbors.
+pub simd fn Detector.find_runs(self, text: Str) -> List<Run> {
+  var finder = RunFinder.new(@margin), tally = @model.new_tally(), rest = text
+  while not rest.is_empty() {
+    start = text.size - rest.size
+    (word, after) = @model.tally_word(edit tally, rest)
+    rest = after
+    scores = tally.scores()
+    if @suggest_for_run(word, scores, start) is some(found) {
+      finder.add(found)
+    } else if @model.keys.has_letter(word) {
+      finder.end_stretch(scores?.typed_in)
+    }
+
+    if is_line_end(text, start + word.size) { finder.end_stretch(none) }
+  }
+
+  finder.finish()
+}
+
 // Takes a character that was typed at the cursor. Whitespace ends a word, as `end_word` does.
 pub inline fn Detector.press(edit self, c: Char) -> Suggestion? {
   claim @margin == old @margin and @learns_from_typing == old @learns_from_typing
@@ -284,14 +308,21 @@ pub fn Detector.from_bytes(encoded: [u8]) -> Detector fails Unreadable {
 
 inline fn Detector.wins(self, scores: Scores) -> Bool { scores.lead() >= @margin }
 
-// Every suggestion is made here.
-fn Detector.suggest(self, take word: Text, scores: Scores, start: Size) -> Suggestion? {
-  require @wins(scores)
+// Returns none unless the word may join a run.
+inline fn Detector.suggest_for_run(self, word: Str, scores: Scores?, start: Size) -> Suggestion? {
+  found = try scores
+  if found.lead() >= lowest_lead_in_run { @suggest(word, found, start) } else { none }
+}
 
+// Every suggestion is made here, once its caller has found the lead to be enough.
+fn Detector.suggest(self, take word: Text, scores: Scores, start: Size) -> Suggestion? {
   claim (result is none)
     == (@is_protected(word) or not @model.keys.stays_legible(chars_of(word), scores.typed_in))
   claim if result is some(suggestion) and @model.scores_of(chars_of(word)) == scores {
-    @may_suggest(suggestion) and suggestion.start == start and suggestion.original == word
+    @may_convert(suggestion)
+      and suggestion.start == start
+      and suggestion.original == word
+      and suggestion.scores == scores
   }
 
   if @is_protected(word) or keymap.garbles(@model.keys, word, scores.typed_in) { return none }
@@ -299,15 +330,20 @@ fn Detector.suggest(self, take word: Text, scores: Scores, start: Size) -> Sugge
   Suggestion { start, original: word, replacement, scores }
 }
 
-// The scores and the replacement are the word's own. Its other reading is the better one, by at
-// least the margin, it stays legible, and it isn't protected.
+// The word may be converted, and its other reading is the better one, by at least the margin.
 pub spec fn Detector.may_suggest(self, suggestion: Suggestion) -> Bool {
+  scores = suggestion.scores
+  @may_convert(suggestion)
+    and scores.converted < scores.as_typed
+    and scores.converted + @margin <= scores.as_typed
+}
+
+// The scores and the replacement are the word's own, it stays legible, and it isn't protected.
+pub spec fn Detector.may_convert(self, suggestion: Suggestion) -> Bool {
   scores = suggestion.scores
   word = chars_of(suggestion.original)
   @model.scores_of(word) == scores
     and chars_of(suggestion.replacement) == @model.keys.counterparts(word, scores.typed_in)
-    and scores.converted < scores.as_typed
-    and scores.converted + @margin <= scores.as_typed
     and @model.keys.stays_legible(word, scores.typed_in)
     and not @is_protected(suggestion.original)
 }

@@ -9,7 +9,8 @@ import ./words {
   stands_alone, word_goes_on,
 }
 
-// A word that reads better in the other layout. `start` is its offset in the text, in bytes.
+// A word that reads better in the other layout, by itself or with the rest of its run. `start` is
+// its offset in the text, in bytes.
 pub data Suggestion { start: Size, original: Text, replacement: Text, scores: Scores }
 
 // The text doesn't have what was expected at this offset, so it was left as it is.

@@ -228,6 +228,8 @@ pub spec fn KeyMap.stays_legible(self, word: [Char], typed_in: Layout) -> Bool {
   }
 }
 
+pub fn KeyMap.has_letter(self, word: Str) -> Bool { word.chars.any(c => @is_letter(c)) }
+
 // A mark is only a letter if a layout lists it, as Thai does its vowels.
 inline fn KeyMap.is_letter(self, c: Char) -> Bool {
   @keystroke(c).kind is :letter(_) | :capital(_) | :foreign

@@ -6,6 +6,9 @@ import unicode
 
 pub fn is_letter_or_digit(c: Char) -> Bool { unicode.is_letter(c) or unicode.is_digit(c) }
 
+// Whether the whitespace at this offset, if there's any, ends a line.
+pub fn is_line_end(text: Str, at: Int) -> Bool { text.get(at) is some('\n' | '\r') }
+
 // This doesn't call `char_list`, which an importer's proofs could only use on a text of known size.
 pub spec fn chars_of(text: [u8]) -> [Char] {
   decreases text.size

@@ -2,7 +2,7 @@
 
 import random { Rng }
 import wronglayout { Detector, KeyMap }
-import ./helpers { english, hebrew, saved_by }
+import ./helpers { english, hebrew, saved_by, trained }
 import ./plain { Plain }
 
 type Both { real: Detector, plain: Plain, text: Text = "" }
@@ -30,6 +30,11 @@ fn Both.resume(edit self) {
   @plain.resume(@text)
 }
 
+fn Both.check(self, text: Str) {
+  expect @real.check(text) == @plain.check(text)
+  expect @real.find_runs(text) == @plain.find_runs(text)
+}
+
 fn Both.reload(edit self) {
   expect @real.to_bytes() == @plain.saved().encode()
   @real = Detector.from_bytes(@real.to_bytes())
@@ -43,9 +48,35 @@ test "real prose, typed in the right and the wrong layout" {
   both.learn(english.first_bytes(3000) + hebrew.first_bytes(4000))
   (first, second) = (english.last_bytes(300), hebrew.last_bytes(500))
   text = first + keys.retype(second, :second) + second + keys.retype(first, :first)
-  expect both.real.check(text) == both.plain.check(text)
+  both.check(text)
   both.type_in(text)
   both.reload()
+}
+
+// Winners, close calls and correct words of each layout, and words that can't join a run.
+const chat_words =
+  "tbh kfuko rdg' יקךךם איק do go to re anj jd אם גם need שלום Q3 www בAWS 語 5 - :)"
+
+const gaps = [" ", " ", " ", " ", " ", "  ", "\u{a0}", "\u{2028}", "\n", " \r"]
+
+fn any_message(edit rng: Rng) -> Text {
+  words = chat_words.words().list()
+  favorites = List.filled_by(5, _ => words[rng.below(words.size)])
+  var message = ""
+  for _ in 0..rng.below(12) {
+    message.add(gaps[rng.below(gaps.size)])
+    message.add(favorites[rng.below(favorites.size)])
+  }
+
+  if rng.chance(0.5) { message.trim_start() } else { message }
+}
+
+test "half sentences, at any margin" (seed: u32) {
+  var rng = random.new(seed), detector = trained()
+  detector.margin = [1, 124, 400, 437, 2000][rng.below(5)]
+  if rng.chance(0.3) { detector.protect("go 5 kfuko") }
+  both = Both.new(detector)
+  for _ in 0..8 { both.check(any_message(edit rng)) }
 }
 
 type Keyboards = hebrew | russian | unusual
@@ -100,7 +131,7 @@ fn Both.act(edit self, word: Str, edit rng: Rng) {
       @real.unprotect(word)
       @plain.unprotect(word)
     }
-    7 => expect @real.check(@text.last_bytes(60)) == @plain.check(@text.last_bytes(60))
+    7 => @check(@text.last_bytes(60))
     8 => if rng.chance(0.3) { @reload() }
     9 | 10 => @type_in(word)
     11 => {

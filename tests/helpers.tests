@@ -16,6 +16,11 @@ pub fn offered(detector: Detector, text: Str) -> Text {
   detector.check(text).map(suggestion => suggestion.replacement).join(" ")
 }
 
+// The words of each of a text's runs as they were typed, with a space between them.
+pub fn runs_in(detector: Detector, text: Str) -> List<Text> {
+  detector.find_runs(text).map(run => run.words.map(word => word.original).join(" "))
+}
+
 pub fn type_in(edit detector: Detector, text: Str) -> List<Suggestion> {
   text.char_list().filter_map(c => detector.press(c))
 }

@@ -2,7 +2,7 @@
 // words, keeps nothing between keystrokes but the text, and shares no code with the real one.
 
 import unicode
-import wronglayout { Layout, Scores, Suggestion }
+import wronglayout { Layout, Run, Scores, Suggestion }
 import ../src/saving { Saved, SavedLayout }
 
 // A layout's keys and its language. `totals` has the sums over `slots`, with -1 for any letter.
@@ -251,9 +251,9 @@ pub fn Plain.is_protected(self, word: Str) -> Bool {
   protected.has(spelling)
 }
 
-fn Plain.suggest(self, word: Str, start: Size) -> Suggestion? {
+fn Plain.suggest(self, word: Str, start: Size, least_lead: Int) -> Suggestion? {
   scores = try @score(word)
-  if scores.as_typed - scores.converted < @margin or @is_protected(word) { return none }
+  if scores.as_typed - scores.converted < least_lead or @is_protected(word) { return none }
   changes = word.char_list().map(c => (c, @retype(c, Int(scores.typed_in))))
   if changes.all(((_, after)) => not @is_letter(after)) {
     for (before, after) in changes {
@@ -265,15 +265,64 @@ fn Plain.suggest(self, word: Str, start: Size) -> Suggestion? {
   Suggestion { start, original: word, replacement, scores }
 }
 
-pub fn Plain.check(self, text: Str) -> List<Suggestion> {
-  var found = List<Suggestion>(), start = 0
+type Word { text: Text, start: Size, line: Int }
+
+fn line_at(text: Str, at: Size) -> Int { text.bytes[..at].count(byte => byte is '\n' | '\r') }
+
+fn words_in(text: Str) -> List<Word> {
+  var found = List<Word>(), start = 0
   for word in unicode.words(text) {
     start += text[start..].find_bytes(word) else panic("a word isn't in its text")
-    if @suggest(word, start) is some(suggestion) { found.push(suggestion) }
+    found.push(Word { text: word, start, line: line_at(text, start) })
     start += word.size
   }
 
   found
+}
+
+pub fn Plain.check(self, text: Str) -> List<Suggestion> {
+  words_in(text).filter_map(word => @suggest(word.text, word.start, @margin))
+}
+
+fn Plain.lettered_words(self, text: Str) -> List<Word> {
+  words_in(text).filter(word => word.text.chars.any(c => @is_letter(c)))
+}
+
+pub fn Plain.find_runs(self, text: Str) -> List<Run> {
+  @lettered_words(text).chunks_by(word => word.line).flat_map(line => @runs_on(line))
+}
+
+fn Plain.runs_on(self, line: [Word]) -> List<Run> {
+  layouts = line.map(word => @score(word.text)?.typed_in)
+  joining = line.map(word => @suggest(word.text, word.start, -400))
+  is_flagged = line.map(word => @suggest(word.text, word.start, @margin) is not none)
+  places = List.filled_by(line.size, at => at)
+
+  var runs = List<Run>()
+  for stretch in places.chunks_by(at => (joining[at] is not none, layouts[at]?.name else "")) {
+    flagged = stretch.filter(at => is_flagged[at])
+    if flagged.is_empty() { continue }
+    (first, last) = (stretch[0], stretch[stretch.size - 1])
+    var left = copy stretch
+    if first > 0 and layouts[first - 1] == layouts[first] { left.retain(at => at >= flagged[0]) }
+    if last + 1 < line.size and layouts[last + 1] == layouts[last] {
+      left.retain(at => at <= flagged[flagged.size - 1])
+    }
+
+    whole = run_of(left.filter_map(at => joining[at]))
+    if whole.lead >= @margin {
+      runs.push(whole)
+    } else {
+      for word in flagged.filter_map(at => joining[at]) { runs.push(run_of([word])) }
+    }
+  }
+
+  runs
+}
+
+fn run_of(words: [Suggestion]) -> Run {
+  lead = words.sum(word => word.scores.as_typed) - words.sum(word => word.scores.converted)
+  Run { typed_in: words[0].scores.typed_in, lead, words }
 }
 
 pub fn Plain.scores(self) -> Scores? {
@@ -283,7 +332,7 @@ pub fn Plain.scores(self) -> Scores? {
 pub fn Plain.end_word(edit self) -> Suggestion? {
   if @is_ended { return none }
   word: Text = @before_cursor[@word_start..]
-  suggestion = @suggest(word, @word_start)
+  suggestion = @suggest(word, @word_start, @margin)
   may_learn = suggestion is none and @scores() is not none and word.char_count() <= 40
   if may_learn and @learns_from_typing { @learn(word) }
   @is_ended = true
