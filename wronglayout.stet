@@ -23,7 +23,7 @@ pub type Conversion = conversion.Conversion
 pub type KeyMap = keymap.KeyMap
 pub type KeyMapError = keymap.KeyMapError
 pub type Layout = keymap.Layout
-pub type Run = runs.Run
+pub type Run = conversion.Run
 pub type Scores = scoring.Scores
 pub type SlotCount = trigrams.SlotCount
 pub type Suggestion = conversion.Suggestion

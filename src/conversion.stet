@@ -3,6 +3,7 @@
 // Retyping loses things: "Akuo" and "akuo" both become "שלום". So an undo never maps keys back. It
 // puts back the characters that the conversion kept.
 
+import ./keymap { Layout }
 import ./scoring { Scores }
 import ./words {
   chars_up_to, follows_space, has_at, is_letter_or_digit, is_letter_or_digit_at, is_space_at,
@@ -12,6 +13,12 @@ import ./words {
 // A word that reads better in the other layout, by itself or with the rest of its run. `start` is
 // its offset in the text, in bytes.
 pub data Suggestion { start: Size, original: Text, replacement: Text, scores: Scores }
+
+// Words that read better in the other layout when they're taken together, though some may not
+// alone. `lead` is the sum of theirs.
+pub data Run { typed_in: Layout, lead: Int, words: List<Suggestion> }
+
+pub fn words_of(runs: [Run]) -> List<Suggestion> { runs.flat_map(run => run.words) }
 
 // The text doesn't have what was expected at this offset, so it was left as it is.
 pub data TextChanged { start: Size }
@@ -45,6 +52,11 @@ pub fn Conversion.apply(edit text: Text, suggestions: [Suggestion]) -> Conversio
   }
 
   convert(edit text, in_text_order(suggestions))
+}
+
+// Converts the words of all these runs, as `apply` does, so one undo takes them all back.
+pub fn Conversion.apply_runs(edit text: Text, runs: [Run]) -> Conversion fails TextChanged {
+  Conversion.apply(edit text, words_of(runs))
 }
 
 // Sorts suggestions, and keeps one for each word. A word is suggested again if the space after it

@@ -3,17 +3,13 @@
 // A stretch is as many words in a row as may join a run, on one line and typed in one layout. Each
 // stretch is judged by itself, knowing only the layouts of the two words beside it.
 
-import ./conversion { Suggestion }
+import ./conversion { Run, Suggestion }
 import ./keymap { Layout }
 
 // A word that reads better as it is by more than this never joins a run, whatever the margin.
 pub const lowest_lead_in_run = -400
 
-// Words that read better in the other layout when they're taken together, though some may not
-// alone. `lead` is the sum of theirs.
-pub data Run { typed_in: Layout, lead: Int, words: List<Suggestion> }
-
-fn Run.of(take words: List<Suggestion>) -> Run {
+fn run_of(take words: List<Suggestion>) -> Run {
   Run { typed_in: words[0].scores.typed_in, lead: words.sum(word => word.scores.lead()), words }
 }
 
@@ -28,9 +24,9 @@ pub fn runs_of(stretch: [Suggestion], before: Layout?, after: Layout?, margin: I
   start = if before == typed_in { first } else { 0 }
   end = if after == typed_in { last + 1 } else { stretch.size }
 
-  whole = Run.of(stretch[start..end])
+  whole = run_of(stretch[start..end])
   if whole.lead >= margin { return [whole] }
-  stretch.filter(word => is_flagged(word, margin)).map(word => Run.of([word]))
+  stretch.filter(word => is_flagged(word, margin)).map(word => run_of([word]))
 }
 
 // A word of a stretch has passed the other tests already.

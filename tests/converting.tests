@@ -95,6 +95,51 @@ test "whatever is suggested can be converted and undone" (pieces: List<Text>) {
   expect text == typed
 }
 
+test "a text's runs are converted together, and one undo restores it" {
+  (typed, expected) = each(
+    ("do tbh kt nmkhj kv,jcr", "גם אני לא מצליח להתחבר"),
+    ("Dםמ,א  עם!", "Don't  go!"),
+    ("we need to akuo to kfuko do it", "we need to שלום אם לכולם do it"),
+    ("tbh 5 - do\nto zv", "אני 5 - גם\nאם זה"),
+    ("tbh (5) do", "אני (5) גם"),
+    ("tbh do Q3 zv", "אני do Q3 זה"),
+    ("do go", "do go"),
+  )
+
+  var text: Text = typed
+  conversion = Conversion.apply_runs(edit text, trained().find_runs(text))
+  expect text == expected
+  conversion.undo(edit text)
+  expect text == typed
+}
+
+test "a protected word stays as typed between two runs" {
+  var detector = trained(), text = "guaho go zv?"
+  detector.protect("go")
+  _ = Conversion.apply_runs(edit text, detector.find_runs(text))
+  expect text == "עושים go זה?"
+}
+
+test "only the chosen runs are converted, in any order" {
+  var text = "tbh do\nto zv\nDםמ,א עם!"
+  runs = trained().find_runs(text)
+  _ = Conversion.apply_runs(edit text, [runs[2], runs[0], runs[2]])
+  expect text == "אני גם\nto zv\nDon't go!"
+}
+
+test "runs aren't converted or undone after one of their words has changed" {
+  runs = trained().find_runs("tbh 5 - do\nto zv")
+  var text = "tbh 5 - da\nto zv"
+  expect Conversion.apply_runs(edit text, runs) fails TextChanged { start: 8 }
+  expect text == "tbh 5 - da\nto zv"
+
+  text = "tbh 5 - do\nto zv"
+  conversion = Conversion.apply_runs(edit text, runs)
+  text = "אני 5 - גש\nאם זה"
+  expect conversion.undo(edit text) fails TextChanged { start: 0 }
+  expect text == "אני 5 - גש\nאם זה"
+}
+
 // Types, clicks and backspaces at random. Returns the text, and all that was suggested on the way.
 fn edit_at_random(seed: u32) -> (Text, List<Suggestion>) {
   pieces = ["akuo ", "kfuko ", "nv ", "the ", "u", " "]

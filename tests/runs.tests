@@ -12,6 +12,7 @@ test "a run takes in a word that doesn't win alone" {
   expect run.words.map(word => word.replacement).join(" ") == "גם אני לא מצליח להתחבר"
   expect run.words[0].scores.lead() == 141 and run.words[1..] == detector.check(text)
   expect offered(detector, text) == "אני לא מצליח להתחבר"
+  expect runs_in(detector, "Dםמ,א  עם!") == ["Dםמ,א עם!"]
 }
 
 test "a run has to win by the margin as a whole, or else its flagged words stand alone" {
