@@ -10,13 +10,14 @@ import ./src/conversion
 import ./src/keymap
 import ./src/language { Language }
 import ./src/protection { ProtectedWords, covers, name_of }
-import ./src/runs { RunFinder, lowest_lead_in_run }
+import ./src/runs { RunFinder, continues, lowest_lead_in_run, runs_of }
 import ./src/saving { Saved }
 import ./src/scoring { Model }
 import ./src/trigrams { Table }
 import ./src/typing { CurrentWord }
 import ./src/words {
-  chars_of, follows_space, has_at, is_line_end, is_word_at, spaces_from, words_are_apart,
+  chars_of, follows_space, has_at, is_line_end, is_word_at, spaces_from, split_last_word,
+  words_are_apart,
 }
 
 pub type Conversion = conversion.Conversion
@@ -175,6 +176,31 @@ pub simd fn Detector.find_runs(self, text: Str) -> List<Run> {
   }
 
   finder.finish()
+}
+
+// Returns the run that has the last word with a letter on the cursor's line. It takes all the text
+// before the cursor, but reads back only as far as the word before that one's stretch.
+pub simd fn Detector.run_at_cursor(self, before_cursor: Str) -> Run? {
+  var stretch = List<Suggestion>(), before: Layout? = none
+  var tally = @model.new_tally(), rest = before_cursor
+  loop {
+    (earlier, word) = split_last_word(rest)
+    _ = @model.tally_word(edit tally, word)
+    scores = tally.scores()
+    if @suggest_for_run(word, scores, earlier.size) is some(found) {
+      if not continues(stretch, found) { break }
+      stretch.push(found)
+    } else if @model.keys.has_letter(word) {
+      before = scores?.typed_in
+      break
+    }
+
+    rest = earlier
+    if rest.next_back() is none or is_line_end(before_cursor, rest.size) { break }
+  }
+
+  stretch.reverse()
+  runs_of(stretch, before, none, @margin).first_where(run => run.words.last() == stretch.last())
 }
 
 // Takes a character that was typed at the cursor. Whitespace ends a word, as `end_word` does.

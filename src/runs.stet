@@ -29,6 +29,11 @@ pub fn runs_of(stretch: [Suggestion], before: Layout?, after: Layout?, margin: I
   stretch.filter(word => is_flagged(word, margin)).map(word => run_of([word]))
 }
 
+// Whether a word is in the stretch's layout. One that isn't counts for nothing as its neighbor.
+pub fn continues(stretch: [Suggestion], word: Suggestion) -> Bool {
+  stretch.is_empty() or stretch[0].scores.typed_in == word.scores.typed_in
+}
+
 // A word of a stretch has passed the other tests already.
 fn is_flagged(word: Suggestion, margin: Int) -> Bool { word.scores.lead() >= margin }
 
@@ -44,10 +49,7 @@ pub fn RunFinder.new(margin: Int) -> RunFinder { RunFinder { margin } }
 
 // Takes a word that may join a run.
 pub fn RunFinder.add(edit self, take word: Suggestion) {
-  if @stretch.last() is some(last) and last.scores.typed_in != word.scores.typed_in {
-    @end_stretch(none)  // A neighbor in the other layout counts for no more than none.
-  }
-
+  if not continues(@stretch, word) { @end_stretch(none) }
   @stretch.push(word)
 }
 

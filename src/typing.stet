@@ -3,8 +3,8 @@
 import ./scoring { Model, Tally, Typed, advancing_adds_a_character }
 import ./trigrams { Table }
 import ./words {
-  bytes_of, chars_of, chars_spell_their_text, chars_up_to, follows_space, has_at, has_no_space,
-  is_word_at, space_ends_a_word,
+  bytes_of, chars_of, chars_spell_their_text, chars_up_to, follows_space, is_word_at,
+  space_ends_a_word, split_last_word,
 }
 
 // The part of a word that's before the cursor. `cursor` is an offset in the text, in bytes.
@@ -106,25 +106,6 @@ pub simd fn CurrentWord.resume(edit self, model: Model, before_cursor: Str) {
   }
 
   proof chars_spell_their_text(word)
-}
-
-// Splits a text after its last whitespace.
-inline fn split_last_word(text: Str) -> (Str, Str) {
-  from text
-
-  claim result.0.bytes + result.1.bytes == text.bytes
-  claim is_word_at(text, result.0.size, result.1)
-  claim every c in chars_of(result.1) { not c.is_space() }
-
-  var earlier = text
-  loop {
-    invariant has_at(text, 0, earlier) and has_no_space(text, earlier.size, text.size)
-    invariant every later in chars_of(text[earlier.size..]) { not later.is_space() }
-
-    start = earlier.size
-    c = earlier.next_back() else return (earlier, text)
-    if c.is_space() { return (text[..start], text[start..]) }
-  }
 }
 
 // Scores the word again, after the model has changed.

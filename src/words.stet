@@ -9,6 +9,25 @@ pub fn is_letter_or_digit(c: Char) -> Bool { unicode.is_letter(c) or unicode.is_
 // Whether the whitespace at this offset, if there's any, ends a line.
 pub fn is_line_end(text: Str, at: Int) -> Bool { text.get(at) is some('\n' | '\r') }
 
+// Splits a text after its last whitespace.
+pub inline fn split_last_word(text: Str) -> (Str, Str) {
+  from text
+
+  claim result.0.bytes + result.1.bytes == text.bytes
+  claim is_word_at(text, result.0.size, result.1)
+  claim every c in chars_of(result.1) { not c.is_space() }
+
+  var earlier = text
+  loop {
+    invariant has_at(text, 0, earlier) and has_no_space(text, earlier.size, text.size)
+    invariant every later in chars_of(text[earlier.size..]) { not later.is_space() }
+
+    start = earlier.size
+    c = earlier.next_back() else return (earlier, text)
+    if c.is_space() { return (text[..start], text[start..]) }
+  }
+}
+
 // This doesn't call `char_list`, which an importer's proofs could only use on a text of known size.
 pub spec fn chars_of(text: [u8]) -> [Char] {
   decreases text.size

@@ -33,6 +33,7 @@ fn Both.resume(edit self) {
 fn Both.check(self, text: Str) {
   expect @real.check(text) == @plain.check(text)
   expect @real.find_runs(text) == @plain.find_runs(text)
+  expect @real.run_at_cursor(text) == @plain.run_at_cursor(text)
 }
 
 fn Both.reload(edit self) {
@@ -68,6 +69,7 @@ fn any_message(edit rng: Rng) -> Text {
     message.add(favorites[rng.below(favorites.size)])
   }
 
+  if rng.chance(0.3) { message.add(gaps[rng.below(gaps.size)]) }
   if rng.chance(0.5) { message.trim_start() } else { message }
 }
 

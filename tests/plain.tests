@@ -292,6 +292,12 @@ pub fn Plain.find_runs(self, text: Str) -> List<Run> {
   @lettered_words(text).chunks_by(word => word.line).flat_map(line => @runs_on(line))
 }
 
+pub fn Plain.run_at_cursor(self, text: Str) -> Run? {
+  words = @lettered_words(text)
+  last = try words.last_where(word => word.line == line_at(text, text.size))
+  @find_runs(text).first_where(run => run.words.any(word => word.start == last.start))
+}
+
 fn Plain.runs_on(self, line: [Word]) -> List<Run> {
   layouts = line.map(word => @score(word.text)?.typed_in)
   joining = line.map(word => @suggest(word.text, word.start, -400))

@@ -1,7 +1,7 @@
 // Mistyped half sentences, which are found and converted as runs.
 
 import wronglayout { Detector, KeyMap, Layout }
-import ./helpers { offered, runs_in, trained }
+import ./helpers { offered, runs_in, trained, type_in }
 
 test "a run takes in a word that doesn't win alone" {
   text = "do tbh kt nmkhj kv,jcr"
@@ -84,4 +84,32 @@ test "a word that's protected or held back is in no run" {
   detector.protect("go")
   expect runs_in(detector, "guaho go zv?") == ["guaho", "zv?"]
   expect runs_in(detector, "tbh do Q3 zv") == ["tbh", "zv"]
+}
+
+test "the run at the cursor has the last word with a letter on its line" {
+  text = "hello\ntbh do 5 "
+  run = trained().run_at_cursor(text) else panic("there's no run")
+  expect run.words.map(word => word.original) == ["tbh", "do"]
+  expect run.words.map(word => word.start) == [6, 10]
+  expect trained().find_runs(text) == [run]
+}
+
+test "there's no run at the cursor if that word is in none, or the line has no such word" {
+  text = each("tbh do hello", "tbh do\n", "", "tbh do\r5 ", "do go", "rdg' re")
+  expect trained().run_at_cursor(text) is none
+}
+
+test "the run at the cursor is the text's last, even if its stretch has several" {
+  text = each("rdg' re re re rdg'", "need do 5 tbh", "יקךךם do tbh", "need\ndo tbh")
+  detector = trained()
+  expect detector.run_at_cursor(text) is some(run) and detector.find_runs(text).last() == run
+}
+
+test "asking for runs changes nothing, not even the word being typed" {
+  var detector = trained()
+  _ = type_in(edit detector, "kfu")
+  _ = detector.find_runs("do tbh hello")
+  _ = detector.run_at_cursor("do tbh")
+  expect type_in(edit detector, "ko ") == trained().check("kfuko")
+  expect detector.to_bytes() == trained().to_bytes()
 }
