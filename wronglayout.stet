@@ -6,7 +6,7 @@
 pub module
 
 import unicode
-import ./src/conversion
+import ./src/conversion { words_of }
 import ./src/keymap
 import ./src/language { Language }
 import ./src/protection { ProtectedWords, covers, name_of }
@@ -56,8 +56,10 @@ pub type Detector {
   }
   // The key map never changes. Each method says that of the two settings, since they're public.
   claim every method { identical(@model.keys, old @model.keys) }
-  // It only learns from the text that it's given and the words that have ended.
-  claim every method except [learn, press, end_word, judge] { identical(@model, old @model) }
+  // It only learns from the text and messages that it's given, and the words that have ended.
+  claim every method except [learn, learn_sent, press, end_word, judge] {
+    identical(@model, old @model)
+  }
   // The tables never grow.
   claim every method {
     every side in 0..2 {
@@ -83,6 +85,33 @@ pub fn Detector.learn(edit self, text: Str) {
 
   @model.learn(text)
   @current.rescore(@model)
+}
+
+// Learns from a message that the user has sent, whatever `learns_from_typing` is. It leaves out the
+// message's runs, since those were probably mistyped.
+pub fn Detector.learn_sent(edit self, message: Str) {
+  claim @margin == old @margin and @learns_from_typing == old @learns_from_typing
+
+  for word in @words_to_learn(message) { @model.learn(word.text) }
+  @current.rescore(@model)
+}
+
+type Word { start: Size, text: Str }
+
+simd fn Detector.words_to_learn(self, message: Str) -> List<Word> {
+  from message
+
+  starts_in_runs = Set.of(words_of(@find_runs(message)).map(word => word.start))
+  var words = List<Word>(), tally = @model.new_tally(), rest = message
+  while not rest.is_empty() {
+    start = message.size - rest.size
+    (text, after) = @model.tally_word(edit tally, rest)
+    rest = after
+    if tally.scores() is none or text.char_count() > longest_learned_word { continue }
+    if not starts_in_runs.has(start) { words.push(Word { start, text }) }
+  }
+
+  words
 }
 
 // Stops each word of `text` from being flagged, whatever its case and the punctuation around it.

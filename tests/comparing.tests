@@ -17,6 +17,11 @@ fn Both.learn(edit self, text: Str) {
   @plain.learn(text)
 }
 
+fn Both.learn_sent(edit self, message: Str) {
+  @real.learn_sent(message)
+  @plain.learn_sent(message)
+}
+
 fn Both.type_in(edit self, text: Str) {
   for c in text.chars {
     @text.push_char(c)
@@ -77,8 +82,14 @@ test "half sentences, at any margin" (seed: u32) {
   var rng = random.new(seed), detector = trained()
   detector.margin = [1, 124, 400, 437, 2000][rng.below(5)]
   if rng.chance(0.3) { detector.protect("go 5 kfuko") }
-  both = Both.new(detector)
-  for _ in 0..8 { both.check(any_message(edit rng)) }
+  var both = Both.new(detector)
+  for _ in 0..8 {
+    message = any_message(edit rng)
+    both.check(message)
+    if rng.chance(0.3) { both.learn_sent(message) }
+  }
+
+  both.reload()
 }
 
 type Keyboards = hebrew | russian | unusual
@@ -114,7 +125,7 @@ fn any_word(keyboards: Keyboards, edit rng: Rng) -> Text {
 }
 
 fn Both.act(edit self, word: Str, edit rng: Rng) {
-  match rng.below(17) {
+  match rng.below(18) {
     0 | 1 => {
       _ = @text.pop()
       @resume()
@@ -140,6 +151,7 @@ fn Both.act(edit self, word: Str, edit rng: Rng) {
       @real.learns_from_typing = rng.chance(0.5)
       @plain.learns_from_typing = @real.learns_from_typing
     }
+    12 => @learn_sent("{@text.last_bytes(30)} {word}")
     else => @type_in("{word} ")
   }
 

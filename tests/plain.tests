@@ -331,6 +331,17 @@ fn run_of(words: [Suggestion]) -> Run {
   Run { typed_in: words[0].scores.typed_in, lead, words }
 }
 
+pub fn Plain.learn_sent(edit self, message: Str) {
+  runs = @find_runs(message)
+  words = words_in(message).filter(word => {
+    @score(word.text) is not none
+      and word.text.char_count() <= 40
+      and runs.all(run => run.words.all(mistyped => mistyped.start != word.start))
+  })
+
+  for word in words { @learn(word.text) }
+}
+
 pub fn Plain.scores(self) -> Scores? {
   if @is_ended { none } else { @score(@before_cursor[@word_start..]) }
 }

@@ -1,0 +1,51 @@
+// Learning from messages that have been sent.
+
+import wronglayout { Detector, KeyMap }
+import ./helpers { trained, type_in }
+
+fn expect_to_teach(take detector: Detector, message: Str, lesson: Str) {
+  var taught = copy detector
+  taught.learn(lesson)
+  detector.learn_sent(message)
+  expect detector.to_bytes() == taught.to_bytes()
+}
+
+test "a sent message teaches its scored words that are in no run, whatever the setting" {
+  var detector = trained()
+  detector.learns_from_typing = each(true, false)
+  expect_to_teach(detector, "re rdg' tbh cuse\nsee you at 5 בAWS", "see you at")
+}
+
+test "a word is left out where it's in a run, and learned where it isn't" {
+  expect_to_teach(trained(), "we need to akuo to kfuko do it", "we need to do it")
+}
+
+test "a word that's protected or held back is learned" {
+  var detector = trained()
+  detector.protect("kfuko")
+  expect_to_teach(detector, "tbh kfuko Q3 zv", "kfuko Q3")
+}
+
+test "a word of up to 40 characters is learned, however many bytes it has" {
+  longest = each("there".repeat(8), "שלום".repeat(10))
+  expect_to_teach(trained(), "{longest}. {longest}", longest)
+}
+
+test "runs are found before anything is learned" {
+  correct = "do need ".repeat(30)
+  expect_to_teach(trained(), "{correct}\ndo tbh", correct)
+}
+
+test "nothing is learned while a language is unknown" {
+  var detector = Detector.new(KeyMap.english_hebrew())
+  detector.learn(each("", "hello"))
+  expect_to_teach(detector, "hello שלום hello", "")
+}
+
+test "the word being typed goes on, and is scored by the new counts" {
+  var detector = trained()
+  _ = type_in(edit detector, "kfu")
+  detector.learn_sent("לכולם")
+  expect type_in(edit detector, "ko ") == detector.check("kfuko")
+  expect detector.check("kfuko") != trained().check("kfuko")
+}
