@@ -48,6 +48,13 @@ fn main() {
 
   text = chatter(2_000_000)
   measure("check", text, () => detector.check(text).size)
+  measure("find runs", text, () => detector.find_runs(text).size)
+  measure("learn a sent message", text, () => {
+    var learner = copy detector
+    learner.learn_sent(text)
+    learner.to_bytes().size
+  })
+
   measure("press", text, () => {
     var flagged = 0
     for c in text.chars { flagged += Int(detector.press(c) is not none) }

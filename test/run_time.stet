@@ -1,0 +1,88 @@
+// Checks that work on runs takes time in proportion to the text, and that a long document doesn't
+// slow the run at the cursor.
+
+import wronglayout { Conversion, Detector, KeyMap }
+
+const english: Str = embed "../demo/english.txt"
+const hebrew: Str = embed "../demo/hebrew.txt"
+
+const most_slowdown = 10
+const growth = 200
+const rounds = 5
+
+// The best of several rounds is the one that other programs disturbed least.
+fn best_time(work: fn()) -> Duration {
+  var best = 1h
+  for _ in 0..rounds {
+    start = Clock.monotonic()
+    work()
+    best = min(best, Clock.monotonic() - start)
+  }
+
+  best
+}
+
+// Makes each call whose time may grow with the text.
+fn time_to_mend(detector: Detector, typed: Str) -> Duration {
+  best_time(() => {
+    var text: Text = typed, learner = copy detector
+    runs = detector.find_runs(text)
+    if detector.run_at_cursor(text) != runs.last() { panic("the cursor's run isn't the last") }
+    Conversion.apply_runs(edit text, runs).undo(edit text) catch e { panic("{e}") }
+    learner.learn_sent(text)
+  })
+}
+
+fn time_at_cursor(detector: Detector, before_cursor: Str) -> Duration {
+  best_time(() => {
+    for _ in 0..300 {
+      if detector.run_at_cursor(before_cursor) is none { panic("there's no run at the cursor") }
+    }
+  })
+}
+
+fn is_within(title: Str, time: Duration, expected: Duration) -> Bool {
+  Console.print("{title}: {time}, against {expected}")
+  time <= expected * most_slowdown
+}
+
+// Each of these is repeated to make a text.
+const pieces: List<(Text, Text)> = [
+  ("correct text with runs in it", "we need to akuo to kfuko "),
+  ("one long run", "do tbh kt "),
+  ("one long stretch of many runs", "rdg' re re "),
+  ("one long stretch of close calls", "do go "),
+  ("a change of layout at each word", "akuo יקךךם "),
+  ("many lines", "tbh do\n"),
+  ("words with no letter", "5 - "),
+  ("one long word", "akuo,"),
+]
+
+// Each of these comes between a long run and the cursor's own.
+const barriers: List<(Text, Text)> = [
+  ("a line's end", "\n"),
+  ("a correct word", "need "),
+  ("a word of the other layout", "יקךךם "),
+  ("a word with no scores", "בAWS "),
+]
+
+fn main() -> u8 {
+  var detector = Detector.new(KeyMap.english_hebrew()), passed = true
+  detector.learn(english + hebrew)
+  detector.protect("node.js")
+
+  for (title, piece) in pieces {
+    usual_time = time_to_mend(detector, piece.repeat(300) + " tbh")
+    time = time_to_mend(detector, piece.repeat(300 * growth) + " tbh")
+    if not is_within(title, time, usual_time * growth) { passed = false }
+  }
+
+  for (title, barrier) in barriers {
+    last_words = barrier + "do 5 tbh "
+    usual_time = time_at_cursor(detector, last_words)
+    time = time_at_cursor(detector, "tbh kt ".repeat(20_000) + last_words)
+    if not is_within("the cursor, after {title}", time, usual_time) { passed = false }
+  }
+
+  u8(not passed)
+}
