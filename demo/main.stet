@@ -1,5 +1,5 @@
-// A program that uses the package. It types some messages key by key, converts the words that are
-// flagged, and then undoes that. Its arguments, if it has any, are the messages.
+// A program that uses the package. It types some messages key by key, converts their runs, undoes
+// that, and learns from what's sent. Its arguments, if it has any, are the messages.
 
 import wronglayout { Conversion, Detector, KeyMap, Suggestion }
 
@@ -8,38 +8,49 @@ const hebrew: Str = embed "hebrew.txt"
 
 const samples: List<Text> = [
   "akuo kfuko' nv akunl?",
+  "do tbh kt nmkhj kv,jcr",
   "Hקךךםת איק דקרהקר is down again",
   "try mv or cp",
 ]
 
-fn show(edit detector: Detector, message: Str) {
-  var suggestions = List<Suggestion>()
+// Returns the words that were flagged as they were typed.
+fn type_in(edit detector: Detector, message: Str) -> List<Suggestion> {
   detector.resume("")
-  for c in message.chars {
-    if detector.press(c) is some(suggestion) { suggestions.push(suggestion) }
-  }
+  var flagged = message.char_list().filter_map(c => detector.press(c))
+  if detector.end_word() is some(suggestion) { flagged.push(suggestion) }
+  flagged
+}
 
-  if detector.end_word() is some(suggestion) { suggestions.push(suggestion) }
-
+fn show(edit detector: Detector, message: Str) {
   Console.print("typed      {message}")
-  for found in suggestions {
-    Console.print("  by {found.scores.lead()} points: {found.original} -> {found.replacement}")
+  for word in type_in(edit detector, message) {
+    Console.print("  flagged by {word.scores.lead()} points: {word.original}")
   }
 
-  if suggestions.is_empty() { return }
+  runs = detector.find_runs(message)
+  for run in runs {
+    original = run.words.map(word => word.original).join(" ")
+    replacement = run.words.map(word => word.replacement).join(" ")
+    Console.print("  a run by {run.lead} points: {original} -> {replacement}")
+  }
 
   var text: Text = message
-  conversion = Conversion.apply(edit text, suggestions)
-  Console.print("converted  {text}")
-  conversion.undo(edit text)
-  Console.print("undone     {text}")
+  if not runs.is_empty() {
+    conversion = Conversion.apply_runs(edit text, runs)
+    Console.print("converted  {text}")
+    conversion.undo(edit text)
+    Console.print("undone     {text}")
+  }
+
+  detector.learn_sent(text)
 }
 
 fn main() {
   var detector = Detector.new(KeyMap.english_hebrew())
   detector.learn(english)
   detector.learn(hebrew)
-  detector.protect("mv")  // It would be taken for "צה".
+  detector.protect("mv")               // It would be taken for "צה".
+  detector.learns_from_typing = false  // Typing would learn the close calls in a run as correct.
 
   arguments = Env.args().map(argument => argument.utf8_lossy())
   for message in (if arguments.is_empty() { samples } else { arguments }) {

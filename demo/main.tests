@@ -1,6 +1,6 @@
 import system { FakeEnv, FakeLog, FakeStdout }
 
-test "the demo converts two messages, and leaves the one with a protected word" {
+test "the demo converts three messages by runs, and leaves the one with a protected word" {
   var stdout = FakeStdout.new()
   code = with Console = edit stdout, Log = FakeLog.new(), Env = FakeEnv.new() { main() }
   expect code == 0
@@ -8,6 +8,9 @@ test "the demo converts two messages, and leaves the one with a protected word" 
     "typed      akuo kfuko' nv akunl?",
     "converted  שלום לכולם, מה שלומך?",
     "undone     akuo kfuko' nv akunl?",
+    "typed      do tbh kt nmkhj kv,jcr",
+    "converted  גם אני לא מצליח להתחבר",
+    "undone     do tbh kt nmkhj kv,jcr",
     "typed      Hקךךםת איק דקרהקר is down again",
     "converted  Hello, the server is down again",
     "undone     Hקךךםת איק דקרהקר is down again",
