@@ -1,6 +1,9 @@
 // Laws about several calls. This file is only here for its proofs, and can't be imported by users.
 
-import ./src/words { replacing_keeps_the_edges, word_goes_on }
+import ./src/conversion as converting { words_of }
+import ./src/words {
+  follows_space, inserted_is_there, replacing_keeps_the_edges, stands_alone, word_goes_on,
+}
 import ./wronglayout { Conversion, Detector, Layout, Suggestion }
 
 // Undoing a conversion restores every byte, even after more has been typed. It always works,
@@ -38,4 +41,28 @@ pub fn check_and_convert(detector: Detector, edit text: Text) {
   claim succeeds
 
   _ = Conversion.apply(edit text, detector.check(text))
+}
+
+// A text's runs can always be converted, and one undo then restores every byte.
+pub fn convert_runs_and_undo(detector: Detector, edit text: Text) {
+  claim succeeds
+  claim text == old text
+
+  runs = detector.find_runs(text)
+  done = Conversion.apply_runs(edit text, runs)
+  proof if words_of(runs).size > 0 {
+    prove every word in words_of(runs) { stands_alone(old text, word.start, word.original) }
+    end = done.start + done.original.size
+    replacing_keeps_the_edges(old text, done.start, end, done.replacement, "")
+    prove text.bytes
+      == (old text).bytes[..done.start]
+        + done.replacement.bytes
+        + (old text).bytes[end..]
+        + "".bytes
+    prove follows_space(text, done.start)
+    prove not word_goes_on(text, done.start + done.replacement.size)
+    inserted_is_there(old text, done.start, end, done.replacement, text)
+  }
+
+  done.undo(edit text)
 }

@@ -6,18 +6,21 @@
 pub module
 
 import unicode
-import ./src/conversion { words_of }
+import ./src/conversion
 import ./src/keymap
 import ./src/language { Language }
 import ./src/protection { ProtectedWords, covers, name_of }
-import ./src/runs { RunFinder, continues, lowest_lead_in_run, runs_of }
+import ./src/runs {
+  RunFinder, are_in_order, continues, has_start, has_word, is_winner, lowest_lead_in_run, runs_of,
+  starts_of,
+}
 import ./src/saving { Saved }
 import ./src/scoring { Model }
 import ./src/trigrams { Table }
 import ./src/typing { CurrentWord }
 import ./src/words {
-  chars_of, follows_space, has_at, is_line_end, is_word_at, spaces_from, split_last_word,
-  words_are_apart,
+  chars_of, follows_space, has_at, is_line_end, is_word_at, precedes_space, spaces_from,
+  previous_end_on_line, words_are_apart,
 }
 
 pub type Conversion = conversion.Conversion
@@ -92,6 +95,12 @@ pub fn Detector.learn(edit self, text: Str) {
 pub fn Detector.learn_sent(edit self, message: Str) {
   claim @margin == old @margin and @learns_from_typing == old @learns_from_typing
 
+  // It learns those words, in order, and nothing else.
+  spec lesson = (old self).words_to_learn(message)
+  claim before Model.learn(_, text) { lesson.get(Model.learn.calls.size)?.text == text }
+  claim Model.learn.calls.size == lesson.size
+  claim never uses Language.learn except [Model.learn]
+
   for word in @words_to_learn(message) { @model.learn(word.text) }
   @current.rescore(@model)
 }
@@ -101,14 +110,37 @@ type Word { start: Size, text: Str }
 simd fn Detector.words_to_learn(self, message: Str) -> List<Word> {
   from message
 
-  starts_in_runs = Set.of(words_of(@find_runs(message)).map(word => word.start))
-  var words = List<Word>(), tally = @model.new_tally(), rest = message
-  while not rest.is_empty() {
-    start = message.size - rest.size
-    (text, after) = @model.tally_word(edit tally, rest)
-    rest = after
-    if tally.scores() is none or text.char_count() > longest_learned_word { continue }
-    if not starts_in_runs.has(start) { words.push(Word { start, text }) }
+  claim every word in result { @is_taught(message, word.start, word.text) }
+  claim every i in 1..result.size { result[i - 1].start < result[i].start }
+  claim every start in 0..message.size {
+    every text: Text {
+      if @is_taught(message, start, text) {
+        any word in result { word.start == start and word.text == text }
+      }
+    }
+  }
+
+  starts_in_runs = starts_of(@find_runs(message))
+  var words = List<Word>(), tally = @model.new_tally(), start: Size = 0
+  while start < message.size {
+    invariant start <= message.size and (start == message.size or follows_space(message, start))
+    invariant every word in words {
+      word.start < start and @is_taught(message, word.start, word.text)
+    }
+
+    invariant every i in 1..words.size { words[i - 1].start < words[i].start }
+    invariant every at in 0..start {
+      every other: Text {
+        if @is_taught(message, at, other) {
+          any word in words { word.start == at and word.text == other }
+        }
+      }
+    }
+
+    (text, next) = @model.tally_word_at(edit tally, message, start)
+    may_learn = tally.scores() is not none and text.char_count() <= longest_learned_word
+    if may_learn and not starts_in_runs.has(start) { words.push(Word { start, text }) }
+    start = next
   }
 
   words
@@ -189,11 +221,37 @@ pub simd fn Detector.check(self, text: Str) -> List<Suggestion> {
 
 // Returns the runs of `text`, in order. Each has a flagged word, and may take in its neighbors.
 pub simd fn Detector.find_runs(self, text: Str) -> List<Run> {
-  var finder = RunFinder.new(@margin), tally = @model.new_tally(), rest = text
-  while not rest.is_empty() {
-    start = text.size - rest.size
-    (word, after) = @model.tally_word(edit tally, rest)
-    rest = after
+  claim every run in result { @may_offer(run, text) }
+  claim are_in_order(result)
+  claim every start in 0..text.size {
+    every word: Text {
+      if is_word_at(text, start, word) and @must_flag(word) {
+        any found: Suggestion {
+          has_word(result, found) and found.start == start and found.original == word
+        }
+      }
+    }
+  }
+
+  var finder = RunFinder.new(@margin), tally = @model.new_tally(), start: Size = 0
+  while start < text.size {
+    invariant finder.margin == @margin and start <= text.size
+    invariant start == text.size or follows_space(text, start)
+    invariant every held: Suggestion {
+      if finder.holds(held) { held.start < start and @may_join(held, text) }
+    }
+
+    invariant every at in 0..start {
+      every other: Text {
+        if is_word_at(text, at, other) and @must_flag(other) {
+          any held: Suggestion {
+            finder.holds(held) and held.start == at and held.original == other
+          }
+        }
+      }
+    }
+
+    (word, next) = @model.tally_word_at(edit tally, text, start)
     scores = tally.scores()
     if @suggest_for_run(word, scores, start) is some(found) {
       finder.add(found)
@@ -202,6 +260,7 @@ pub simd fn Detector.find_runs(self, text: Str) -> List<Run> {
     }
 
     if is_line_end(text, start + word.size) { finder.end_stretch(none) }
+    start = next
   }
 
   finder.finish()
@@ -210,13 +269,25 @@ pub simd fn Detector.find_runs(self, text: Str) -> List<Run> {
 // Returns the run that has the last word with a letter on the cursor's line. It takes all the text
 // before the cursor, but reads back only as far as the word before that one's stretch.
 pub simd fn Detector.run_at_cursor(self, before_cursor: Str) -> Run? {
+  claim if result is some(run) { @may_offer(run, before_cursor) }
+
   var stretch = List<Suggestion>(), before: Layout? = none
-  var tally = @model.new_tally(), rest = before_cursor
+  var tally = @model.new_tally(), end = before_cursor.size
   loop {
-    (earlier, word) = split_last_word(rest)
-    _ = @model.tally_word(edit tally, word)
+    invariant precedes_space(before_cursor, end)
+    invariant every held in stretch {
+      held.start > end
+        and @may_join(held, before_cursor)
+        and held.scores.typed_in == stretch[0].scores.typed_in
+    }
+
+    invariant every j, held in stretch {
+      every i in 0..j { held.start < stretch[i].start }
+    }
+
+    (word, start) = @model.tally_word_before(edit tally, before_cursor, end)
     scores = tally.scores()
-    if @suggest_for_run(word, scores, earlier.size) is some(found) {
+    if @suggest_for_run(word, scores, start) is some(found) {
       if not continues(stretch, found) { break }
       stretch.push(found)
     } else if @model.keys.has_letter(word) {
@@ -224,8 +295,7 @@ pub simd fn Detector.run_at_cursor(self, before_cursor: Str) -> Run? {
       break
     }
 
-    rest = earlier
-    if rest.next_back() is none or is_line_end(before_cursor, rest.size) { break }
+    end = previous_end_on_line(before_cursor, start) else break
   }
 
   stretch.reverse()
@@ -401,6 +471,25 @@ pub spec fn Detector.may_convert(self, suggestion: Suggestion) -> Bool {
     and chars_of(suggestion.replacement) == @model.keys.counterparts(word, scores.typed_in)
     and @model.keys.stays_legible(word, scores.typed_in)
     and not @is_protected(suggestion.original)
+}
+
+// The run wins by the margin as a whole, and each of its words may be in a run.
+pub spec fn Detector.may_offer(self, run: Run, text: Str) -> Bool {
+  is_winner(run, @margin) and every word in run.words { @may_join(word, text) }
+}
+
+spec fn Detector.may_join(self, word: Suggestion, text: Str) -> Bool {
+  is_word_at(text, word.start, word.original)
+    and @may_convert(word)
+    and word.scores.converted <= word.scores.as_typed + 400
+}
+
+// Whether the message has this word here, and it's scored, short enough and in no run.
+spec fn Detector.is_taught(self, message: Str, start: Int, word: Str) -> Bool {
+  is_word_at(message, start, word)
+    and @model.scores_of(chars_of(word)) is not none
+    and word.char_count() <= 40
+    and not has_start(@find_runs(message), start)
 }
 
 // The other reading wins by the margin, the word stays legible, and it isn't protected.

@@ -56,6 +56,19 @@ pub fn Conversion.apply(edit text: Text, suggestions: [Suggestion]) -> Conversio
 
 // Converts the words of all these runs, as `apply` does, so one undo takes them all back.
 pub fn Conversion.apply_runs(edit text: Text, runs: [Run]) -> Conversion fails TextChanged {
+  claim succeeds == every run in runs {
+    every word in run.words { word.is_in(old text) }
+  }
+
+  claim if fails { text == old text }
+  claim if succeeds {
+    text.bytes == converted(old text, in_text_order(words_of(runs)))
+  }
+
+  claim if succeeds {
+    result.records(old text, text) and result.spans(words_of(runs))
+  }
+
   Conversion.apply(edit text, words_of(runs))
 }
 

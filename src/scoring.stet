@@ -6,7 +6,10 @@ part scoring_spec, proofs/scoring
 import ./keymap { KeyMap, Keystroke, Kind, Layout, no_letter }
 import ./language { Context, Language, Reading, read_both }
 import ./trigrams { Letter, SlotCount, Table }
-import ./words { chars_of, chars_up_to, has_at, has_no_space, is_char_at, is_next_start }
+import ./words {
+  chars_of, chars_up_to, follows_space, has_at, has_no_space, is_char_at, is_next_start, is_word_at,
+  precedes_space, spaces_before, split_last_word, spaces_from, words_are_apart,
+}
 
 // Pressing Shift suggests that a capital was meant.
 const lost_capital_cost = 300
@@ -240,4 +243,47 @@ pub inline fn Model.tally_word(self, edit tally: Tally, text: Str) -> (Str, Str)
   }
 
   (text, rest)
+}
+
+// Tallies the word at `start`, which may be empty. It returns that, and where the next one starts.
+pub inline fn Model.tally_word_at(self, edit tally: Tally, text: Str, start: Size) -> (Str, Size) {
+  from text
+
+  proved require start < text.size and follows_space(text, start)
+
+  claim is_word_at(text, start, result.0) and tally.scores() == @scores_of(chars_of(result.0))
+  claim start < result.1 <= text.size and (result.1 == text.size or follows_space(text, result.1))
+  claim every at in start..result.1 {
+    every other: Text {
+      if is_word_at(text, at, other) { at == start and other == result.0 }
+    }
+  }
+
+  (word, rest) = @tally_word(edit tally, text[start..])
+  proof spaces_from(text, start)
+  proof words_are_apart(text, start, word, text.size - rest.size)
+  (word, text.size - rest.size)
+}
+
+// Tallies the word that ends at `end`, which may be empty. It returns that, and where it starts.
+pub inline fn Model.tally_word_before(
+  self,
+  edit tally: Tally,
+  text: Str,
+  end: Size,
+) -> (Str, Size) {
+  from text
+
+  proved require precedes_space(text, end)
+
+  claim is_word_at(text, result.1, result.0) and result.1 + result.0.size == end
+  claim tally.scores() == @scores_of(chars_of(result.0))
+
+  (earlier, word) = split_last_word(text[..end])
+  proof spaces_before(text.bytes[..end], text, end)
+  proof spaces_before(text, text.bytes[..end], end)
+  proof spaces_from(text.bytes[..end], earlier.size)
+  (whole, _) = @tally_word(edit tally, word)
+  prove whole == word
+  (word, earlier.size)
 }

@@ -9,6 +9,16 @@ pub fn is_letter_or_digit(c: Char) -> Bool { unicode.is_letter(c) or unicode.is_
 // Whether the whitespace at this offset, if there's any, ends a line.
 pub fn is_line_end(text: Str, at: Int) -> Bool { text.get(at) is some('\n' | '\r') }
 
+// Where the word before the one at `start` ends, unless that's on another line. It may be empty.
+pub fn previous_end_on_line(text: Str, start: Size) -> Size? {
+  proved require text.is_boundary(start) and follows_space(text, start)
+
+  claim if result is some(end) { end < start and precedes_space(text, end) }
+
+  var before: Str = text[..start]
+  if before.next_back() is none or is_line_end(text, before.size) { none } else { before.size }
+}
+
 // Splits a text after its last whitespace.
 pub inline fn split_last_word(text: Str) -> (Str, Str) {
   from text

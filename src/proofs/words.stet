@@ -51,7 +51,7 @@ pub proof fn words_are_apart(text: Str, start: Int, word: Str, next: Int) {
   }
 }
 
-proof fn spaces_before(text: [u8], other: [u8], end: Int) {
+pub proof fn spaces_before(text: [u8], other: [u8], end: Int) {
   require 0 <= end <= min(text.size, other.size), text[..end] == other[..end]
 
   claim every at in 0..end {
@@ -84,6 +84,13 @@ pub proof fn replacing_keeps_the_edges(
 
   word_goes_on_from(edited, start + inserted.size)
   spaces_before(text[end..], text[end..] + more, text.size - end)
+}
+
+pub proof fn inserted_is_there(text: Str, start: Int, end: Int, inserted: Str, edited: Str) {
+  require start <= end, text.is_boundary(start), text.is_boundary(end)
+  require edited.bytes == text.bytes[..start] + inserted.bytes + text.bytes[end..]
+
+  claim has_at(edited, start, inserted)
 }
 
 pub proof fn space_ends_a_word(text: [u8], c: Char) {
