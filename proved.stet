@@ -54,13 +54,6 @@ pub fn convert_runs_and_undo(detector: Detector, edit text: Text) {
     prove every word in words_of(runs) { stands_alone(old text, word.start, word.original) }
     end = done.start + done.original.size
     replacing_keeps_the_edges(old text, done.start, end, done.replacement, "")
-    prove text.bytes
-      == (old text).bytes[..done.start]
-        + done.replacement.bytes
-        + (old text).bytes[end..]
-        + "".bytes
-    prove follows_space(text, done.start)
-    prove not word_goes_on(text, done.start + done.replacement.size)
     inserted_is_there(old text, done.start, end, done.replacement, text)
   }
 

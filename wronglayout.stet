@@ -123,7 +123,6 @@ simd fn Detector.words_to_learn(self, message: Str) -> List<Word> {
   starts_in_runs = starts_of(@find_runs(message))
   var words = List<Word>(), tally = @model.new_tally(), start: Size = 0
   while start < message.size {
-    invariant start <= message.size and (start == message.size or follows_space(message, start))
     invariant every word in words {
       word.start < start and @is_taught(message, word.start, word.text)
     }
@@ -235,7 +234,6 @@ pub simd fn Detector.find_runs(self, text: Str) -> List<Run> {
 
   var finder = RunFinder.new(@margin), tally = @model.new_tally(), start: Size = 0
   while start < text.size {
-    invariant finder.margin == @margin and start <= text.size
     invariant start == text.size or follows_space(text, start)
     invariant every held: Suggestion {
       if finder.holds(held) { held.start < start and @may_join(held, text) }
@@ -274,7 +272,6 @@ pub simd fn Detector.run_at_cursor(self, before_cursor: Str) -> Run? {
   var stretch = List<Suggestion>(), before: Layout? = none
   var tally = @model.new_tally(), end = before_cursor.size
   loop {
-    invariant precedes_space(before_cursor, end)
     invariant every held in stretch {
       held.start > end
         and @may_join(held, before_cursor)

@@ -261,6 +261,8 @@ pub inline fn Model.tally_word_at(self, edit tally: Tally, text: Str, start: Siz
 
   (word, rest) = @tally_word(edit tally, text[start..])
   proof spaces_from(text, start)
+
+  // No other word starts before the next one, so a caller that steps by this misses none.
   proof words_are_apart(text, start, word, text.size - rest.size)
   (word, text.size - rest.size)
 }
