@@ -25,6 +25,13 @@ pub fn flag_all(edit detector: Detector, text: Str) -> List<Suggestion> {
   _ = detector.press(' ')
   detector.check(text)
 }
+
+pub fn offer_runs(edit detector: Detector, text: Str) -> List<wronglayout.Run> {
+  claim every run in result { detector.may_offer(run, text) }
+
+  detector.learn_sent(text)
+  if detector.run_at_cursor(text) is some(run) { [run] } else { detector.find_runs(text) }
+}
 END
 
 stet release

@@ -57,6 +57,13 @@ pub proof fn spaces_before(text: [u8], other: [u8], end: Int) {
   claim every at in 0..end {
     if is_space_at(text, at) and at + utf8_width(text[at]) <= end { is_space_at(other, at) }
   }
+
+  // An importer's release doesn't find the proof without this.
+  prove every at in 0..end {
+    every c: Char {
+      if is_char_at(text, at, c) and at + utf8_width(text[at]) <= end { is_char_at(other, at, c) }
+    }
+  }
 }
 
 proof fn word_goes_on_from(text: [u8], end: Int) {
