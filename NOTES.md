@@ -61,4 +61,5 @@ None.
 5. What's left is one run if its leads add up to at least the margin. Otherwise each of its flagged
    words is a run by itself.
 
-The run at the cursor is the one that has the last word with a letter on the cursor's line.
+The run at the cursor is the one that has the last word with a letter on the cursor's line. The
+text after the cursor isn't seen, so a run that ends partway through a word can't be converted.

@@ -25,10 +25,63 @@ fn main() {
 }
 ```
 
-demo/main.stet does the same key by key, and has a page of each language beside it to learn from:
+demo/main.stet types messages key by key and converts them by runs. It has a page of each language
+beside it to learn from:
 
     stet build demo/main.stet -o tmp/demo
-    tmp/demo "akuo kfuko"
+    tmp/demo "do tbh kt nmkhj"
+
+## In a chat program
+
+`check` and `press` judge each word alone, so they leave the `do` (גם) in `do tbh kt nmkhj`. A *run*
+is some neighboring words that are judged and converted together. NOTES.md has the rules for
+finding them.
+
+```stet
+import local/wronglayout { Conversion, Detector, KeyMap }
+
+const english: Str = embed "english.txt"
+const hebrew: Str = embed "hebrew.txt"
+
+fn main() {
+  var detector = Detector.new(KeyMap.english_hebrew())
+  detector.learn(english + hebrew)
+  detector.learns_from_typing = false  // Or it would learn a mistyped "do" as English.
+
+  // As the user types, you can still point out single words.
+  var draft = ""
+  for c in "do tbh kt nmkhj".chars {
+    draft.push_char(c)
+    if detector.press(c) is some(word) { Console.print("{word.replacement}?") }  // אני? לא?
+  }
+
+  // A hotkey converts the run at the cursor.
+  if detector.run_at_cursor(draft) is some(run) {
+    _ = Conversion.apply_runs(edit draft, [run])
+    detector.resume(draft)
+  }
+
+  Console.print(draft)  // גם אני לא מצליח
+
+  // A button converts all the runs, and one undo takes them back.
+  draft.add("\nwe need to akuo to kfuko do it")
+  conversion = Conversion.apply_runs(edit draft, detector.find_runs(draft))
+  Console.print(conversion.replacement)  // שלום אם לכולם
+  conversion.undo(edit draft)
+
+  // What's sent is learned, apart from any runs that are still in it.
+  detector.learn_sent(draft)
+  detector.resume("")
+}
+```
+
+**A run can take in a correct short word.** If the `to` in `akuo to kfuko` was meant as English, it
+still becomes אם. So show a run before converting it, or offer the undo. A protected word is never
+taken in. A run that's sent as typed isn't learned, so if the user says that it was right, give its
+words to `learn`.
+
+If the cursor is inside a word, the run at the cursor ends with just the start of that word, so
+converting it fails with `TextChanged`. Give it the text up to the word's end instead.
 
 ## Calls
 
@@ -38,16 +91,21 @@ demo/main.stet does the same key by key, and has a page of each language beside 
 | `KeyMap.new("qwe…", "йцу…")` | Any two layouts, key by key. Each may have up to 63 letters, and they can't share one. Capitals are implied, but list shifted punctuation too, as `:` for `Ж`. |
 | `keys.retype(text, typed_in)` | What the same keys type in the other layout. |
 | `Detector.new(keys, margin: 400, slots: 8192)` | A detector that knows nothing yet. `slots` is a power of two from 16 to 524,288. You can set `detector.margin` at any time. |
+| `detector.learns_from_typing` | Whether `press` and `end_word` learn. It's on at first, can be set at any time, and is saved. |
 | `learn(text)` | Learns correct text, in either language or both. Also give it a suggestion's `replacement` if the user keeps that, or its `original` if they don't. |
-| `protect(text)`, `unprotect(text)`, `is_protected(word)` | The words that are never flagged. |
+| `learn_sent(message)` | Learns a sent message's words that are scored, have at most 40 characters and are in no run. It does so even if typing has already taught them. |
+| `protect(text)`, `unprotect(text)`, `is_protected(word)` | The words that are never flagged, and never in a run. |
 | `check(text)` | Returns a `Suggestion` for each word to convert, with its `start` in bytes, `original`, `replacement` and `scores`. It learns nothing. |
-| `press(c)` | Takes a typed character. At whitespace it returns the word's suggestion, or else learns the word. |
+| `find_runs(text)` | Returns the text's runs, in order. A `Run` has its layout as `typed_in`, its `lead`, and its `words` as suggestions. It learns nothing. |
+| `run_at_cursor(before_cursor)` | The one of that text's runs that has the last word with a letter on the cursor's line, if any. It changes nothing. |
+| `press(c)` | Takes a typed character. At whitespace it returns the word's suggestion, or else learns the word if typing teaches. |
 | `end_word()` | The same for a word with no whitespace after it, as when a message is sent. Any further keys go on with that word, until whitespace or `resume`. |
 | `scores()` | Both readings' costs for the word so far. `lead()` is how much the other one wins by. |
 | `resume(before_cursor)` | Call this after a backspace, a click, a paste, a conversion, an undo or loading, and with `""` for a new message. |
 | `Conversion.apply(edit text, suggestions)` | Converts some or all of the suggestions. They may be in any order, and may repeat. |
-| `conversion.undo(edit text)` | Puts the original back. Both fail with `TextChanged` if their words have changed or moved. |
-| `to_bytes()`, `Detector.from_bytes(bytes)` | Saves and loads a detector. The bytes show fragments of what was typed, so keep them private, and never pass a password to `press` or `resume`. |
+| `Conversion.apply_runs(edit text, runs)` | The same for some or all of a text's runs. |
+| `conversion.undo(edit text)` | Puts the original back. All three fail with `TextChanged` if their words have changed or moved. |
+| `to_bytes()`, `Detector.from_bytes(bytes)` | Saves and loads a detector. The bytes show fragments of what was typed, so keep them private, and never pass a password to `press`, `resume` or `learn_sent`. |
 
 Scores and margins are in points, and each 100 means twice as likely. So the default margin asks
 for a reading that's 16 times as likely as what was typed.
@@ -57,7 +115,7 @@ for a reading that's 16 times as likely as what was typed.
 With only the demo's 4 KB of English and 6 KB of Hebrew, and tried on software messages and a
 license, it caught 87% to 93% of mistyped words, and flagged up to 1% of correct ones. After 55,000
 words drawn from those messages had been typed, that was 96% and 0.4%. A word that's natural in
-both layouts, such as `do` (גם) or `bang` (נשמע), is usually left as typed.
+both layouts, such as `do` (גם) or `bang` (נשמע), is usually not flagged.
 
 A conversion that would leave no letter is only suggested if every letter becomes a period or a
 comma. So `Q3` and `www` are left alone at any margin, and `ץץץ` is mended to `...`, but a mistyped
@@ -91,7 +149,8 @@ Those were measured before some fixes that added about 8%.
     tmp/team 1000
 
 On ten million characters, bench/main.stet measured about 2 ns a character to learn prose, 27 ns to
-learn random letters, 17 ns to check, and 20 ns to type with learning.
+learn random letters, 17 ns to check, and 20 ns to type with learning. Finding runs takes about
+a fifth longer than checking, and learning a sent message about three times as long.
 
 ## What's proved
 
@@ -106,11 +165,25 @@ learn random letters, 17 ns to check, and 20 ns to type with learning.
   capital of the other layout may have any number of those capitals.
 - A word has the same scores whether it's typed, resumed or checked, even if the detector learns
   partway through it. No key is scored while a text is half learned.
-- No call changes the margin or the key map. Only `learn` and the end of a word that isn't flagged
-  change the counts.
+- No call changes the margin, the key map or whether typing teaches. Only `learn`, `learn_sent` and
+  the end of a word that isn't flagged change the counts, and the last only while typing teaches.
 - Only tested: what each key costs, the totals that go into that, which characters are a layout's
   letters and capitals, and which character a key types. So it's also only tested that mistyped
   words are the ones that win, and that the other layout's capitals stay as they are.
+
+**Runs**
+- A run from `find_runs` or `run_at_cursor` has a flagged word. Its lead is the sum of its words',
+  and is at least the margin.
+- Its words are words of the text, typed in its layout, with their own places, scores and
+  replacements. None is protected, is held back for leaving no letter, or has a lead under -400.
+- `find_runs` puts every flagged word in a run. Its runs and their words are in order, and no word
+  is there twice.
+- `learn_sent` learns just the words that are scored, have at most 40 characters and are in none of
+  the message's runs, once each and in order. All that goes by the counts before the call.
+- Only tested: where a run starts and ends, so which unflagged words it takes in and that it keeps
+  to one line, and that the run at the cursor is the right one of the text's runs. Time is only
+  tested too: test/run_time.stet fails if a text that's 200 times as long takes ten times as long
+  for each word, or if a long document makes the run at the cursor ten times slower.
 
 **Protection**
 - `protect` protects each word that it's given, and no word loses its protection by that.
@@ -122,8 +195,8 @@ learn random letters, 17 ns to check, and 20 ns to type with learning.
 **Converting and undoing**
 - A conversion puts each replacement in place of its word, and changes nothing before, between or
   after them. It succeeds if and only if each word is still in its place with nothing joined to it,
-  so what `check` has just suggested can always be converted. It's only tested that suggestions from
-  different times don't make it panic.
+  so what `check` or `find_runs` has just returned can always be converted. It's only tested that
+  suggestions from different times don't make it panic.
 - Undoing a conversion succeeds and restores every byte, even if more was typed at the end, unless
   that added a letter or a digit to a converted word. After any other edit, it only replaces the
   converted stretch, and only if those bytes are still there, with nothing but punctuation joined
@@ -135,7 +208,7 @@ learn random letters, 17 ns to check, and 20 ns to type with learning.
   and changes no other count if there's room.
 - If there isn't, every count is first halved, just as many times as it takes. That always ends, and
   a table's size never changes. The faster counting of a long text keeps the same rule.
-- A detector that's saved and then loads has the same margin, listed keys and counts.
+- A detector that's saved and then loads has the same settings, listed keys and counts.
 - Only tested: which trigrams a text or a typed word is split into, that saved bytes do load, and
   that damaged ones are refused.
 
@@ -153,5 +226,5 @@ The proofs cover calls that return, and it's only tested that none panics. A cal
 a `margin` or `slots` that's out of range, or suggestions of their own making that overlap.
 
 `stet prove --list-claims` prints the claims. tests/comparing.tests gives the same calls to the
-detector and to a plain version of it, and expects the same scores, suggestions and saved bytes from
-both. test/importing.sh checks that a program which relies on the claims can be released.
+detector and to a plain version of it, and expects the same scores, suggestions, runs and saved bytes
+from both. test/importing.sh checks that a program which relies on the claims can be released.
