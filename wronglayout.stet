@@ -19,8 +19,8 @@ import ./src/scoring { Model }
 import ./src/trigrams { Table }
 import ./src/typing { CurrentWord }
 import ./src/words {
-  chars_of, follows_space, has_at, is_line_end, is_word_at, precedes_space, spaces_from,
-  previous_end_on_line, words_are_apart,
+  chars_of, follows_space, has_at, is_line_end, is_word_at, previous_end_on_line, spaces_from,
+  words_are_apart,
 }
 
 pub type Conversion = conversion.Conversion
@@ -95,7 +95,7 @@ pub fn Detector.learn(edit self, text: Str) {
 pub fn Detector.learn_sent(edit self, message: Str) {
   claim @margin == old @margin and @learns_from_typing == old @learns_from_typing
 
-  // It learns those words, in order, and nothing else.
+  // It learns what `words_to_learn` finds at the start, in order, and nothing else.
   spec lesson = (old self).words_to_learn(message)
   claim before Model.learn(_, text) { lesson.get(Model.learn.calls.size)?.text == text }
   claim Model.learn.calls.size == lesson.size
