@@ -1,7 +1,11 @@
 # Notes
 
 ## Open questions
-None.
+- Should a mention that's flagged stay out of runs too? The ticket says that a mention joins no run
+  and that checking doesn't change. But checking flags some names, such as "@yuval" and "@zvi" after
+  the demo's pages, and rule 10 puts every flagged word in a run. The ticket doesn't name that rule,
+  so it stands: such a mention is still in a run, and is converted with it, unless its name is
+  protected. To spare every mention, either rule 10 has to leave them out, or checking does.
 
 ## Rules that must always hold
 1. I'm offered a conversion only when the other reading wins by the margin that I chose. A run
@@ -21,9 +25,14 @@ None.
     slow it. Asking for it, or for a text's runs, changes nothing.
 12. A sent message teaches nothing from its runs.
 13. While teaching by typing is off, typing and ending a word change no count.
+14. Converting a run changes only that run's own words, so a mention that it passes over keeps every
+    character.
+15. The rules for mentions make no difference to the runs of a text that has none.
 
 ## Other rules
 - A word is everything between two stretches of whitespace, and its punctuation is converted with it.
+- A mention is a word whose first character is "@", whatever follows. So "dana@acme.com" and
+  "(@david)" aren't mentions, and nor is a word with an invisible mark before its "@".
 - A margin is at least 1, so a tie is never suggested. Winning by exactly the margin is enough.
 - A word has to win alone to be flagged, so "do" (גם) is only converted as part of a run.
 - A word isn't scored if it has no letters, has a letter of neither layout, or mixes the two layouts.
@@ -37,7 +46,7 @@ None.
 - While typing teaches, a typed word is learned if it was scored, wasn't flagged, and has at most 40
   characters. The setting counts as it is when the word ends. `learn` has no such limits.
 - A sent message's word is learned if it was scored, is in no run, and has at most 40 characters.
-  That's so even if typing has already taught it.
+  That's so even if it's a mention, or typing has already taught it.
 - Teaching by typing is on in a new detector, and in one that was saved before it had that setting.
 - Vowel points and invisible marks are passed over in scoring, learning and protecting.
 - Protection goes by the word as typed. It also covers a longer word in which punctuation sets the
@@ -50,10 +59,11 @@ None.
 
 ## How runs are found
 1. A word may join a run if it's scored, isn't protected, isn't held back by rule 7, and has a lead
-   of at least -400, whatever the margin.
+   of at least -400, whatever the margin. A mention may only if it's flagged.
 2. A stretch is as many such words in a row as there are, on one line and typed in one layout. Only
-   a line feed or a carriage return ends a line. A word with no letter ends nothing, is in no run,
-   and stays as typed. One with a letter of neither layout does end a stretch.
+   a line feed or a carriage return ends a line. A word with no letter is passed over: it ends
+   nothing, isn't the word just before or after a stretch, is in no run, and stays as typed. So is a
+   mention that isn't flagged. Any other word with a letter of neither layout does end a stretch.
 3. A stretch with no flagged word gives no run.
 4. If the word just before the stretch, on its line, is scored as typed in the same layout, the
    words before its first flagged one are dropped. The same goes for the word just after it, and
@@ -61,5 +71,6 @@ None.
 5. What's left is one run if its leads add up to at least the margin. Otherwise each of its flagged
    words is a run by itself.
 
-The run at the cursor is the one that has the last word with a letter on the cursor's line. The
-text after the cursor isn't seen, so a run that ends partway through a word can't be converted.
+The run at the cursor is the one that has the last word on the cursor's line that has a letter and
+isn't a mention, flagged or not. The text after the cursor isn't seen, so a run that ends partway
+through a word can't be converted.
