@@ -19,8 +19,8 @@ import ./src/scoring { Model }
 import ./src/trigrams { Table }
 import ./src/typing { CurrentWord }
 import ./src/words {
-  chars_of, follows_space, has_at, is_line_end, is_word_at, previous_end_on_line, spaces_from,
-  words_are_apart,
+  chars_of, follows_space, has_at, is_line_end, is_mention, is_word_at, previous_end_on_line,
+  spaces_from, words_are_apart,
 }
 
 pub type Conversion = conversion.Conversion
@@ -219,6 +219,7 @@ pub simd fn Detector.check(self, text: Str) -> List<Suggestion> {
 }
 
 // Returns the runs of `text`, in order. Each has a flagged word, and may take in its neighbors.
+// They pass over words with no letter, and mentions that aren't flagged.
 pub simd fn Detector.find_runs(self, text: Str) -> List<Run> {
   claim every run in result { @may_offer(run, text) }
   claim are_in_order(result)
@@ -253,7 +254,7 @@ pub simd fn Detector.find_runs(self, text: Str) -> List<Run> {
     scores = tally.scores()
     if @suggest_for_run(word, scores, start) is some(found) {
       finder.add(found)
-    } else if @model.keys.has_letter(word) {
+    } else if @ends_stretch(word) {
       finder.end_stretch(scores?.typed_in)
     }
 
@@ -287,7 +288,7 @@ pub simd fn Detector.run_at_cursor(self, before_cursor: Str) -> Run? {
     if @suggest_for_run(word, scores, start) is some(found) {
       if not continues(stretch, found) { break }
       stretch.push(found)
-    } else if @model.keys.has_letter(word) {
+    } else if @ends_stretch(word) {
       before = scores?.typed_in
       break
     }
@@ -430,10 +431,17 @@ pub fn Detector.from_bytes(encoded: [u8]) -> Detector fails Unreadable {
 
 inline fn Detector.wins(self, scores: Scores) -> Bool { scores.lead() >= @margin }
 
-// Returns none unless the word may join a run.
+// Returns none unless the word may join a run. A mention only does if it's flagged, since every
+// flagged word has to be in one.
 inline fn Detector.suggest_for_run(self, word: Str, scores: Scores?, start: Size) -> Suggestion? {
   found = try scores
-  if found.lead() >= lowest_lead_in_run { @suggest(word, found, start) } else { none }
+  lowest_lead = if is_mention(word) { @margin } else { lowest_lead_in_run }
+  if found.lead() >= lowest_lead { @suggest(word, found, start) } else { none }
+}
+
+// Whether a word that can't join a run ends the stretch. If not, it's passed over.
+inline fn Detector.ends_stretch(self, word: Str) -> Bool {
+  not is_mention(word) and @model.keys.has_letter(word)
 }
 
 // Every suggestion is made here, once its caller has found the lead to be enough.

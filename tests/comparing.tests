@@ -63,10 +63,13 @@ test "real prose, typed in the right and the wrong layout" {
 const chat_words =
   "tbh kfuko rdg' יקךךם איק do go to re anj jd אם גם need שלום Q3 www בAWS 語 5 - :)"
 
+// The same kinds as mentions, and words that only look like them.
+const mentions = "@yuval @kfuko @rdg' @יקךךם @dana @avi' @אם @david @דנה @www @josé @ (@do) do@"
+
 const gaps = [" ", " ", " ", " ", " ", "  ", "\u{a0}", "\u{2028}", "\n", " \r"]
 
-fn any_message(edit rng: Rng) -> Text {
-  words = chat_words.words().list()
+fn any_message(vocabulary: Str, edit rng: Rng) -> Text {
+  words = vocabulary.words().list()
   favorites = List.filled_by(5, _ => words[rng.below(words.size)])
   var message = ""
   for _ in 0..rng.below(12) {
@@ -78,13 +81,14 @@ fn any_message(edit rng: Rng) -> Text {
   if rng.chance(0.5) { message.trim_start() } else { message }
 }
 
-test "half sentences, at any margin" (seed: u32) {
+test "half sentences, at any margin" (seed: u32, has_mentions: Bool) {
+  vocabulary = if has_mentions { "{chat_words} {mentions}" } else { chat_words }
   var rng = random.new(seed), detector = trained()
   detector.margin = [1, 124, 400, 437, 2000][rng.below(5)]
   if rng.chance(0.3) { detector.protect("go 5 kfuko") }
   var both = Both.new(detector)
   for _ in 0..8 {
-    message = any_message(edit rng)
+    message = any_message(vocabulary, edit rng)
     both.check(message)
     if rng.chance(0.3) { both.learn_sent(message) }
   }
@@ -112,7 +116,8 @@ fn Keyboards.listings(self) -> [Str; 2] {
 fn Keyboards.keys(self) -> KeyMap { KeyMap.new(@listings()[0], @listings()[1]) }
 
 // Characters that most layouts don't have, or that change size with their case.
-const strays = "AHSKДЖΣς\u{212a}İé語😀7.,-'/\u{5b8}\u{200f}\u{3164}\u{345}\u{a0}\u{2003}\u{85}\n\t "
+const strays =
+  "AHSKДЖΣς\u{212a}İé語😀7@.,-'/\u{5b8}\u{200f}\u{3164}\u{345}\u{a0}\u{2003}\u{85}\n\t "
 
 fn any_word(keyboards: Keyboards, edit rng: Rng) -> Text {
   own = keyboards.listings()[rng.below(2)].char_list()

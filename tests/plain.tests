@@ -284,16 +284,22 @@ pub fn Plain.check(self, text: Str) -> List<Suggestion> {
   words_in(text).filter_map(word => @suggest(word.text, word.start, @margin))
 }
 
-fn Plain.lettered_words(self, text: Str) -> List<Word> {
-  words_in(text).filter(word => word.text.chars.any(c => @is_letter(c)))
+fn Word.is_mention(self) -> Bool { @text.char_list().first() == '@' }
+
+// The words that runs don't pass over.
+fn Plain.counted_words(self, text: Str) -> List<Word> {
+  words_in(text).filter(word => {
+    if word.is_mention() { return not @check(word.text).is_empty() }
+    word.text.chars.any(c => @is_letter(c))
+  })
 }
 
 pub fn Plain.find_runs(self, text: Str) -> List<Run> {
-  @lettered_words(text).chunks_by(word => word.line).flat_map(line => @runs_on(line))
+  @counted_words(text).chunks_by(word => word.line).flat_map(line => @runs_on(line))
 }
 
 pub fn Plain.run_at_cursor(self, text: Str) -> Run? {
-  words = @lettered_words(text)
+  words = @counted_words(text)
   last = try words.last_where(word => word.line == line_at(text, text.size))
   @find_runs(text).first_where(run => run.words.any(word => word.start == last.start))
 }

@@ -26,6 +26,11 @@ test "a word that's protected or held back is learned" {
   expect_to_teach(detector, "tbh kfuko Q3 zv", "kfuko Q3")
 }
 
+test "a mention is learned like any other word that's in no run" {
+  expect_to_teach(trained(), "@dana do tbh", "@dana")
+  expect_to_teach(trained(), "tbh @avi @josé @yuval @דנה do", "@avi @דנה")
+}
+
 test "a word of up to 40 characters is learned, however many bytes it has" {
   longest = each("there".repeat(8), "שלום".repeat(10))
   expect_to_teach(trained(), "{longest}. {longest}", longest)

@@ -1,0 +1,102 @@
+// Mentions such as "@dana", which runs pass over.
+
+import wronglayout { Conversion, Detector, Run }
+import ./helpers { offered, runs_in, trained, type_in }
+
+fn only_run(detector: Detector, text: Str) -> Run {
+  [run] = detector.find_runs(text) else panic("there isn't just one run")
+  run
+}
+
+fn starts_in(run: Run) -> List<Size> { run.words.map(word => word.start) }
+
+fn expect_to_convert_and_undo(typed: Str, expected: Str) {
+  var text: Text = typed
+  conversion = Conversion.apply_runs(edit text, trained().find_runs(typed))
+  expect text == expected
+  conversion.undo(edit text)
+  expect text == typed
+}
+
+test "a mention joins no run, and adds nothing to its lead" {
+  text = "@dana ,rtv t, zv"
+  run = only_run(trained(), text)
+  expect starts_in(run) == [6, 11, 14] and run.lead == 4923
+  expect_to_convert_and_undo(text, "@dana תראה את זה")
+}
+
+test "a mention within a run stays as typed, with its punctuation" {
+  text = "vhh @avi nv eurv?"
+  run = only_run(trained(), text)
+  expect starts_in(run) == [0, 9, 12] and run.lead == 4704
+  expect_to_convert_and_undo(text, "היי @avi מה קורה?")
+  expect_to_convert_and_undo("tbh @avi' do", "אני @avi' גם")
+}
+
+test "a mention doesn't end a stretch, whatever its other characters are" {
+  mention = each("@david", "@josé", "@דנה", "@בAWS", "@www", "@@dana", "@")
+  text = each("tbh {mention} do", "{mention} do tbh", "tbh do {mention}")
+  run = only_run(trained(), text)
+  expect run.words.map(word => word.original).sorted() == ["do", "tbh"] and run.lead == 2056
+}
+
+test "a protected mention is passed over, even if it would have been flagged" {
+  name = each("dana", "yuval")
+  var detector = trained()
+  detector.protect(name)
+  run = only_run(detector, "tbh @{name} do")
+  expect run.words.map(word => word.original) == ["tbh", "do"] and run.lead == 2056
+}
+
+test "the words beside a stretch are those beyond any mentions, on its line" {
+  detector = trained()
+  expect starts_in(only_run(detector, "we need to @avi akuo")) == [16]
+  expect runs_in(detector, "need @דנה to kfuko do @josé need") == ["kfuko"]
+  expect runs_in(detector, "tbh @david\ndo") == ["tbh"]
+}
+
+test "a word is only a mention if @ is its first character" {
+  word = each("dana@acme.com", "(@david)", "\u{200f}@david")
+  expect runs_in(trained(), "tbh {word} do") == ["tbh"]
+}
+
+test "the run at the cursor passes over mentions" {
+  detector = trained()
+  run = detector.run_at_cursor("tbh do @david ") else panic("there's no run")
+  expect run.words.map(word => word.original) == ["tbh", "do"] and starts_in(run) == [0, 4]
+  expect detector.run_at_cursor(each("tbh do\n@david", "@dana", "tbh need @dana")) is none
+}
+
+test "checking and typing still flag a mention that wins alone" {
+  var detector = trained()
+  text = "@dana @yuval @david "
+  expect offered(detector, text) == "@טוהשך"
+  expect type_in(edit detector, text).map(word => word.replacement) == ["@טוהשך"]
+}
+
+// This is the open question in NOTES.md.
+test "a flagged mention is in a run, as every flagged word is" {
+  var detector = trained()
+  expect runs_in(detector, "tbh @yuval do") == ["tbh @yuval do"]
+  expect runs_in(detector, "we need @yuval") == ["@yuval"]
+
+  detector.margin = 331  // The lead of "@dana".
+  expect runs_in(detector, "tbh @dana do") == ["tbh @dana do"]
+  detector.margin = 332
+  expect runs_in(detector, "tbh @dana do") == ["tbh do"]
+}
+
+test "a mention gives the same runs as a number in its place" {
+  detector = trained()
+  words = ["tbh", "do", "re", "need", "יקךךם", "אם", "\n"]
+  mention = each("@dana", "@david", "@דנה", "@josé")
+  number = "5".repeat(mention.size)
+  pairs = words.flat_map(a => words.map(b => "{a} {b}"))
+  for before in pairs {
+    for after in pairs {
+      (text, twin) = ("{before} {mention} {after}", "{before} {number} {after}")
+      expect detector.find_runs(text) == detector.find_runs(twin)
+      expect detector.run_at_cursor(text) == detector.run_at_cursor(twin)
+    }
+  }
+}
