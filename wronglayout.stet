@@ -265,8 +265,9 @@ pub simd fn Detector.find_runs(self, text: Str) -> List<Run> {
   finder.finish()
 }
 
-// Returns the run that has the last word with a letter on the cursor's line. It takes all the text
-// before the cursor, but reads back only as far as the word before that one's stretch.
+// Returns the run that has the last word with a letter on the cursor's line, apart from mentions.
+// It takes all the text before the cursor, but reads back only as far as the word before that one's
+// stretch.
 pub simd fn Detector.run_at_cursor(self, before_cursor: Str) -> Run? {
   claim if result is some(run) { @may_offer(run, before_cursor) }
 
@@ -286,7 +287,11 @@ pub simd fn Detector.run_at_cursor(self, before_cursor: Str) -> Run? {
     (word, start) = @model.tally_word_before(edit tally, before_cursor, end)
     scores = tally.scores()
     if @suggest_for_run(word, scores, start) is some(found) {
-      if not continues(stretch, found) { break }
+      if not continues(stretch, found) {
+        if stretch.any(held => not is_mention(held.original)) { break }
+        stretch.clear()  // It only had flagged mentions, so the cursor's word is further back.
+      }
+
       stretch.push(found)
     } else if @ends_stretch(word) {
       before = scores?.typed_in
@@ -297,7 +302,8 @@ pub simd fn Detector.run_at_cursor(self, before_cursor: Str) -> Run? {
   }
 
   stretch.reverse()
-  runs_of(stretch, before, none, @margin).first_where(run => run.words.last() == stretch.last())
+  last = try stretch.last_where(held => not is_mention(held.original))
+  runs_of(stretch, before, none, @margin).first_where(run => run.words.has(last))
 }
 
 // Takes a character that was typed at the cursor. Whitespace ends a word, as `end_word` does.

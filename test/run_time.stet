@@ -55,6 +55,9 @@ const pieces: List<(Text, Text)> = [
   ("a change of layout at each word", "akuo יקךךם "),
   ("many lines", "tbh do\n"),
   ("words with no letter", "5 - "),
+  ("mentions that are passed over", "@dana @david "),
+  ("one long run of flagged mentions", "@yuval "),
+  ("flagged mentions of each layout in turn", "@yuval @יקךךם "),
   ("one long word", "akuo,"),
 ]
 
@@ -75,6 +78,14 @@ fn main() -> u8 {
     usual_time = time_to_mend(detector, piece.repeat(300) + " tbh")
     time = time_to_mend(detector, piece.repeat(300 * growth) + " tbh")
     if not is_within(title, time, usual_time * growth) { passed = false }
+  }
+
+  for mentions in ["@dana @david ", "@יקךךם ", "@yuval @יקךךם "] {
+    usual_time = time_at_cursor(detector, "do tbh " + mentions.repeat(3))
+    time = time_at_cursor(detector, "do tbh " + mentions.repeat(3 * growth))
+    if not is_within("the cursor, after many {mentions}", time, usual_time * growth) {
+      passed = false
+    }
   }
 
   for (title, barrier) in barriers {

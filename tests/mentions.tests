@@ -86,6 +86,16 @@ test "a flagged mention is in a run, as every flagged word is" {
   expect runs_in(detector, "tbh @dana do") == ["tbh do"]
 }
 
+test "a flagged mention is never the word that picks the run at the cursor" {
+  detector = trained()
+  for text in ["@yuval", "we need @yuval ", "tbh\n@yuval @יקךךם", "rdg' re re re @yuval"] {
+    expect detector.run_at_cursor(text) is none
+  }
+
+  text = each("יקךךם איק @yuval ", "tbh do @יקךךם @yuval", "re re re rdg' @yuval", "tbh do @yuval")
+  expect detector.run_at_cursor(text) == detector.find_runs(text)[0]
+}
+
 test "a mention gives the same runs as a number in its place" {
   detector = trained()
   words = ["tbh", "do", "re", "need", "יקךךם", "אם", "\n"]

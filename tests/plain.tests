@@ -299,7 +299,7 @@ pub fn Plain.find_runs(self, text: Str) -> List<Run> {
 }
 
 pub fn Plain.run_at_cursor(self, text: Str) -> Run? {
-  words = @counted_words(text)
+  words = @counted_words(text).filter(word => not word.is_mention())
   last = try words.last_where(word => word.line == line_at(text, text.size))
   @find_runs(text).first_where(run => run.words.any(word => word.start == last.start))
 }
