@@ -2,9 +2,10 @@
 
 import ./src/conversion as converting { words_of }
 import ./src/words {
-  follows_space, inserted_is_there, replacing_keeps_the_edges, stands_alone, word_goes_on,
+  follows_space, inserted_is_there, is_word_at, replacing_keeps_the_edges, stands_alone,
+  word_goes_on, words_never_overlap,
 }
-import ./wronglayout { Conversion, Detector, Layout, Suggestion }
+import ./wronglayout { Conversion, Detector, Layout, Run, Suggestion }
 
 // Undoing a conversion restores every byte, even after more has been typed. It always works,
 // unless that has added a letter or a digit to a converted word.
@@ -58,4 +59,21 @@ pub fn convert_runs_and_undo(detector: Detector, edit text: Text) {
   }
 
   done.undo(edit text)
+}
+
+// Unless a mention is flagged, no run has any byte of it. Converting changes only a run's words,
+// so that mention stays whole.
+pub proof fn runs_spare_a_mention(detector: Detector, text: Str, run: Run, at: Size, mention: Str) {
+  require detector.may_offer(run, text)
+  require is_word_at(text, at, mention), mention.get(0) == '@', not detector.must_flag(mention)
+
+  claim every word in run.words { word.end() <= at or at + mention.size <= word.start }
+
+  prove every word in run.words {
+    word.end() <= at
+      or at + mention.size <= word.start
+      or (word.start == at and word.original == mention)
+  } by {
+    words_never_overlap(text, word.start, word.original, at, mention)
+  }
 }

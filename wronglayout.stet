@@ -271,6 +271,11 @@ pub simd fn Detector.find_runs(self, text: Str) -> List<Run> {
 pub simd fn Detector.run_at_cursor(self, before_cursor: Str) -> Run? {
   claim if result is some(run) { @may_offer(run, before_cursor) }
 
+  // It's never a run of nothing but mentions.
+  claim if result is some(run) {
+    any word in run.words { word.original.get(0) != '@' }
+  }
+
   var stretch = List<Suggestion>(), before: Layout? = none
   var tally = @model.new_tally(), end = before_cursor.size
   loop {
@@ -493,6 +498,7 @@ spec fn Detector.may_join(self, word: Suggestion, text: Str) -> Bool {
   is_word_at(text, word.start, word.original)
     and @may_convert(word)
     and word.scores.converted <= word.scores.as_typed + 400
+    and (word.original.get(0) != '@' or word.scores.converted + @margin <= word.scores.as_typed)
 }
 
 // Whether the message has this word here, and it's scored, short enough and in no run.
@@ -504,7 +510,7 @@ spec fn Detector.is_taught(self, message: Str, start: Int, word: Str) -> Bool {
 }
 
 // The other reading wins by the margin, the word stays legible, and it isn't protected.
-spec fn Detector.must_flag(self, word: Str) -> Bool {
+internal spec fn Detector.must_flag(self, word: Str) -> Bool {
   @model.scores_of(chars_of(word)) is some(scores)
     and scores.converted + @margin <= scores.as_typed
     and @model.keys.stays_legible(chars_of(word), scores.typed_in)
