@@ -3,7 +3,7 @@
 import ./src/conversion as converting { words_of }
 import ./src/words {
   follows_space, inserted_is_there, is_word_at, replacing_keeps_the_edges, stands_alone,
-  word_goes_on, words_never_overlap,
+  word_goes_on,
 }
 import ./wronglayout { Conversion, Detector, Layout, Run, Suggestion }
 
@@ -73,7 +73,5 @@ pub proof fn runs_spare_a_mention(detector: Detector, text: Str, run: Run, at: S
     word.end() <= at
       or at + mention.size <= word.start
       or (word.start == at and word.original == mention)
-  } by {
-    words_never_overlap(text, word.start, word.original, at, mention)
   }
 }

@@ -235,7 +235,6 @@ pub simd fn Detector.find_runs(self, text: Str) -> List<Run> {
 
   var finder = RunFinder.new(@margin), tally = @model.new_tally(), start: Size = 0
   while start < text.size {
-    invariant start == text.size or follows_space(text, start)
     invariant every held: Suggestion {
       if finder.holds(held) { held.start < start and @may_join(held, text) }
     }

@@ -51,12 +51,6 @@ pub proof fn words_are_apart(text: Str, start: Int, word: Str, next: Int) {
   }
 }
 
-pub proof fn words_never_overlap(text: Str, start: Int, word: Str, at: Int, other: Str) {
-  require is_word_at(text, start, word), is_word_at(text, at, other)
-
-  claim start + word.size <= at or at + other.size <= start or (at == start and other == word)
-}
-
 pub proof fn spaces_before(text: [u8], other: [u8], end: Int) {
   require 0 <= end <= min(text.size, other.size), text[..end] == other[..end]
 
