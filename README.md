@@ -83,6 +83,19 @@ words to `learn`.
 If the cursor is inside a word, the run at the cursor ends with just the start of that word, so
 converting it fails with `TextChanged`. Give it the text up to the word's end instead.
 
+## Mentions
+
+A mention is a word whose first character is `@`, so `dana@acme.com` and `(@david)` aren't. Runs
+pass over it as they do a word with no letter. It doesn't cut a run short, adds nothing to its lead
+and stays as typed, so `vhh @avi nv eurv?` becomes `היי @avi מה קורה?`. The run at the cursor is
+found behind any mentions. `check`, `press` and `end_word` judge a mention like any other word, and
+`learn_sent` learns it like any other that's in no run.
+
+**A mention that's flagged is still in a run, and is converted with it,** since every flagged word
+is. That happens to real names: after the demo's pages, `@yuval` and `@zvi` are flagged. So protect
+the names in your menu, as in `detector.protect("yuval zvi")`, and runs will always pass over their
+mentions.
+
 ## Calls
 
 | Call | What it does |
@@ -97,7 +110,7 @@ converting it fails with `TextChanged`. Give it the text up to the word's end in
 | `protect(text)`, `unprotect(text)`, `is_protected(word)` | The words that are never flagged, and never in a run. |
 | `check(text)` | Returns a `Suggestion` for each word to convert, with its `start` in bytes, `original`, `replacement` and `scores`. It learns nothing. |
 | `find_runs(text)` | Returns the text's runs, in order. A `Run` has its layout as `typed_in`, its `lead`, and its `words` as suggestions. It learns nothing. |
-| `run_at_cursor(before_cursor)` | The one of that text's runs that has the last word with a letter on the cursor's line, if any. It changes nothing. |
+| `run_at_cursor(before_cursor)` | The one of that text's runs that has the last word with a letter on the cursor's line, not counting mentions. There may be none. It changes nothing. |
 | `press(c)` | Takes a typed character. At whitespace it returns the word's suggestion, or else learns the word if typing teaches. |
 | `end_word()` | The same for a word with no whitespace after it, as when a message is sent. Any further keys go on with that word, until whitespace or `resume`. |
 | `scores()` | Both readings' costs for the word so far. `lead()` is how much the other one wins by. |
@@ -178,12 +191,15 @@ a fifth longer than checking, and learning a sent message about three times as l
   replacements. None is protected, is held back for leaving no letter, or has a lead under -400.
 - `find_runs` puts every flagged word in a run. Its runs and their words are in order, and no word
   is there twice.
+- Neither call's runs have any byte of a mention that isn't flagged, and converting them changes
+  only their own words. The run at the cursor always has a word that isn't a mention.
 - `learn_sent` learns just the words that are scored, have at most 40 characters and are in none of
   the message's runs, once each and in order. All that goes by the counts before the call.
-- Only tested: where a run starts and ends, so which unflagged words it takes in and that it keeps
-  to one line, and that the run at the cursor is the right one of the text's runs. Time is only
-  tested too: test/run_time.stet fails if a text that's 200 times as long takes ten times as long
-  for each word, or if a long document makes the run at the cursor ten times slower.
+- Only tested: where a run starts and ends, so which unflagged words it takes in, that it keeps to
+  one line, that it goes on past a mention, and that a text with no mention has the runs it always
+  had. So is that the run at the cursor is the right one of the text's runs. Time is only tested
+  too: test/run_time.stet fails if a text that's 200 times as long takes ten times as long for each
+  word, or if a long document makes the run at the cursor ten times slower.
 
 **Protection**
 - `protect` protects each word that it's given, and no word loses its protection by that.
