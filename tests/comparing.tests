@@ -81,8 +81,7 @@ fn any_message(vocabulary: Str, edit rng: Rng) -> Text {
   if rng.chance(0.5) { message.trim_start() } else { message }
 }
 
-test "half sentences, at any margin" (seed: u32, has_mentions: Bool) {
-  vocabulary = if has_mentions { "{chat_words} {mentions}" } else { chat_words }
+fn compare_messages(vocabulary: Str, seed: u32) {
   var rng = random.new(seed), detector = trained()
   detector.margin = [1, 124, 400, 437, 2000][rng.below(5)]
   if rng.chance(0.3) { detector.protect("go 5 kfuko") }
@@ -94,6 +93,12 @@ test "half sentences, at any margin" (seed: u32, has_mentions: Bool) {
   }
 
   both.reload()
+}
+
+test "half sentences, at any margin" (seed: u32) { compare_messages(chat_words, seed) }
+
+test "half sentences with mentions, at any margin" (seed: u32) {
+  compare_messages("{chat_words} {mentions}", seed)
 }
 
 type Keyboards = hebrew | russian | unusual
