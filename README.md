@@ -92,9 +92,9 @@ found behind any mentions. `check`, `press` and `end_word` judge a mention like 
 `learn_sent` learns it like any other that's in no run.
 
 **A mention that's flagged is still in a run, and is converted with it,** since every flagged word
-is. That happens to real names: after the demo's pages, `@yuval` and `@zvi` are flagged. So protect
-the names in your menu, as in `detector.protect("yuval zvi")`, and runs will always pass over their
-mentions.
+is. That happens to real names: after the demo's pages, `@yuval` and `@zvi` are flagged, and more
+learning can flag others, such as `@dana`. So protect all the names in your menu, as in
+`detector.protect("yuval zvi dana")`, and runs will always pass over their mentions.
 
 ## Calls
 
@@ -117,7 +117,7 @@ mentions.
 | `resume(before_cursor)` | Call this after a backspace, a click, a paste, a conversion, an undo or loading, and with `""` for a new message. |
 | `Conversion.apply(edit text, suggestions)` | Converts some or all of the suggestions. They may be in any order, and may repeat. |
 | `Conversion.apply_runs(edit text, runs)` | The same for some or all of a text's runs. |
-| `conversion.undo(edit text)` | Puts the original back. All three fail with `TextChanged` if their words have changed or moved. |
+| `conversion.undo(edit text)` | Puts the original back. All three fail with `TextChanged` if their words have changed or moved, unless the same words have taken their place. |
 | `to_bytes()`, `Detector.from_bytes(bytes)` | Saves and loads a detector. The bytes show fragments of what was typed, so keep them private, and never pass a password to `press`, `resume` or `learn_sent`. |
 
 Scores and margins are in points, and each 100 means twice as likely. So the default margin asks
@@ -167,22 +167,24 @@ a fifth longer than checking, and learning a sent message about three times as l
 
 ## What's proved
 
+A word is *flagged* if `check` would suggest it, and a *trigram* is a sequence of three letters.
+
 **Suggestions**
 - `check` suggests a word of the text if and only if its other reading wins by the margin, it isn't
   protected, and converting it leaves a letter or makes each letter a period or a comma. `press` and
   `end_word` do the same for the word before the cursor, as far as they've been told of it.
 - A suggestion has that word's own place, characters and scores, and its replacement is the word
   retyped key for key.
-- Once both languages have counts, a word is scored as typed in a layout if and only if it has a
-  letter of that layout and no other letters. The exception is that a word whose first letter is a
-  capital of the other layout may have any number of those capitals.
+- Once some of each language has been learned, a word is scored as typed in a layout if and only if
+  it has a letter of that layout and no other letters. The exception is that a word whose first
+  letter is a capital of the other layout may have any number of those capitals.
 - A word has the same scores whether it's typed, resumed or checked, even if the detector learns
-  partway through it. No key is scored while a text is half learned.
+  partway through it.
 - No call changes the margin, the key map or whether typing teaches. Only `learn`, `learn_sent` and
   the end of a word that isn't flagged change the counts, and the last only while typing teaches.
-- Only tested: what each key costs, the totals that go into that, which characters are a layout's
-  letters and capitals, and which character a key types. So it's also only tested that mistyped
-  words are the ones that win, and that the other layout's capitals stay as they are.
+- Only tested: how a score is worked out from the counts, which characters are a layout's letters
+  and capitals, and which character a key types. So it's also only tested that mistyped words are
+  the ones that win, and that the other layout's capitals stay as they are.
 
 **Runs**
 - A run from `find_runs` or `run_at_cursor` has a flagged word. Its lead is the sum of its words',
@@ -191,55 +193,60 @@ a fifth longer than checking, and learning a sent message about three times as l
   replacements. None is protected, is held back for leaving no letter, or has a lead under -400.
 - `find_runs` puts every flagged word in a run. Its runs and their words are in order, and no word
   is there twice.
-- Neither call's runs have any byte of a mention that isn't flagged, and converting them changes
-  only their own words. The run at the cursor always has a word that isn't a mention.
+- Converting a run changes only its own words. A mention that isn't flagged is in no run, so it
+  stays as typed, but a flagged one is converted. The run at the cursor is never just mentions.
 - `learn_sent` learns just the words that are scored, have at most 40 characters and are in none of
-  the message's runs, once each and in order. All that goes by the counts before the call.
-- Only tested: where a run starts and ends, so which unflagged words it takes in, that it keeps to
-  one line, that it goes on past a mention, and that a text with no mention has the runs it always
-  had. So is that the run at the cursor is the right one of the text's runs. Time is only tested
-  too: test/run_time.stet fails if a text that's 200 times as long takes ten times as long for each
-  word, or if a long document makes the run at the cursor ten times slower.
+  the message's runs, once each and in order. It picks them all before it learns any.
+- Only tested: which unflagged words a run takes in, that it keeps to one line, that it goes on past
+  a mention, and that the rules for mentions change nothing in a text that has none.
+- Only tested: that `run_at_cursor` finds a run when there is one, and that it's the same run that
+  `find_runs` gives.
+- Time is only tested: test/run_time.stet fails if a text that's 200 times as long takes ten times as
+  long for each word, or if a long document makes the run at the cursor ten times slower.
 
 **Protection**
 - `protect` protects each word that it's given, and no word loses its protection by that.
-- Protection outlasts learning, typing, saving and loading. `unprotect` takes back just the words
-  that it's given, so any other that was given to `protect` stays protected.
-- Only tested: which differences of case and outer punctuation are ignored, and where a longer
-  word's parts are.
+- Protection outlasts learning, typing, saving and loading.
+- `unprotect` only affects words that the same text would protect.
+- Only tested: that `unprotect` takes back one `protect` exactly, so that unprotecting `C#` leaves
+  `C++` protected. Which differences of case and outer punctuation are ignored is only tested too,
+  as is where a longer word's parts are.
 
 **Converting and undoing**
 - A conversion puts each replacement in place of its word, and changes nothing before, between or
   after them. It succeeds if and only if each word is still in its place with nothing joined to it,
-  so what `check` or `find_runs` has just returned can always be converted. It's only tested that
-  suggestions from different times don't make it panic.
+  so what `check` or `find_runs` has just returned can always be converted.
 - Undoing a conversion succeeds and restores every byte, even if more was typed at the end, unless
-  that added a letter or a digit to a converted word. After any other edit, it only replaces the
-  converted stretch, and only if those bytes are still there, with nothing but punctuation joined
-  to their end. It can't tell if the same words from elsewhere in the text have taken their place.
+  that added a letter or a digit to a converted word.
+- After any other edit, an undo only replaces the converted stretch. That has to be in its place and
+  unchanged, with nothing joined to its start, and no letter or digit joined to its end.
 - Neither changes anything if it fails.
+- Neither can tell if the same words from elsewhere in the text have slid into that place.
+  Converting one word moves those after it, so ask for new suggestions before you convert another.
 
 **The tables**
-- A lookup finds a trigram's count. Counting a trigram adds one to it, never spills into its letters,
-  and changes no other count if there's room.
+- A lookup finds a trigram's count. If there's room, counting a trigram adds one to that and changes
+  no other count.
 - If there isn't, every count is first halved, just as many times as it takes. That always ends, and
-  a table's size never changes. The faster counting of a long text keeps the same rule.
+  a table's size never changes.
 - A detector that's saved and then loads has the same settings, listed keys and counts.
-- Only tested: which trigrams a text or a typed word is split into, that saved bytes do load, and
-  that damaged ones are refused.
+- Only tested: that learning a text or a word counts each of its trigrams once, including by the
+  faster way that's used for a long text. It's also only tested that saved bytes do load, and that
+  damaged ones are refused.
 
 **The work for a key**
 - A key within a word makes at most four lookups, and doesn't score the word's earlier keys again.
   Updating or reading the scores always ends, and allocates nothing. Storing the character may.
 - Whitespace doesn't score its word again, and `end_word` only does so for one of at most 40
-  characters that it has just learned. Both only add up a whole table after halving it.
-- These count calls, so they wouldn't see a new loop that went round them. Time is only tested:
-  test/keystroke_time.stet fails if a key gets ten times slower with the largest tables, a very long
-  word or text, or many or long protected words. `resume` does score its whole last word, and a word
-  that wins takes a lookup for each of its parts and each size of protected word.
+  characters that it has just learned. Neither goes through a whole table unless it has to halve it.
+- These proofs count calls, and time is only tested: test/keystroke_time.stet fails if a key gets ten
+  times slower with the largest tables, a very long word or text, or many or long protected words.
+  `resume` does score its whole last word. A word that wins is also looked up among the protected
+  ones, once for each of its parts and each length that they have.
 
-The proofs cover calls that return, and it's only tested that none panics. A caller's mistake can:
-a `margin` or `slots` that's out of range, or suggestions of their own making that overlap.
+The proofs cover calls that return, and it's only tested that none panics. A call does panic if
+`margin` or `slots` is out of range, or if different suggestions overlap. That can happen if you make
+up your own, or convert two detectors' suggestions together.
 
 `stet prove --list-claims` prints the claims. tests/comparing.tests gives the same calls to the
 detector and to a plain version of it, and expects the same scores, suggestions, runs and saved bytes
