@@ -55,3 +55,67 @@ run. Protecting the name does work, as README.md says.
 
 I also saw the gaps that you've already accepted, and they're as README.md says: a run takes in a
 correct `to`, protecting `R` hides `hu,r`, and an undo can change a twin of its word.
+
+## 2027-01-08, at 59fbbe0
+
+The code is as it was for the review above, so its findings stand. I looked elsewhere.
+
+### What I tried
+- Russian, Greek, Georgian, Persian, Hindi and Thai key maps, which learned real software messages.
+- Scores against a model that I wrote afresh in floating point, for 4,000 words on each of four key
+  maps. They agreed to within a point for each letter.
+- 120 random texts, learned whole and again word by word with a save and a load halfway, in tables of
+  16 to 8,192 slots. The saved bytes were always the same.
+- A JavaScript build, which gave the native one's answers and bytes on 40 random sessions, and took
+  time in proportion to the text. A detector as a constant, a copied one, and two undos in a row.
+- Detectors saved by four earlier commits, which all loaded and gave today's suggestions.
+- Chat slang, emoji, channel names, and sent messages full of ids, logs or hex.
+
+### Bugs
+Neither affects the built-in key map. Both need a layout that lists vowel marks, as Thai and Hindi
+do. NOTES.md makes such a mark a letter, and scoring treats it as one. Each case starts from:
+
+```stet
+var detector = Detector.new(KeyMap.new(
+  "qwertyuiop[]asdfghjkl;'zxcvbnm,./",
+  "ๆไำพะัีรนยบลฟหกดเ้่าสวงผปแอิืทมใฝ",
+))
+detector.learn(english)  // The demo's page
+detector.learn("วันนี้ กิน ข้าว กัน")
+```
+
+**1. Words that differ only in their listed vowels are protected and unprotected as one.** So a word
+can lose its protection though the user never took that back, against rule 2. And a mistyped word
+that wins goes unflagged though the user never protected it, against rule 8.
+
+| Input | Right answer | What it did |
+|-|-|-|
+| `protect("กิน กัน")`, `unprotect("กัน")`, `is_protected("กิน")` | True, since "eat" isn't "together" | False |
+| `protect("นี้")`, then `check("ันี นื")` | `you` and `on`, as before | Nothing |
+
+With a Hindi (InScript) key map, protecting the everyday words `पा` and `दो` hid the mistyped `the`,
+`to` and `for`. A word that's all marks has nothing left to tell it by: protecting the mistyped `are`
+hid `as` and `at`, and in Thai `protect("...")` hid `by`. NOTES.md does say that protecting passes
+over vowel points, but it says so of scoring and learning too, and those count the listed ones.
+
+**2. An undo goes ahead after its word has gained a listed vowel, and leaves it in two layouts.**
+Convert `;yoo` to `วันน`, type `ี้` to finish the word `วันนี้`, and undo. That should fail with
+`TextChanged`, since the word has gained letters, as it does if `ก` is typed instead. It succeeded,
+and left `;yooี้`. In Hindi, `kjv` became `करन` and then `करने`, and the undo left `kjvे`.
+
+### For the owner to decide
+These use English and Hebrew with the default settings, after the demo's two pages.
+
+1. **One sent message can wipe what was learned, though none of its words is long.** So the limit of
+   40 characters that the review above suggests for `learn` wouldn't be enough. I gave `learn_sent` a
+   hex dump of 2,000 lines like `00000010: ffffffff ffffffff ffffffff ffffffff`. The correct
+   `just in case` then converted to `חודא in בשדק`, and `יקךךם איקרק` was no longer caught. 3,000
+   random ids of 28 characters took the flags on 2,000 correct English words from 3 to 169. After
+   500 KB more English they only went from 0 to 18. Should there be a limit on what one message can
+   teach?
+2. **A run converts a channel's name.** `#general tbh kt nmkhj` becomes `#עקמקרשך אני לא מצליח`,
+   though `#general` isn't flagged. That's by the rules, and README.md warns of a correct short word.
+   But a channel is picked from a menu just as a name is. Should runs pass over it too?
+3. **`unprotect` silently does nothing for some words in an old save.** In a detector saved before
+   f4d76da, `C++`, `.NET` and `@yuval` stay protected after they're unprotected by those names. Only
+   that commit's message says so, and that it takes `unprotect("C")`. Does anyone have such a save?
