@@ -25,6 +25,53 @@ test "a mention joins no run, and adds nothing to its lead" {
   expect_to_convert_and_undo(text, "@dana תראה את זה")
 }
 
+test "a mention that wins alone is in no run" {
+  text = "@yuval ,rtv t, zv"
+  run = only_run(trained(), text)
+  expect starts_in(run) == [7, 12, 15] and run.lead == 4923
+  expect_to_convert_and_undo(text, "@yuval תראה את זה")
+}
+
+test "a mention is never flagged, but the same name elsewhere is" {
+  var detector = trained()
+  detector.margin = each(400, 300, 1)
+  text = each("@yuval", "\u{200f}@yuval", "@יקךךם")
+  expect detector.check(text) == [] and detector.find_runs(text) == []
+  expect detector.run_at_cursor(text) is none
+  expect offered(detector, "yuval (@yuval)") == "טוהשך )@טוהשך("
+}
+
+test "a mention doesn't make a run of the correct word beside it" {
+  var detector = trained()
+  detector.margin = each(400, 300)
+  expect detector.check("to @yuval") == [] and detector.find_runs("to @yuval") == []
+  expect detector.run_at_cursor("to @yuval") is none
+}
+
+test "a mention keeps its scores, and is learned like any word that isn't flagged" {
+  var taught = trained(), typed = trained(), sent = trained()
+  taught.learn("@yuval")
+  expect type_in(edit typed, "@yuval") == [] and typed.scores()?.lead() == 696
+  expect (if each(true, false) { typed.press(' ') } else { typed.end_word() }) is none
+  sent.learn_sent("@yuval")
+  expect typed.to_bytes() == taught.to_bytes() and sent.to_bytes() == taught.to_bytes()
+}
+
+test "a mention stays as typed after learning has made it win" {
+  var detector = trained(), text = "@dana ,rtv t, zv"
+  detector.learn_sent("השמש זורחת")
+  _ = Conversion.apply_runs(edit text, detector.find_runs(text))
+  expect text == "@dana תראה את זה"
+}
+
+test "invisible marks may come before a mention's @" {
+  text = "tbh \u{200f}@dana do"
+  run = only_run(trained(), text)
+  expect starts_in(run) == [0, 13] and run.lead == 2056
+  expect_to_convert_and_undo(text, "אני \u{200f}@dana גם")
+  expect_to_convert_and_undo("\u{2068}@dana\u{2069} ,rtv t, zv", "\u{2068}@dana\u{2069} תראה את זה")
+}
+
 test "a mention within a run stays as typed, with its punctuation" {
   text = "vhh @avi nv eurv?"
   run = only_run(trained(), text)
