@@ -61,17 +61,27 @@ pub fn convert_runs_and_undo(detector: Detector, edit text: Text) {
   done.undo(edit text)
 }
 
-// Unless a mention is flagged, no run has any byte of it. Converting changes only a run's words,
-// so that mention stays whole.
-pub proof fn runs_spare_a_mention(detector: Detector, text: Str, run: Run, at: Size, mention: Str) {
-  require detector.may_offer(run, text)
-  require is_word_at(text, at, mention), mention.get(0) == '@', not detector.must_flag(mention)
+// No suggestion and no run has any byte of a mention. Converting changes only the words that it's
+// given, so the mention stays whole.
+pub proof fn mentions_are_spared(detector: Detector, text: Str, at: Size, mention: Str) {
+  require is_word_at(text, at, mention), detector.is_mention(mention)
 
-  claim every word in run.words { word.end() <= at or at + mention.size <= word.start }
-
-  prove every word in run.words {
-    word.end() <= at
-      or at + mention.size <= word.start
-      or (word.start == at and word.original == mention)
+  claim every word in detector.check(text) { is_clear_of(word, at, mention) }
+  claim every run in detector.find_runs(text) {
+    every word in run.words { is_clear_of(word, at, mention) }
   }
+
+  claim if detector.run_at_cursor(text) is some(run) {
+    every word in run.words { is_clear_of(word, at, mention) }
+  }
+
+  prove every word: Suggestion {
+    if is_word_at(text, word.start, word.original) {
+      is_clear_of(word, at, mention) or (word.start == at and word.original == mention)
+    }
+  }
+}
+
+spec fn is_clear_of(word: Suggestion, at: Int, other: Str) -> Bool {
+  word.end() <= at or at + other.size <= word.start
 }

@@ -270,11 +270,6 @@ pub simd fn Detector.find_runs(self, text: Str) -> List<Run> {
 pub simd fn Detector.run_at_cursor(self, before_cursor: Str) -> Run? {
   claim if result is some(run) { @may_offer(run, before_cursor) }
 
-  // It's never a run of nothing but mentions.
-  claim if result is some(run) {
-    any word in run.words { word.original.get(0) != '@' }
-  }
-
   var stretch = List<Suggestion>(), before: Layout? = none
   var tally = @model.new_tally(), end = before_cursor.size
   loop {
@@ -478,7 +473,8 @@ pub spec fn Detector.may_suggest(self, suggestion: Suggestion) -> Bool {
     and scores.converted + @margin <= scores.as_typed
 }
 
-// The scores and the replacement are the word's own, it stays legible, and it isn't protected.
+// The scores and the replacement are the word's own, it stays legible, and it's neither protected
+// nor a mention.
 pub spec fn Detector.may_convert(self, suggestion: Suggestion) -> Bool {
   scores = suggestion.scores
   word = chars_of(suggestion.original)
@@ -486,6 +482,7 @@ pub spec fn Detector.may_convert(self, suggestion: Suggestion) -> Bool {
     and chars_of(suggestion.replacement) == @model.keys.counterparts(word, scores.typed_in)
     and @model.keys.stays_legible(word, scores.typed_in)
     and not @is_protected(suggestion.original)
+    and not @is_mention(suggestion.original)
 }
 
 // The run wins by the margin as a whole, and each of its words may be in a run.
@@ -497,7 +494,6 @@ spec fn Detector.may_join(self, word: Suggestion, text: Str) -> Bool {
   is_word_at(text, word.start, word.original)
     and @may_convert(word)
     and word.scores.converted <= word.scores.as_typed + 400
-    and (word.original.get(0) != '@' or word.scores.converted + @margin <= word.scores.as_typed)
 }
 
 // Whether the message has this word here, and it's scored, short enough and in no run.
@@ -508,12 +504,18 @@ spec fn Detector.is_taught(self, message: Str, start: Int, word: Str) -> Bool {
     and not has_start(@find_runs(message), start)
 }
 
-// The other reading wins by the margin, the word stays legible, and it isn't protected.
-internal spec fn Detector.must_flag(self, word: Str) -> Bool {
+// The other reading wins by the margin, the word stays legible, and it's neither protected nor a
+// mention.
+spec fn Detector.must_flag(self, word: Str) -> Bool {
   @model.scores_of(chars_of(word)) is some(scores)
     and scores.converted + @margin <= scores.as_typed
     and @model.keys.stays_legible(chars_of(word), scores.typed_in)
     and not @is_protected(word)
+    and not @is_mention(word)
+}
+
+internal spec fn Detector.is_mention(self, word: Str) -> Bool {
+  @model.keys.spells_mention(chars_of(word))
 }
 
 // Whether there's a suggestion for each word that must be flagged, and starts before `end`.

@@ -228,6 +228,13 @@ pub spec fn KeyMap.stays_legible(self, word: [Char], typed_in: Layout) -> Bool {
   }
 }
 
+// Whether the word has an "@" with nothing before it but marks that scoring passes over.
+pub spec fn KeyMap.spells_mention(self, word: [Char]) -> Bool {
+  any at, c in word {
+    c == '@' and every earlier in word[..at] { @keystroke(earlier).kind is :ignored }
+  }
+}
+
 pub fn KeyMap.has_letter(self, word: Str) -> Bool { word.chars.any(c => @is_letter(c)) }
 
 // A mark is only a letter if a layout lists it, as Thai does its vowels.

@@ -65,6 +65,7 @@ const chat_words =
 
 // The same kinds as mentions, and words that only look like them.
 const mentions = "@yuval @kfuko @rdg' @יקךךם @dana @avi' @אם @david @דנה @www @josé @ (@do) do@"
+const marked_mentions = "\u{200f}@yuval \u{2068}@dana\u{2069} \u{5b8}\u{200e}@יקךךם \u{200f}(@do)"
 
 const gaps = [" ", " ", " ", " ", " ", "  ", "\u{a0}", "\u{2028}", "\n", " \r"]
 
@@ -98,7 +99,7 @@ fn compare_messages(vocabulary: Str, seed: u32) {
 test "half sentences, at any margin" (seed: u32) { compare_messages(chat_words, seed) }
 
 test "half sentences with mentions, at any margin" (seed: u32) {
-  compare_messages("{chat_words} {mentions}", seed)
+  compare_messages("{chat_words} {mentions} {marked_mentions}", seed)
 }
 
 type Keyboards = hebrew | russian | unusual
@@ -128,10 +129,13 @@ fn any_word(keyboards: Keyboards, edit rng: Rng) -> Text {
   own = keyboards.listings()[rng.below(2)].char_list()
   size = if rng.chance(0.05) { rng.between(38, 43) } else { rng.below(7) }
   stray_chance = if rng.chance(0.3) { 0.3 } else { 0.0 }
-  Text.from_chars(List.filled_by(size, _ => {
+  word = Text.from_chars(List.filled_by(size, _ => {
     choices = if rng.chance(stray_chance) { strays.char_list() } else { own }
     choices[rng.below(1 + rng.below(choices.size))]
   }))
+
+  // A mark before the "@" leaves it a mention, unless a layout lists that mark.
+  if rng.chance(0.1) { ["", "\u{200f}", "\u{5b8}"][rng.below(3)] + "@" + word } else { word }
 }
 
 fn Both.act(edit self, word: Str, edit rng: Rng) {

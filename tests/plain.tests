@@ -166,6 +166,8 @@ fn Plain.scored_chars(self, text: Str) -> List<Char> {
   text.char_list().filter(c => @side_of(c) is not none or not is_decoration(c))
 }
 
+fn Plain.is_mention(self, word: Str) -> Bool { @scored_chars(word).first() == '@' }
+
 fn Plain.retype(self, c: Char, side: Int) -> Char {
   (own, other) = (@sides[side].keys, @sides[1 - side].keys)
   if own.find(c) is some(at) { return other[at] }
@@ -253,7 +255,8 @@ pub fn Plain.is_protected(self, word: Str) -> Bool {
 
 fn Plain.suggest(self, word: Str, start: Size, least_lead: Int) -> Suggestion? {
   scores = try @score(word)
-  if scores.as_typed - scores.converted < least_lead or @is_protected(word) { return none }
+  if scores.as_typed - scores.converted < least_lead { return none }
+  if @is_protected(word) or @is_mention(word) { return none }
   changes = word.char_list().map(c => (c, @retype(c, Int(scores.typed_in))))
   if changes.all(((_, after)) => not @is_letter(after)) {
     for (before, after) in changes {
@@ -284,13 +287,10 @@ pub fn Plain.check(self, text: Str) -> List<Suggestion> {
   words_in(text).filter_map(word => @suggest(word.text, word.start, @margin))
 }
 
-fn Word.is_mention(self) -> Bool { @text.char_list().first() == '@' }
-
 // The words that runs don't pass over.
 fn Plain.counted_words(self, text: Str) -> List<Word> {
   words_in(text).filter(word => {
-    if word.is_mention() { return not @check(word.text).is_empty() }
-    word.text.chars.any(c => @is_letter(c))
+    not @is_mention(word.text) and word.text.chars.any(c => @is_letter(c))
   })
 }
 
@@ -299,8 +299,7 @@ pub fn Plain.find_runs(self, text: Str) -> List<Run> {
 }
 
 pub fn Plain.run_at_cursor(self, text: Str) -> Run? {
-  words = @counted_words(text).filter(word => not word.is_mention())
-  last = try words.last_where(word => word.line == line_at(text, text.size))
+  last = try @counted_words(text).last_where(word => word.line == line_at(text, text.size))
   @find_runs(text).first_where(run => run.words.any(word => word.start == last.start))
 }
 
