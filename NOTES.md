@@ -1,11 +1,7 @@
 # Notes
 
 ## Open questions
-- Should a mention that's flagged stay out of runs too? The ticket says that a mention joins no run
-  and that checking doesn't change. But checking flags some names, such as "@yuval" and "@zvi" after
-  the demo's pages, and rule 10 puts every flagged word in a run. The ticket doesn't name that rule,
-  so it stands: such a mention is still in a run, and is converted with it, unless its name is
-  protected. To spare every mention, either rule 10 has to leave them out, or checking does.
+None.
 
 ## Rules that must always hold
 1. I'm offered a conversion only when the other reading wins by the margin that I chose. A run
@@ -17,22 +13,23 @@
 6. Typing never lags: a keystroke is scored in a few probes, however much has been learned.
 7. I'm never offered a conversion that leaves no letter, unless each letter becomes a period or a
    comma.
-8. Apart from that, a word is flagged if and only if its other reading wins by my margin and I
-   haven't protected it.
+8. Apart from that, a word is flagged if and only if its other reading wins by my margin, I haven't
+   protected it, and it isn't a mention.
 9. A word gets the same scores and the same answer whether it's typed, resumed or checked.
 10. Every flagged word is in exactly one run, and no word is in two.
 11. The run at the cursor is one that the text before the cursor has, and a long document doesn't
     slow it. Asking for it, or for a text's runs, changes nothing.
 12. A sent message teaches nothing from its runs.
 13. While teaching by typing is off, typing and ending a word change no count.
-14. Converting a run changes only that run's own words, so a mention that it passes over keeps every
-    character.
+14. Converting a run changes only that run's own words.
 15. The rules for mentions make no difference to the runs of a text that has none.
+16. A mention is never flagged, and converting a text's suggestions or runs keeps every character of
+    it.
 
 ## Other rules
 - A word is everything between two stretches of whitespace, and its punctuation is converted with it.
-- A mention is a word whose first character is "@", whatever follows. So "dana@acme.com" and
-  "(@david)" aren't mentions, and nor is a word with an invisible mark before its "@".
+- A mention is a word whose first character is "@", not counting the marks that scoring passes over.
+  So "dana@acme.com" and "(@david)" aren't mentions, and nor is a channel's name like "#general".
 - A margin is at least 1, so a tie is never suggested. Winning by exactly the margin is enough.
 - A word has to win alone to be flagged, so "do" (גם) is only converted as part of a run.
 - A word isn't scored if it has no letters, has a letter of neither layout, or mixes the two layouts.
@@ -59,11 +56,11 @@
 
 ## How runs are found
 1. A word may join a run if it's scored, isn't protected, isn't held back by rule 7, and has a lead
-   of at least -400, whatever the margin. A mention may only if it's flagged.
+   of at least -400, whatever the margin. A mention never may.
 2. A stretch is as many such words in a row as there are, on one line and typed in one layout. Only
    a line feed or a carriage return ends a line. A word with no letter is passed over: it ends
    nothing, isn't the word just before or after a stretch, is in no run, and stays as typed. So is a
-   mention that isn't flagged. Any other word with a letter of neither layout does end a stretch.
+   mention. Any other word with a letter of neither layout does end a stretch.
 3. A stretch with no flagged word gives no run.
 4. If the word just before the stretch, on its line, is scored as typed in the same layout, the
    words before its first flagged one are dropped. The same goes for the word just after it, and
@@ -72,5 +69,5 @@
    words is a run by itself.
 
 The run at the cursor is the one that has the last word on the cursor's line that has a letter and
-isn't a mention, flagged or not. The text after the cursor isn't seen, so a run that ends partway
-through a word can't be converted.
+isn't a mention. The text after the cursor isn't seen, so a run that ends partway through a word
+can't be converted.

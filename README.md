@@ -85,16 +85,15 @@ converting it fails with `TextChanged`. Give it the text up to the word's end in
 
 ## Mentions
 
-A mention is a word whose first character is `@`, so `dana@acme.com` and `(@david)` aren't. Runs
-pass over it as they do a word with no letter. It doesn't cut a run short, adds nothing to its lead
-and stays as typed, so `vhh @avi nv eurv?` becomes `היי @avi מה קורה?`. The run at the cursor is
-found behind any mentions. `check`, `press` and `end_word` judge a mention like any other word, and
-`learn_sent` learns it like any other that's in no run.
+A mention is a word whose first character is `@`, so `dana@acme.com` and `(@david)` aren't. Marks
+that scoring passes over, such as an invisible direction mark, may come before the `@`.
 
-**A mention that's flagged is still in a run, and is converted with it,** since every flagged word
-is. That happens to real names: after the demo's pages, `@yuval` and `@zvi` are flagged, and more
-learning can flag others, such as `@dana`. So protect all the names in your menu, as in
-`detector.protect("yuval zvi dana")`, and runs will always pass over their mentions.
+A mention is never flagged, at any margin, so **a mistyped word that begins with `@` isn't caught.**
+It keeps its scores, and is learned like any other word that isn't flagged.
+
+Runs pass over it as they do a word with no letter. It doesn't cut a run short, adds nothing to its
+lead and stays as typed, so `vhh @avi nv eurv?` becomes `היי @avi מה קורה?`. The run at the cursor is
+found behind any mentions.
 
 ## Calls
 
@@ -171,8 +170,9 @@ A word is *flagged* if `check` would suggest it, and a *trigram* is a sequence o
 
 **Suggestions**
 - `check` suggests a word of the text if and only if its other reading wins by the margin, it isn't
-  protected, and converting it leaves a letter or makes each letter a period or a comma. `press` and
-  `end_word` do the same for the word before the cursor, as far as they've been told of it.
+  protected or a mention, and converting it leaves a letter or makes each letter a period or a
+  comma. `press` and `end_word` do the same for the word before the cursor, as far as they've been
+  told of it.
 - A suggestion has that word's own place, characters and scores, and its replacement is the word
   retyped key for key.
 - Once some of each language has been learned, a word is scored as typed in a layout if and only if
@@ -183,8 +183,9 @@ A word is *flagged* if `check` would suggest it, and a *trigram* is a sequence o
 - No call changes the margin, the key map or whether typing teaches. Only `learn`, `learn_sent` and
   the end of a word that isn't flagged change the counts, and the last only while typing teaches.
 - Only tested: how a score is worked out from the counts, which characters are a layout's letters
-  and capitals, and which character a key types. So it's also only tested that mistyped words are
-  the ones that win, and that the other layout's capitals stay as they are.
+  and capitals, which marks are passed over, and which character a key types. So it's also only
+  tested that mistyped words are the ones that win, and that the other layout's capitals stay as
+  they are.
 
 **Runs**
 - A run from `find_runs` or `run_at_cursor` has a flagged word. Its lead is the sum of its words',
@@ -193,8 +194,8 @@ A word is *flagged* if `check` would suggest it, and a *trigram* is a sequence o
   replacements. None is protected, is held back for leaving no letter, or has a lead under -400.
 - `find_runs` puts every flagged word in a run. Its runs and their words are in order, and no word
   is there twice.
-- Converting a run changes only its own words. A mention that isn't flagged is in no run, so it
-  stays as typed, but a flagged one is converted. The run at the cursor is never just mentions.
+- Converting a run changes only its own words. No run has any byte of a mention, and nor does any
+  suggestion from `check`, so a mention stays as typed.
 - `learn_sent` learns just the words that are scored, have at most 40 characters and are in none of
   the message's runs, once each and in order. It picks them all before it learns any.
 - Only tested: which unflagged words a run takes in, that it keeps to one line, that it goes on past

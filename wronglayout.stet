@@ -19,8 +19,8 @@ import ./src/scoring { Model }
 import ./src/trigrams { Table }
 import ./src/typing { CurrentWord }
 import ./src/words {
-  chars_of, follows_space, has_at, is_line_end, is_mention, is_word_at, previous_end_on_line,
-  spaces_from, words_are_apart,
+  chars_of, follows_space, has_at, is_line_end, is_word_at, previous_end_on_line, spaces_from,
+  words_are_apart,
 }
 
 pub type Conversion = conversion.Conversion
@@ -219,7 +219,7 @@ pub simd fn Detector.check(self, text: Str) -> List<Suggestion> {
 }
 
 // Returns the runs of `text`, in order. Each has a flagged word, and may take in its neighbors.
-// They pass over words with no letter, and mentions that aren't flagged.
+// They pass over words with no letter, and mentions.
 pub simd fn Detector.find_runs(self, text: Str) -> List<Run> {
   claim every run in result { @may_offer(run, text) }
   claim are_in_order(result)
@@ -286,11 +286,7 @@ pub simd fn Detector.run_at_cursor(self, before_cursor: Str) -> Run? {
     (word, start) = @model.tally_word_before(edit tally, before_cursor, end)
     scores = tally.scores()
     if @suggest_for_run(word, scores, start) is some(found) {
-      if not continues(stretch, found) {
-        if stretch.any(held => not is_mention(held.original)) { break }
-        stretch.clear()  // It only had flagged mentions, so the cursor's word is further back.
-      }
-
+      if not continues(stretch, found) { break }
       stretch.push(found)
     } else if @ends_stretch(word) {
       before = scores?.typed_in
@@ -301,8 +297,7 @@ pub simd fn Detector.run_at_cursor(self, before_cursor: Str) -> Run? {
   }
 
   stretch.reverse()
-  last = try stretch.last_where(held => not is_mention(held.original))
-  runs_of(stretch, before, none, @margin).first_where(run => run.words.has(last))
+  runs_of(stretch, before, none, @margin).first_where(run => run.words.last() == stretch.last())
 }
 
 // Takes a character that was typed at the cursor. Whitespace ends a word, as `end_word` does.
@@ -436,23 +431,23 @@ pub fn Detector.from_bytes(encoded: [u8]) -> Detector fails Unreadable {
 
 inline fn Detector.wins(self, scores: Scores) -> Bool { scores.lead() >= @margin }
 
-// Returns none unless the word may join a run. A mention only does if it's flagged, since every
-// flagged word has to be in one.
+// Returns none unless the word may join a run.
 inline fn Detector.suggest_for_run(self, word: Str, scores: Scores?, start: Size) -> Suggestion? {
   found = try scores
-  lowest_lead = if is_mention(word) { @margin } else { lowest_lead_in_run }
-  if found.lead() >= lowest_lead { @suggest(word, found, start) } else { none }
+  if found.lead() >= lowest_lead_in_run { @suggest(word, found, start) } else { none }
 }
 
 // Whether a word that can't join a run ends the stretch. If not, it's passed over.
 inline fn Detector.ends_stretch(self, word: Str) -> Bool {
-  not is_mention(word) and @model.keys.has_letter(word)
+  not @model.keys.is_mention(word) and @model.keys.has_letter(word)
 }
 
 // Every suggestion is made here, once its caller has found the lead to be enough.
 fn Detector.suggest(self, take word: Text, scores: Scores, start: Size) -> Suggestion? {
   claim (result is none)
-    == (@is_protected(word) or not @model.keys.stays_legible(chars_of(word), scores.typed_in))
+    == (@is_mention(word)
+      or @is_protected(word)
+      or not @model.keys.stays_legible(chars_of(word), scores.typed_in))
   claim if result is some(suggestion) and @model.scores_of(chars_of(word)) == scores {
     @may_convert(suggestion)
       and suggestion.start == start
@@ -460,7 +455,8 @@ fn Detector.suggest(self, take word: Text, scores: Scores, start: Size) -> Sugge
       and suggestion.scores == scores
   }
 
-  if @is_protected(word) or keymap.garbles(@model.keys, word, scores.typed_in) { return none }
+  if @model.keys.is_mention(word) or @is_protected(word) { return none }
+  if keymap.garbles(@model.keys, word, scores.typed_in) { return none }
   replacement = @model.keys.retype(word, scores.typed_in)
   Suggestion { start, original: word, replacement, scores }
 }

@@ -228,8 +228,27 @@ pub spec fn KeyMap.stays_legible(self, word: [Char], typed_in: Layout) -> Bool {
   }
 }
 
+// A name like "@dana" is picked from a menu, so it says nothing about the layout that was in use.
+pub fn KeyMap.is_mention(self, word: Str) -> Bool {
+  claim result == @spells_mention(chars_of(word))
+
+  spec var done: [Char] = []
+  for c in word.chars {
+    invariant done + chars_of(_rest) == chars_of(word)
+    invariant every earlier in done { earlier != '@' and @passes_over(earlier) }
+
+    if c == '@' { return true }
+    if not @passes_over(c) { return false }
+    spec done = done + [c]
+  }
+
+  false
+}
+
 // Whether the word has an "@" with nothing before it but marks that scoring passes over.
 pub spec fn KeyMap.spells_mention(self, word: [Char]) -> Bool {
+  opaque
+
   any at, c in word {
     c == '@' and every earlier in word[..at] { @keystroke(earlier).kind is :ignored }
   }
@@ -241,6 +260,9 @@ pub fn KeyMap.has_letter(self, word: Str) -> Bool { word.chars.any(c => @is_lett
 inline fn KeyMap.is_letter(self, c: Char) -> Bool {
   @keystroke(c).kind is :letter(_) | :capital(_) | :foreign
 }
+
+// Whether `c` is a mark that scoring doesn't count, as it does those that are a layout's letters.
+inline fn KeyMap.passes_over(self, c: Char) -> Bool { @keystroke(c).kind is :ignored }
 
 pub spec fn KeyMap.listed(self, layout: Layout) -> [u8] { @tables().listings[Int(layout)].bytes }
 

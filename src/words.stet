@@ -6,9 +6,6 @@ import unicode
 
 pub fn is_letter_or_digit(c: Char) -> Bool { unicode.is_letter(c) or unicode.is_digit(c) }
 
-// A name like "@dana" is picked from a menu, so it says nothing about the layout that was in use.
-pub fn is_mention(word: Str) -> Bool { word.starts_with("@") }
-
 // Whether the whitespace at this offset, if there's any, ends a line.
 pub fn is_line_end(text: Str, at: Int) -> Bool { text.get(at) is some('\n' | '\r') }
 

@@ -56,8 +56,8 @@ const pieces: List<(Text, Text)> = [
   ("many lines", "tbh do\n"),
   ("words with no letter", "5 - "),
   ("mentions that are passed over", "@dana @david "),
-  ("one long run of flagged mentions", "@yuval "),
-  ("flagged mentions of each layout in turn", "@yuval @יקךךם "),
+  ("mentions that win alone", "@yuval "),
+  ("mentions of each layout in turn", "@yuval @יקךךם "),
   ("one long word", "akuo,"),
 ]
 

@@ -1,4 +1,4 @@
-// Mentions such as "@dana", which runs pass over.
+// Mentions such as "@dana", which are never flagged, and which runs pass over.
 
 import wronglayout { Conversion, Detector, Run }
 import ./helpers { offered, runs_in, trained, type_in }
@@ -81,13 +81,13 @@ test "a mention within a run stays as typed, with its punctuation" {
 }
 
 test "a mention doesn't end a stretch, whatever its other characters are" {
-  mention = each("@david", "@josé", "@דנה", "@בAWS", "@www", "@@dana", "@")
+  mention = each("@david", "@yuval", "@josé", "@דנה", "@בAWS", "@www", "@@dana", "@")
   text = each("tbh {mention} do", "{mention} do tbh", "tbh do {mention}")
   run = only_run(trained(), text)
   expect run.words.map(word => word.original).sorted() == ["do", "tbh"] and run.lead == 2056
 }
 
-test "a protected mention is passed over, even if it would have been flagged" {
+test "a protected mention is passed over too" {
   name = each("dana", "yuval")
   var detector = trained()
   detector.protect(name)
@@ -102,8 +102,8 @@ test "the words beside a stretch are those beyond any mentions, on its line" {
   expect runs_in(detector, "tbh @david\ndo") == ["tbh"]
 }
 
-test "a word is only a mention if @ is its first character" {
-  word = each("dana@acme.com", "(@david)", "\u{200f}@david")
+test "a word is only a mention if nothing but marks comes before its @" {
+  word = each("dana@acme.com", "(@david)", "\u{200f}(@david)")
   expect runs_in(trained(), "tbh {word} do") == ["tbh"]
 }
 
@@ -114,26 +114,7 @@ test "the run at the cursor passes over mentions" {
   expect detector.run_at_cursor(each("tbh do\n@david", "@dana", "tbh need @dana")) is none
 }
 
-test "checking and typing still flag a mention that wins alone" {
-  var detector = trained()
-  text = "@dana @yuval @david "
-  expect offered(detector, text) == "@טוהשך"
-  expect type_in(edit detector, text).map(word => word.replacement) == ["@טוהשך"]
-}
-
-// This is the open question in NOTES.md.
-test "a flagged mention is in a run, as every flagged word is" {
-  var detector = trained()
-  expect runs_in(detector, "tbh @yuval do") == ["tbh @yuval do"]
-  expect runs_in(detector, "we need @yuval") == ["@yuval"]
-
-  detector.margin = 331  // The lead of "@dana".
-  expect runs_in(detector, "tbh @dana do") == ["tbh @dana do"]
-  detector.margin = 332
-  expect runs_in(detector, "tbh @dana do") == ["tbh do"]
-}
-
-test "a flagged mention is never the word that picks the run at the cursor" {
+test "a mention that wins alone is never the word that picks the run at the cursor" {
   detector = trained()
   for text in ["@yuval", "we need @yuval ", "tbh\n@yuval @יקךךם", "rdg' re re re @yuval"] {
     expect detector.run_at_cursor(text) is none
@@ -146,7 +127,7 @@ test "a flagged mention is never the word that picks the run at the cursor" {
 test "a mention gives the same runs as a number in its place" {
   detector = trained()
   words = ["tbh", "do", "re", "need", "יקךךם", "אם", "\n"]
-  mention = each("@dana", "@david", "@דנה", "@josé")
+  mention = each("@dana", "@david", "@דנה", "@josé", "@yuval", "\u{200f}@יקךךם")
   number = "5".repeat(mention.size)
   pairs = words.flat_map(a => words.map(b => "{a} {b}"))
   for before in pairs {

@@ -28,7 +28,7 @@ test "a word that's protected or held back is learned" {
 
 test "a mention is learned like any other word that's in no run" {
   expect_to_teach(trained(), "@dana do tbh", "@dana")
-  expect_to_teach(trained(), "tbh @avi @josé @yuval @דנה do", "@avi @דנה")
+  expect_to_teach(trained(), "tbh @avi @josé @yuval @דנה do", "@avi @yuval @דנה")
 }
 
 test "a word of up to 40 characters is learned, however many bytes it has" {
