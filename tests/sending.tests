@@ -1,7 +1,7 @@
 // Learning from messages that have been sent.
 
 import wronglayout { Detector, KeyMap }
-import ./helpers { trained, type_in }
+import ./helpers { offered, runs_in, trained, type_in }
 
 fn expect_to_teach(take detector: Detector, message: Str, lesson: Str) {
   var taught = copy detector
@@ -34,6 +34,26 @@ test "a mention is learned like any other word that's in no run" {
 test "a word of up to 40 characters is learned, however many bytes it has" {
   longest = each("there".repeat(8), "שלום".repeat(10))
   expect_to_teach(trained(), "{longest}. {longest}", longest)
+}
+
+test "a message of up to 2,000 characters teaches, however many bytes it has" {
+  longest = "שלום ".repeat(400)
+  expect_to_teach(trained(), longest, longest)
+  expect_to_teach(trained(), "{longest} ", "")
+}
+
+test "a long paste teaches nothing" {
+  lines = List.filled_by(2000, n => "{(16 * n).hex(8)}: ffffffff ffffffff ffffffff ffffffff\n")
+  var detector = trained()
+  detector.learn_sent(lines.join(""))
+  expect runs_in(detector, "just in case") == []
+  expect offered(detector, "יקךךם איקרק") == "hello there"
+  expect detector.to_bytes() == trained().to_bytes()
+}
+
+test "checking and runs have no limit on a text's length" {
+  text = "tbh do\n".repeat(400)
+  expect trained().check(text).size == 400 and trained().find_runs(text).size == 400
 }
 
 test "runs are found before anything is learned" {
