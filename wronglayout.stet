@@ -492,10 +492,11 @@ spec fn Detector.may_join(self, word: Suggestion, text: Str) -> Bool {
     and word.scores.converted <= word.scores.as_typed + 400
 }
 
-// Whether the message has this word here, and it's scored, short enough and in no run.
+// Whether the message has this word here, both are short enough, and it's scored and in no run.
 spec fn Detector.is_taught(self, message: Str, start: Int, word: Str) -> Bool {
   is_word_at(message, start, word)
     and @model.scores_of(chars_of(word)) is not none
+    and message.char_count() <= 2000
     and word.char_count() <= 40
     and not has_start(@find_runs(message), start)
 }

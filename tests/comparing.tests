@@ -102,6 +102,14 @@ test "half sentences with mentions, at any margin" (seed: u32) {
   compare_messages("{chat_words} {mentions} {marked_mentions}", seed)
 }
 
+test "a sent message of about the greatest length that teaches" {
+  var both = Both.new(trained())
+  both.learn_sent(
+    Text.from_chars((hebrew.first_bytes(2000) + english).char_list()[..each(2000, 2001)])
+  )
+  both.reload()
+}
+
 type Keyboards = hebrew | russian | unusual
 
 // The last has characters of every size, marks as letters, and as many letters as there can be.

@@ -337,6 +337,7 @@ fn run_of(words: [Suggestion]) -> Run {
 }
 
 pub fn Plain.learn_sent(edit self, message: Str) {
+  if message.char_list().size > 2000 { return }
   runs = @find_runs(message)
   words = words_in(message).filter(word => {
     @score(word.text) is not none

@@ -1,7 +1,8 @@
 // Learning from messages that have been sent.
 
+import random
 import wronglayout { Detector, KeyMap }
-import ./helpers { offered, runs_in, trained, type_in }
+import ./helpers { offered, runs_in, saved_by, trained, type_in }
 
 fn expect_to_teach(take detector: Detector, message: Str, lesson: Str) {
   var taught = copy detector
@@ -49,6 +50,35 @@ test "a long paste teaches nothing" {
   expect runs_in(detector, "just in case") == []
   expect offered(detector, "יקךךם איקרק") == "hello there"
   expect detector.to_bytes() == trained().to_bytes()
+}
+
+// Up to 130 KB of a few words over and over, which overflow a count, or of many, which fill a
+// table.
+fn any_paste(seed: u32) -> Text {
+  var rng = random.new(seed), paste = ""
+  keys = ["f", "0123456789abcdef", "abcdefghijklmnopqrstuvwxyz", "ח", "אבגדהוזחטיכלמנסעפצקרשת"]
+  letters = keys[rng.below(keys.size)].char_list()
+  words = List.filled_by(1 << rng.below(12), _ => {
+    Text.from_chars(List.filled_by(rng.between(1, 40), _ => letters[rng.below(letters.size)]))
+  })
+
+  size = 1 << rng.between(9, 17)
+  while paste.size < size { paste.add("{words[rng.below(words.size)]} ") }
+  paste
+}
+
+test "no one message makes a lightly trained detector forget anything" (seed: u32) {
+  var detector = trained()
+  before = saved_by(detector)
+  detector.learn_sent(any_paste(seed))
+  for side, after in saved_by(detector).layouts {
+    // A slot has its trigram's letters above a count of 14 bits.
+    for at, slot in before.layouts[side].slots {
+      if slot != 0 {
+        expect after.slots[at] >> 14 == slot >> 14 and after.slots[at] >= slot
+      }
+    }
+  }
 }
 
 test "checking and runs have no limit on a text's length" {
