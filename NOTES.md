@@ -19,7 +19,8 @@ None.
 10. Every flagged word is in exactly one run, and no word is in two.
 11. The run at the cursor is one that the text before the cursor has, and a long document doesn't
     slow it. Asking for it, or for a text's runs, changes nothing.
-12. A sent message teaches nothing from its runs.
+12. A sent message teaches nothing from its runs, and nothing at all if it has more than 2,000
+    characters, counting whitespace.
 13. While teaching by typing is off, typing and ending a word change no count.
 14. Converting a run changes only that run's own words.
 15. The rules for mentions make no difference to the runs of a text that has none.
@@ -44,6 +45,7 @@ None.
   characters. The setting counts as it is when the word ends. `learn` has no such limits.
 - A sent message's word is learned if it was scored, is in no run, and has at most 40 characters.
   That's so even if it's a mention, or typing has already taught it.
+- Both limits count code points, so a vowel point or an invisible mark is a character.
 - Teaching by typing is on in a new detector, and in one that was saved before it had that setting.
 - Vowel points and invisible marks are passed over in scoring, learning and protecting.
 - Protection goes by the word as typed. It also covers a longer word in which punctuation sets the

@@ -104,8 +104,8 @@ found behind any mentions.
 | `keys.retype(text, typed_in)` | What the same keys type in the other layout. |
 | `Detector.new(keys, margin: 400, slots: 8192)` | A detector that knows nothing yet. `slots` is a power of two from 16 to 524,288. You can set `detector.margin` at any time. |
 | `detector.learns_from_typing` | Whether `press` and `end_word` learn. It's on at first, can be set at any time, and is saved. |
-| `learn(text)` | Learns correct text, in either language or both. Also give it a suggestion's `replacement` if the user keeps that, or its `original` if they don't. |
-| `learn_sent(message)` | Learns a sent message's words that are scored, have at most 40 characters and are in no run. It does so even if typing has already taught them. |
+| `learn(text)` | Learns all of a correct text, in either language or both. Also give it a suggestion's `replacement` if the user keeps that, or its `original` if they don't. |
+| `learn_sent(message)` | Learns a sent message's words that are scored, have at most 40 characters and are in no run. It does so even if typing has already taught them. A message of more than 2,000 characters, counting whitespace, teaches nothing. |
 | `protect(text)`, `unprotect(text)`, `is_protected(word)` | The words that are never flagged, and never in a run. |
 | `check(text)` | Returns a `Suggestion` for each word to convert, with its `start` in bytes, `original`, `replacement` and `scores`. It learns nothing. |
 | `find_runs(text)` | Returns the text's runs, in order. A `Run` has its layout as `typed_in`, its `lead`, and its `words` as suggestions. It learns nothing. |
@@ -118,6 +118,9 @@ found behind any mentions.
 | `Conversion.apply_runs(edit text, runs)` | The same for some or all of a text's runs. |
 | `conversion.undo(edit text)` | Puts the original back. All three fail with `TextChanged` if their words have changed or moved, unless the same words have taken their place. |
 | `to_bytes()`, `Detector.from_bytes(bytes)` | Saves and loads a detector. The bytes show fragments of what was typed, so keep them private, and never pass a password to `press`, `resume` or `learn_sent`. |
+
+**Only give `learn` real prose.** It learns its text whole, with no limit on that or on a word. So a
+hex dump, a log or some base64 can wipe what was learned, and have correct words flagged.
 
 Scores and margins are in points, and each 100 means twice as likely. So the default margin asks
 for a reading that's 16 times as likely as what was typed.
@@ -197,7 +200,10 @@ A word is *flagged* if `check` would suggest it, and a *trigram* is a sequence o
 - Converting a run changes only its own words. No run has any byte of a mention, and nor does any
   suggestion from `check`, so a mention stays as typed.
 - `learn_sent` learns just the words that are scored, have at most 40 characters and are in none of
-  the message's runs, once each and in order. It picks them all before it learns any.
+  the message's runs, once each and in order. It picks them all before it learns any. If the message
+  has more than 2,000 characters, it learns none.
+- Only tested: that no one message makes a detector forget anything, if it has tables of the default
+  size and has only learned the demo's pages.
 - Only tested: which unflagged words a run takes in, that it keeps to one line, that it goes on past
   a mention, and that the rules for mentions change nothing in a text that has none.
 - Only tested: that `run_at_cursor` finds a run when there is one, and that it's the same run that

@@ -40,6 +40,9 @@ pub type Margin = Int where it >= 1
 // Anything longer is likely a token or a key that was held down, which would crowd out real words.
 const longest_learned_word = 40
 
+// Anything longer is likely a paste, such as a log, whose counts could halve the real ones away.
+const longest_learned_message = 2000
+
 pub type Detector {
   pub margin: Margin,
   pub learns_from_typing: Bool = true,
@@ -91,7 +94,7 @@ pub fn Detector.learn(edit self, text: Str) {
 }
 
 // Learns from a message that the user has sent, whatever `learns_from_typing` is. It leaves out the
-// message's runs, since those were probably mistyped.
+// message's runs, since those were probably mistyped. One of over 2,000 characters teaches nothing.
 pub fn Detector.learn_sent(edit self, message: Str) {
   claim @margin == old @margin and @learns_from_typing == old @learns_from_typing
 
@@ -120,6 +123,7 @@ simd fn Detector.words_to_learn(self, message: Str) -> List<Word> {
     }
   }
 
+  if message.char_count() > longest_learned_message { return [] }
   starts_in_runs = starts_of(@find_runs(message))
   var words = List<Word>(), tally = @model.new_tally(), start: Size = 0
   while start < message.size {

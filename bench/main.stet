@@ -49,9 +49,10 @@ fn main() {
   text = chatter(2_000_000)
   measure("check", text, () => detector.check(text).size)
   measure("find runs", text, () => detector.find_runs(text).size)
-  measure("learn a sent message", text, () => {
+  messages = text.words().list().chunks(200).map(words => words.join(" "))
+  measure("learn sent messages", text, () => {
     var learner = copy detector
-    learner.learn_sent(text)
+    for message in messages { learner.learn_sent(message) }
     learner.to_bytes().size
   })
 
