@@ -11,6 +11,15 @@ pub fn trained() -> Detector {
   detector
 }
 
+// Its second layout lists vowel and tone marks, which are letters there.
+pub fn trained_in_thai() -> Detector {
+  keys = KeyMap.new("qwertyuiop[]asdfghjkl;'zxcvbnm,./", "ๆไำพะัีรนยบลฟหกดเ้่าสวงผปแอิืทมใฝ")
+  var detector = Detector.new(keys)
+  detector.learn(english)
+  detector.learn("วันนี้ กิน ข้าว กัน")
+  detector
+}
+
 // The replacements that are suggested for a text, with a space between them.
 pub fn offered(detector: Detector, text: Str) -> Text {
   detector.check(text).map(suggestion => suggestion.replacement).join(" ")

@@ -1,5 +1,5 @@
 import wronglayout { Detector, KeyMap }
-import ./helpers { offered, trained }
+import ./helpers { offered, saved_by, trained, trained_in_thai }
 
 test "a protected word isn't flagged, however it's dressed" {
   word = each("akuo", "Akuo", "akuo!", "akuo/", "(akuo)", "\"akuo\"", "akuo-kfuko", "ak\u{200f}uo")
@@ -60,6 +60,38 @@ test "unprotecting a word keeps another that has the same letters" {
   detector.protect("{kept} {dropped}")
   detector.unprotect(dropped)
   expect offered(detector, kept) == "" and detector.is_protected(kept)
+}
+
+test "unprotecting a word keeps another that only differs in a listed mark" {
+  var detector = trained_in_thai()
+  detector.protect("กิน กัน")
+  detector.unprotect("กัน")
+  if each(false, true) { detector = Detector.from_bytes(detector.to_bytes()) }
+  expect detector.is_protected("กิน") and not detector.is_protected("กัน")
+}
+
+test "a listed mark tells protected words apart, and sets off no part of a longer one" {
+  var detector = trained_in_thai()
+  detector.protect("นี้ ... ก")
+  expect offered(detector, "\u{e31}นี นื \u{e34}\u{e31}") == "you on by"
+  expect detector.is_protected(each("(นี้)", "นี้/กัน"))
+  expect not detector.is_protected(each("นี", "วันนี้", "กิน"))
+}
+
+test "a mark that no layout lists is passed over" {
+  var detector = trained()
+  detector.protect("שלום")
+  expect detector.is_protected("שָׁלוֹם")
+}
+
+test "a word that an older version saved without its listed marks can be protected again" {
+  var saved = saved_by(trained_in_thai())
+  saved.protected = ["กน"]  // It was given "กิน".
+  var detector = Detector.from_bytes(saved.encode())
+  expect detector.is_protected("กน") and not detector.is_protected("กิน")
+  detector.protect("กิน")
+  detector.unprotect("กน")
+  expect detector.is_protected("กิน") and not detector.is_protected("กน")
 }
 
 test "protection outlasts any amount of learning" {
