@@ -30,7 +30,6 @@ fn Side.new(saved: SavedLayout) -> Side {
 
 fn is_mark(c: Char) -> Bool { unicode.category(c) is :nonspacing_mark | :spacing_mark }
 fn is_decoration(c: Char) -> Bool { is_mark(c) or unicode.is_default_ignorable(c) }
-fn is_alphanumeric(c: Char) -> Bool { unicode.is_letter(c) or unicode.is_digit(c) }
 
 fn Side.code(self, c: Char) -> Int { (@letters.find(unicode.lower_char(c)) else -1) + 1 }
 fn Side.total(self, total: Total) -> Int { @totals.get(total) else 0 }
@@ -214,8 +213,8 @@ fn is_quote_or_bracket(c: Char) -> Bool {
   c is '"' | '\'' or unicode.category(c).label is "Ps" | "Pe" | "Pi" | "Pf"
 }
 
-fn name_of(word: Str) -> Text {
-  var chars = word.char_list().filter(c => not is_decoration(c)).map(c => unicode.fold_char(c))
+fn Plain.name_of(self, word: Str) -> Text {
+  var chars = @scored_chars(word).map(c => unicode.fold_char(c))
   while chars.first() is some(c) and is_quote_or_bracket(c) { chars.remove(0) }
   while chars.last() is some(c) and (is_quote_or_bracket(c) or ".,:;!?".char_list().has(c)) {
     _ = chars.pop()
@@ -224,22 +223,25 @@ fn name_of(word: Str) -> Text {
   Text.from_chars(chars)
 }
 
+// The only marks in a name are a layout's letters.
+fn is_alphanumeric(c: Char) -> Bool { unicode.is_letter(c) or is_mark(c) or unicode.is_digit(c) }
+
 fn spelling_of(name: Str) -> List<Char> {
   unicode.trim_where(name, c => not is_alphanumeric(c)).char_list()
 }
 
 pub fn Plain.protect(edit self, text: Str) {
-  for word in unicode.words(text) { @protected.push_unique(name_of(word)) }
+  for word in unicode.words(text) { @protected.push_unique(@name_of(word)) }
 }
 
 pub fn Plain.unprotect(edit self, text: Str) {
   for word in unicode.words(text) {
-    if @protected.find(name_of(word)) is some(at) { @protected.swap_remove(at) }
+    if @protected.find(@name_of(word)) is some(at) { @protected.swap_remove(at) }
   }
 }
 
 pub fn Plain.is_protected(self, word: Str) -> Bool {
-  spelling = spelling_of(name_of(word))
+  spelling = spelling_of(@name_of(word))
   protected = @protected.map(name => spelling_of(name))
   is_inside = [false] + spelling.map(c => is_alphanumeric(c)) + [false]
   for start in 0..spelling.size {

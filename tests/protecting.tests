@@ -148,3 +148,37 @@ test "a word stays protected until that very word is unprotected" (changes: List
     expect Name.all.all(name => detector.is_protected(name.word) != kept.is_empty())
   }
 }
+
+// Each layout lists just its letters. The last has one that's both a mark and invisible.
+table Script | letters: Str {
+  hebrew     | "שלם"
+  pointed    | "שלם\u{5b8}"
+  thai       | "กน\u{e31}\u{e34}\u{e49}"
+  devanagari | "कर\u{93e}\u{947}\u{94d}"
+  mongolian  | "\u{1820}\u{1828}\u{180b}"
+}
+
+// Every word of up to three letters.
+fn Script.words(self) -> List<Text> {
+  ones = @letters.char_list().map(c => "{c}")
+  twos = ones.flat_map(a => ones.map(b => a + b))
+  ones + twos + twos.flat_map(ab => ones.map(c => ab + c))
+}
+
+test "protecting or unprotecting a word never affects one that has other letters" {
+  script = each(Script.all)
+  keys = KeyMap.new("abcde"[..script.letters.char_count()], script.letters)
+  words = script.words()
+  var few = Detector.new(keys, slots: 16), most = copy few
+  most.protect("... {words.join(" ")}")
+  for word in words {
+    // No layout here lists this accent or this direction mark.
+    dressed = "\u{200f}({word}\u{301}),"
+    few.protect(dressed)
+    most.unprotect(dressed)
+    expect words.filter(other => few.is_protected(other)) == [word]
+    expect words.filter(other => not most.is_protected(other)) == [word]
+    few.unprotect(word)
+    most.protect(word)
+  }
+}
