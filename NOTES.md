@@ -6,7 +6,8 @@ None.
 ## Rules that must always hold
 1. I'm offered a conversion only when the other reading wins by the margin that I chose. A run
    has to win by it as a whole.
-2. A word that I've protected is never flagged, and is never in a run.
+2. A word that I've protected is never flagged, and is never in a run. It stays protected until I
+   unprotect that word.
 3. Undo gives me back exactly what I typed, with its punctuation and capitals.
 4. Converting and undoing never damage the rest of my text, even if I've edited it since.
 5. The tables never grow and never stop learning: a full one halves its counts to make room.
@@ -47,11 +48,14 @@ None.
   That's so even if it's a mention, or typing has already taught it.
 - Both limits count code points, so a vowel point or an invisible mark is a character.
 - Teaching by typing is on in a new detector, and in one that was saved before it had that setting.
-- Vowel points and invisible marks are passed over in scoring, learning and protecting.
+- A vowel mark, tone mark or accent that a layout lists is a letter in scoring, learning, protecting
+  and unprotecting. They all pass over any other, and over a direction mark or a joiner even if it's
+  listed.
 - Protection goes by the word as typed. It also covers a longer word in which punctuation sets the
   protected one off, so "API" covers "API/SDK" and "API's", but not "APIs".
 - Unprotecting ignores case, quotes, brackets and a final `.,:;!?`, but no other punctuation. So
-  unprotecting "C#" or "C" leaves "C++" protected, and that goes on covering all three.
+  unprotecting "C#" or "C" leaves "C++" protected, and that goes on covering all three. The oldest
+  saves only kept "C" for it, so there it takes unprotecting "C".
 - A conversion runs from its first word to its last, so an edit between them stops its undo.
 - Undoing doesn't protect a word. Only the user does.
 - Saved bytes that have been damaged are refused whole.

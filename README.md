@@ -144,6 +144,12 @@ letter and has a Latin capital later isn't scored. That leaves `ה-API` and `בA
 Punctuation sets off a protected word within a longer one, even where its key is a letter in the
 other layout. So protecting `API` covers `API,SDK`, but protecting `R` also hides `hu,r` (יותר).
 
+A vowel or tone mark that a layout lists is a letter in protecting, as it is in scoring. So in Thai,
+protecting `กิน` doesn't cover `กัน`, and protecting `ก` covers neither. Other marks are passed over,
+so protecting `שלום` covers `שָׁלוֹם`. **Older versions saved protected words without their listed marks,
+so protect such words again after loading an older save.** That has `กน` in place of `กิน`, until you
+unprotect it.
+
 Each layout has a hash table whose 32-bit slots hold three 6-bit letters and a 14-bit count. A
 lookup probes two buckets of eight slots. When both are full, or a count is, every count is halved
 and those that reach zero give up their slots.
@@ -213,11 +219,11 @@ A word is *flagged* if `check` would suggest it, and a *trigram* is a sequence o
 
 **Protection**
 - `protect` protects each word that it's given, and no word loses its protection by that.
-- Protection outlasts learning, typing, saving and loading.
+- Protection outlasts learning and typing. Saving and loading keep the same protected words.
 - `unprotect` only affects words that the same text would protect.
 - Only tested: that `unprotect` takes back one `protect` exactly, so that unprotecting `C#` leaves
-  `C++` protected. Which differences of case and outer punctuation are ignored is only tested too,
-  as is where a longer word's parts are.
+  `C++` protected. Which differences of case, marks and outer punctuation are ignored is only tested
+  too, as is where a longer word's parts are.
 
 **Converting and undoing**
 - A conversion puts each replacement in place of its word, and changes nothing before, between or

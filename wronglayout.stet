@@ -152,14 +152,14 @@ simd fn Detector.words_to_learn(self, message: Str) -> List<Word> {
 // Stops each word of `text` from being flagged, whatever its case and the punctuation around it.
 pub fn Detector.protect(edit self, text: Str) {
   claim @margin == old @margin and @learns_from_typing == old @learns_from_typing
-  claim every word in unicode.words(text) { @protected.has_cover(word) }
+  claim every word in unicode.words(text) { @protected.has_cover(@name_of(word)) }
   claim every word: Text {
-    @protected.has_cover(word)
-      == ((old @protected).has_cover(word)
-        or any given in unicode.words(text) { covers(name_of(given), word) })
+    @protected.has_cover(@name_of(word))
+      == ((old @protected).has_cover(@name_of(word))
+        or any given in unicode.words(text) { covers(@name_of(given), @name_of(word)) })
   }
 
-  for word in unicode.words(text) { @protected.add(name_of(word)) }
+  for word in unicode.words(text) { @protected.add(@name_of(word)) }
 }
 
 // Takes back `protect` for each word of `text`. It ignores case, quotes, brackets and the
@@ -172,22 +172,24 @@ pub fn Detector.unprotect(edit self, text: Str) {
   claim every name: Text {
     @protected.names.has(name)
       == ((old @protected.names).has(name)
-        and every given in unicode.words(text) { name_of(given) != name })
+        and every given in unicode.words(text) { @name_of(given) != name })
   }
 
   claim every word: Text {
-    @protected.has_cover(word) == (old @protected).has_cover(word)
-      or any given in unicode.words(text) { covers(name_of(given), word) }
+    @protected.has_cover(@name_of(word)) == (old @protected).has_cover(@name_of(word))
+      or any given in unicode.words(text) { covers(@name_of(given), @name_of(word)) }
   }
 
-  for word in unicode.words(text) { @protected.remove(name_of(word)) }
+  for word in unicode.words(text) { @protected.remove(@name_of(word)) }
 }
 
 pub fn Detector.is_protected(self, word: Str) -> Bool {
-  claim result == @protected.has_cover(word)
+  claim result == @protected.has_cover(@name_of(word))
 
-  @protected.covers(word)
+  @protected.covers(@model.keys, word)
 }
+
+fn Detector.name_of(self, word: Str) -> Text { name_of(@model.keys, word) }
 
 // Returns a suggestion for each word of `text` that should be converted, in order.
 pub simd fn Detector.check(self, text: Str) -> List<Suggestion> {
@@ -548,5 +550,5 @@ internal spec fn Detector.counts(self, layout: Layout) -> Table {
 
 internal spec fn Detector.listing(self, layout: Layout) -> [u8] { @model.keys.listed(layout) }
 
-// These alone decide `is_protected`.
+// These and the key map decide `is_protected`.
 internal spec fn Detector.keeps_name(self, name: Str) -> Bool { @protected.names.has(name) }

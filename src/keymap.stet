@@ -2,7 +2,7 @@
 
 import unicode
 import ./trigrams { Letter, letter_codes }
-import ./words { chars_after_push, chars_of }
+import ./words { chars_after_push, chars_of, is_combining }
 
 pub type Layout = first | second
 
@@ -262,7 +262,7 @@ inline fn KeyMap.is_letter(self, c: Char) -> Bool {
 }
 
 // Whether `c` is a mark that scoring doesn't count, as it does those that are a layout's letters.
-inline fn KeyMap.passes_over(self, c: Char) -> Bool { @keystroke(c).kind is :ignored }
+pub inline fn KeyMap.passes_over(self, c: Char) -> Bool { @keystroke(c).kind is :ignored }
 
 pub spec fn KeyMap.listed(self, layout: Layout) -> [u8] { @tables().listings[Int(layout)].bytes }
 
@@ -316,6 +316,4 @@ fn kind_of(sides: [Side; 2], c: Char) -> Kind {
 }
 
 // Whether `c` is drawn on another character, or not at all.
-pub fn is_decoration(c: Char) -> Bool { is_combining(c) or unicode.is_default_ignorable(c) }
-
-fn is_combining(c: Char) -> Bool { unicode.category(c) is :nonspacing_mark | :spacing_mark }
+fn is_decoration(c: Char) -> Bool { is_combining(c) or unicode.is_default_ignorable(c) }

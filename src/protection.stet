@@ -4,8 +4,8 @@
 // It's matched by its spelling, which has no punctuation at either end, such as "c".
 
 import unicode
-import ./keymap { is_decoration }
-import ./words { is_letter_or_digit }
+import ./keymap { KeyMap }
+import ./words { is_combining, is_letter_or_digit }
 
 // `spellings` says how many of the names have each one, and `sizes` has the size of each in bytes.
 pub type ProtectedWords {
@@ -31,8 +31,8 @@ pub fn ProtectedWords.add(edit self, name: Str) {
     @names.has(other) == ((old @names).has(other) or other == name)
   }
 
-  claim every word: Text {
-    @has_cover(word) == ((old self).has_cover(word) or covers(name, word))
+  claim every other: Text {
+    @has_cover(other) == ((old self).has_cover(other) or covers(name, other))
   }
 
   if not @names.add(name) { return }
@@ -46,8 +46,8 @@ pub fn ProtectedWords.remove(edit self, name: Str) {
     @names.has(other) == ((old @names).has(other) and other != name)
   }
 
-  claim every word: Text {
-    @has_cover(word) == (old self).has_cover(word) or covers(name, word)
+  claim every other: Text {
+    @has_cover(other) == (old self).has_cover(other) or covers(name, other)
   }
 
   if not @names.swap_remove(name) { return }
@@ -58,11 +58,11 @@ pub fn ProtectedWords.remove(edit self, name: Str) {
 
 // Whether `word` is protected, or has a protected word in it that's set off by punctuation, as
 // "API/SDK" has "API".
-pub fn ProtectedWords.covers(self, word: Str) -> Bool {
-  claim result == @has_cover(word)
+pub fn ProtectedWords.covers(self, keys: KeyMap, word: Str) -> Bool {
+  claim result == @has_cover(name_of(keys, word))
 
   if @names.is_empty() { return false }
-  name = name_of(word)
+  name = name_of(keys, word)
   spelling = spelling_of(name)
 
   // The spellings are just those of the names, so it's enough to search them.
@@ -71,14 +71,14 @@ pub fn ProtectedWords.covers(self, word: Str) -> Bool {
     any kept in @names { spelling_of(kept) == part }
   }
 
-  prove every kept in @names { covers(kept, word) == is_part(spelling_of(kept), spelling) }
+  prove every kept in @names { covers(kept, name) == is_part(spelling_of(kept), spelling) }
   @spellings.has(spelling) or @covers_part(spelling)
 }
 
 fn ProtectedWords.covers_part(self, spelling: Str) -> Bool {
   claim result == any part, _ in @spellings { is_set_off(part, spelling) }
 
-  if spelling.chars.all(is_letter_or_digit) { return false }  // Its only part is the whole.
+  if spelling.chars.all(is_spelled) { return false }  // Its only part is the whole.
   runs = runs_in(spelling)
   is_end = ends_of(runs, spelling.size)
 
@@ -90,26 +90,26 @@ fn ProtectedWords.covers_part(self, spelling: Str) -> Bool {
   }))
 }
 
-pub spec fn ProtectedWords.has_cover(self, word: Str) -> Bool {
+pub spec fn ProtectedWords.has_cover(self, name: Str) -> Bool {
   opaque
 
-  any name in @names { covers(name, word) }
+  any kept in @names { covers(kept, name) }
 }
 
-// Whether protecting `name` protects `word`.
-pub spec fn covers(name: Str, word: Str) -> Bool {
+// Whether protecting `name` protects the words whose name is `other`.
+pub spec fn covers(name: Str, other: Str) -> Bool {
   opaque
 
-  claim result or name != name_of(word)
+  claim result or name != other
 
-  is_part(spelling_of(name), spelling_of(name_of(word)))
+  is_part(spelling_of(name), spelling_of(other))
 }
 
 spec fn is_part(part: Str, spelling: Str) -> Bool { part == spelling or is_set_off(part, spelling) }
 
 // Whether `part` goes from the start of one of the spelling's runs to the end of one.
 spec fn is_set_off(part: Str, spelling: Str) -> Bool {
-  if spelling.chars.all(is_letter_or_digit) { return false }
+  if spelling.chars.all(is_spelled) { return false }
   runs = runs_in(spelling)
   any first in 0..runs.size {
     any last in first..runs.size {
@@ -118,27 +118,31 @@ spec fn is_set_off(part: Str, spelling: Str) -> Bool {
   }
 }
 
-// A word without its case, its vowel points, its invisible marks or a sentence's punctuation.
-pub fn name_of(word: Str) -> Text {
-  (_, rest) = unicode.split_prefix_where(word, can_surround)
-  (bare, _) = unicode.split_suffix_where(rest, c => can_surround(c) or can_follow(c))
+// A word without its case, the marks that scoring passes over or a sentence's punctuation.
+pub fn name_of(keys: KeyMap, word: Str) -> Text {
+  (_, rest) = unicode.split_prefix_where(word, c => can_surround(keys, c))
+  (bare, _) = unicode.split_suffix_where(rest, c => can_surround(keys, c) or can_follow(c))
   var name = ""
   for c in bare.chars {
-    if not is_decoration(c) { name.push_char(unicode.fold_char(c)) }
+    if not keys.passes_over(c) { name.push_char(unicode.fold_char(c)) }
   }
 
   name
 }
 
-fn can_surround(c: Char) -> Bool {
-  if c is '"' | '\'' or is_decoration(c) { return true }
+fn can_surround(keys: KeyMap, c: Char) -> Bool {
+  if c is '"' | '\'' or keys.passes_over(c) { return true }
   unicode.category(c) is :open_punctuation | :close_punctuation | :initial_punctuation
     | :final_punctuation
 }
 
 fn can_follow(c: Char) -> Bool { c is '.' | ',' | ':' | ';' | '!' | '?' }
 
-fn spelling_of(name: Str) -> Str { unicode.trim_where(name, c => not is_letter_or_digit(c)) }
+fn spelling_of(name: Str) -> Str { unicode.trim_where(name, c => not is_spelled(c)) }
+
+// Whether a name's character is a letter or a digit. Any mark that it has kept is a layout's
+// letter.
+fn is_spelled(c: Char) -> Bool { is_letter_or_digit(c) or is_combining(c) }
 
 // A stretch of letters and digits, by its offsets in bytes.
 type Run { start: Int, end: Int }
@@ -154,7 +158,7 @@ fn runs_in(spelling: Str) -> List<Run> {
 
   var runs = List<Run>()
   for (at, c) in unicode.char_indices(spelling) {
-    if not is_letter_or_digit(c) { continue }
+    if not is_spelled(c) { continue }
     end = at + c.utf8_size()
     if edit runs.last() is some(run) and run.end == at {
       run.end = end

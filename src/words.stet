@@ -6,6 +6,9 @@ import unicode
 
 pub fn is_letter_or_digit(c: Char) -> Bool { unicode.is_letter(c) or unicode.is_digit(c) }
 
+// Whether `c` belongs to the character before it, as a vowel mark or an accent does.
+pub fn is_combining(c: Char) -> Bool { unicode.category(c) is :nonspacing_mark | :spacing_mark }
+
 // Whether the whitespace at this offset, if there's any, ends a line.
 pub fn is_line_end(text: Str, at: Int) -> Bool { text.get(at) is some('\n' | '\r') }
 
