@@ -1,6 +1,6 @@
 import random
-import wronglayout { Conversion, Suggestion, TextChanged }
-import ./helpers { trained, type_in }
+import wronglayout { Conversion, Detector, KeyMap, Suggestion, TextChanged }
+import ./helpers { english, trained, type_in }
 
 test "undo restores the capitals and punctuation that converting lost" {
   typed = "OK: Akuo'  kfuko/ 🙂\tHקךךםת (fine)"
@@ -59,6 +59,28 @@ test "a word that was suggested twice is converted once" {
   suggestions += type_in(edit detector, " ")
   _ = Conversion.apply(edit text, suggestions)
   expect suggestions.size == 2 and text == "שלום "
+}
+
+fn trained_in_russian() -> Detector {
+  keys = KeyMap.new("qwertyuiop[]asdfghjkl;'zxcvbnm,.", "йцукенгшщзхъфывапролджэячсмитьбю")
+  var detector = Detector.new(keys)
+  detector.learn(english)
+  detector.learn("спасибо большое, привет всем, спасибо за помощь")
+  detector
+}
+
+test "two detectors' suggestions or runs for one word are refused" {
+  var detectors = [trained(), trained_in_russian()], text = "cgfcb,j"
+  if each(false, true) { detectors.reverse() }
+  suggestions = detectors.flat_map(detector => detector.check(text))
+  runs = detectors.flat_map(detector => detector.find_runs(text))
+  expect Conversion.apply(edit text, suggestions) fails TextChanged { start: 0 }
+  expect Conversion.apply_runs(edit text, runs) fails TextChanged { start: 0 }
+  expect text == "cgfcb,j"
+
+  russian = trained_in_russian().check(text)
+  _ = Conversion.apply(edit text, russian + russian)
+  expect text == "спасибо"
 }
 
 test "nothing is undone if the converted words have changed or moved" {
