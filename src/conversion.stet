@@ -37,7 +37,9 @@ pub type Conversion {
 // Replaces each suggested word. The suggestions may be in any order, and may repeat.
 pub fn Conversion.apply(edit text: Text, suggestions: [Suggestion]) -> Conversion
     fails TextChanged {
-  claim succeeds == every suggestion in suggestions { suggestion.is_in(old text) }
+  claim never panics
+  claim succeeds
+    == (are_apart(suggestions) and every suggestion in suggestions { suggestion.is_in(old text) })
   claim if fails { text == old text }
 
   // Only the suggested words change, so the text between them stays too.
@@ -56,9 +58,10 @@ pub fn Conversion.apply(edit text: Text, suggestions: [Suggestion]) -> Conversio
 
 // Converts the words of all these runs, as `apply` does, so one undo takes them all back.
 pub fn Conversion.apply_runs(edit text: Text, runs: [Run]) -> Conversion fails TextChanged {
-  claim succeeds == every run in runs {
+  claim never panics
+  claim succeeds == (are_apart(words_of(runs)) and every run in runs {
     every word in run.words { word.is_in(old text) }
-  }
+  })
 
   claim if fails { text == old text }
   claim if succeeds {
@@ -99,8 +102,7 @@ fn convert(edit text: Text, suggestions: [Suggestion]) -> Conversion {
     stands_alone(text, suggestion.start, suggestion.original)
   }
 
-  // A text's words don't overlap, so only suggestions that a caller has made up can.
-  require every i in 1..suggestions.size { suggestions[i - 1].end() <= suggestions[i].start }
+  proved require every i in 1..suggestions.size { suggestions[i - 1].end() <= suggestions[i].start }
 
   claim text.bytes == converted(old text, suggestions) and result.records(old text, text)
 
@@ -135,6 +137,7 @@ fn convert(edit text: Text, suggestions: [Suggestion]) -> Conversion {
 
 // Puts back the characters that were replaced. Punctuation and words that were typed later stay.
 pub fn Conversion.undo(self, edit text: Text) fails TextChanged {
+  claim never panics
   claim succeeds == @is_in(old text)
   claim if fails { text == old text }
   claim if succeeds {
@@ -203,6 +206,15 @@ fn Suggestion.is_in(self, text: Str) -> Bool {
 fn is_word_edge(neighbor: Char?) -> Bool {
   if neighbor is some(c) { c.is_space() } else { true }
 }
+
+// Whether no two of them overlap or start at the same place, unless one repeats the other.
+pub spec fn are_apart(suggestions: [Suggestion]) -> Bool {
+  every a in suggestions {
+    every b in suggestions { a.repeats(b) or is_before(a, b) or is_before(b, a) }
+  }
+}
+
+spec fn is_before(a: Suggestion, b: Suggestion) -> Bool { a.start < b.start and a.end() <= b.start }
 
 // Whether it runs from the start of a suggested word to the end of one, or there are none.
 spec fn Conversion.spans(self, suggestions: [Suggestion]) -> Bool {

@@ -1,5 +1,5 @@
 import random
-import wronglayout { Conversion, Detector, KeyMap, Suggestion, TextChanged }
+import wronglayout { Conversion, Detector, KeyMap, Scores, Suggestion, TextChanged }
 import ./helpers { english, trained, type_in }
 
 test "undo restores the capitals and punctuation that converting lost" {
@@ -201,6 +201,42 @@ test "any suggestions that were ever made are converted, unless a word has chang
     conversion.undo(edit text)
   } else {
     expect Conversion.apply(edit text, suggestions) fails TextChanged { .. }
+  }
+
+  expect text == typed
+}
+
+// A caller can make these up too, for any words in a row or for the nothing between two spaces.
+fn any_suggestions(text: Str, seed: u32) -> List<Suggestion> {
+  var rng = random.new(seed)
+  words = text.split(' ').list()
+  List.filled_by(rng.below(5), _ => {
+    first = rng.below(words.size)
+    Suggestion {
+      start: words[..first].sum(word => word.size + 1),
+      original: words[first..].first_items(1 + rng.below(1 + rng.below(3))).join(" "),
+      replacement: ["x", "אב"][rng.below(2)],
+      scores: Scores { typed_in: :first, as_typed: rng.below(9), converted: 0 },
+    }
+  })
+}
+
+test "any suggestions are converted, or refused at the first that overlaps another" (seed: u32) {
+  typed = "akuo  שלום a to cgfcb,j "
+  suggestions = any_suggestions(typed, seed)
+  clashes = suggestions.filter(later => suggestions.any(other => {
+    if other.start == later.start {
+      other.original != later.original or other.replacement != later.replacement
+    } else {
+      other.start < later.start < other.start + other.original.size
+    }
+  }))
+
+  var text: Text = typed
+  if clashes.map(later => later.start).min() is some(first) {
+    expect Conversion.apply(edit text, suggestions) fails TextChanged { start } and start == first
+  } else {
+    Conversion.apply(edit text, suggestions).undo(edit text)
   }
 
   expect text == typed
