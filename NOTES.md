@@ -27,6 +27,8 @@ None.
 15. The rules for mentions make no difference to the runs of a text that has none.
 16. A mention is never flagged, and converting a text's suggestions or runs keeps every character of
     it.
+17. Converting and undoing either succeed, or fail in a way that can be caught and leave my text
+    alone.
 
 ## Other rules
 - A word is everything between two stretches of whitespace, and its punctuation is converted with it.
@@ -57,6 +59,9 @@ None.
   unprotecting "C#" or "C" leaves "C++" protected, and that goes on covering all three. The oldest
   saves only kept "C" for it, so there it takes unprotecting "C".
 - A conversion runs from its first word to its last, so an edit between them stops its undo.
+- Suggestions repeat each other if they have the same place, word and replacement, whatever their
+  scores. Any others overlap if they share a byte or a start. The failure gives the start of the
+  first in the text that overlaps an earlier one, unless some word has changed, which comes first.
 - Undoing doesn't protect a word. Only the user does.
 - Saved bytes that have been damaged are refused whole.
 

@@ -114,7 +114,7 @@ found behind any mentions.
 | `end_word()` | The same for a word with no whitespace after it, as when a message is sent. Any further keys go on with that word, until whitespace or `resume`. |
 | `scores()` | Both readings' costs for the word so far. `lead()` is how much the other one wins by. |
 | `resume(before_cursor)` | Call this after a backspace, a click, a paste, a conversion, an undo or loading, and with `""` for a new message. |
-| `Conversion.apply(edit text, suggestions)` | Converts some or all of the suggestions. They may be in any order, and may repeat. |
+| `Conversion.apply(edit text, suggestions)` | Converts some or all of the suggestions. They may be in any order, and may repeat. If two overlap otherwise, as two detectors' can, it fails with `TextChanged` at the start of the later one. |
 | `Conversion.apply_runs(edit text, runs)` | The same for some or all of a text's runs. |
 | `conversion.undo(edit text)` | Puts the original back. All three fail with `TextChanged` if their words have changed or moved, unless the same words have taken their place. |
 | `to_bytes()`, `Detector.from_bytes(bytes)` | Saves and loads a detector. The bytes show fragments of what was typed, so keep them private, and never pass a password to `press`, `resume` or `learn_sent`. |
@@ -228,12 +228,13 @@ A word is *flagged* if `check` would suggest it, and a *trigram* is a sequence o
 **Converting and undoing**
 - A conversion puts each replacement in place of its word, and changes nothing before, between or
   after them. It succeeds if and only if each word is still in its place with nothing joined to it,
-  so what `check` or `find_runs` has just returned can always be converted.
+  and no two suggestions overlap without being repeats. So what `check` or `find_runs` has just
+  returned can always be converted. Which place a failure gives is only tested.
 - Undoing a conversion succeeds and restores every byte, even if more was typed at the end, unless
   that added a letter or a digit to a converted word.
 - After any other edit, an undo only replaces the converted stretch. That has to be in its place and
   unchanged, with nothing joined to its start, and no letter or digit joined to its end.
-- Neither changes anything if it fails.
+- Neither panics, whatever it's given, and neither changes anything if it fails.
 - Neither can tell if the same words from elsewhere in the text have slid into that place.
   Converting one word moves those after it, so ask for new suggestions before you convert another.
 
@@ -257,9 +258,8 @@ A word is *flagged* if `check` would suggest it, and a *trigram* is a sequence o
   `resume` does score its whole last word. A word that wins is also looked up among the protected
   ones, once for each of its parts and each length that they have.
 
-The proofs cover calls that return, and it's only tested that none panics. A call does panic if
-`margin` or `slots` is out of range, or if different suggestions overlap. That can happen if you make
-up your own, or convert two detectors' suggestions together.
+Apart from converting and undoing, the proofs cover calls that return, and it's only tested that none
+panics. A call does panic if `margin` or `slots` is out of range.
 
 `stet prove --list-claims` prints the claims. tests/comparing.tests gives the same calls to the
 detector and to a plain version of it, and expects the same scores, suggestions, runs and saved bytes

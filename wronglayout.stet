@@ -6,7 +6,7 @@
 pub module
 
 import unicode
-import ./src/conversion
+import ./src/conversion { are_apart }
 import ./src/keymap
 import ./src/language { Language }
 import ./src/protection { ProtectedWords, covers, name_of }
@@ -196,6 +196,7 @@ pub simd fn Detector.check(self, text: Str) -> List<Suggestion> {
   claim every suggestion in result { @may_suggest(suggestion) }
   claim every suggestion in result { is_word_at(text, suggestion.start, suggestion.original) }
   claim every i in 1..result.size { result[i - 1].end() <= result[i].start }
+  claim are_apart(result)
   claim @misses_nothing(result, text, text.size)
 
   var suggestions = List<Suggestion>(), tally = @model.new_tally(), rest = text
@@ -206,8 +207,10 @@ pub simd fn Detector.check(self, text: Str) -> List<Suggestion> {
       @may_suggest(made)
         and is_word_at(text, made.start, made.original)
         and made.end() <= text.size - rest.size
+        and made.start < text.size - rest.size
     }
 
+    invariant are_apart(suggestions)
     invariant every i in 1..suggestions.size { suggestions[i - 1].end() <= suggestions[i].start }
     invariant @misses_nothing(suggestions, text, text.size - rest.size)
 

@@ -20,7 +20,8 @@ pub data Run { typed_in: Layout, lead: Int, words: List<Suggestion> }
 
 pub fn words_of(runs: [Run]) -> List<Suggestion> { runs.flat_map(run => run.words) }
 
-// The text doesn't have what was expected at this offset, so it was left as it is.
+// The text doesn't have what was expected at this offset, or the suggestion there overlaps another.
+// So the text was left as it is.
 pub data TextChanged { start: Size }
 
 TextChanged is Shown {
@@ -34,7 +35,8 @@ pub type Conversion {
   pub readonly replacement: Text,
 }
 
-// Replaces each suggested word. The suggestions may be in any order, and may repeat.
+// Replaces each suggested word. The suggestions may be in any order, and may repeat. They
+// may not overlap otherwise, as two detectors' can.
 pub fn Conversion.apply(edit text: Text, suggestions: [Suggestion]) -> Conversion
     fails TextChanged {
   claim never panics
@@ -53,15 +55,18 @@ pub fn Conversion.apply(edit text: Text, suggestions: [Suggestion]) -> Conversio
     if not suggestion.is_in(text) { fail TextChanged { start: suggestion.start } }
   }
 
-  convert(edit text, in_text_order(suggestions))
+  ordered = in_text_order(suggestions)
+  if first_overlap(ordered) is some(start) { fail TextChanged { start } }
+  convert(edit text, ordered)
 }
 
 // Converts the words of all these runs, as `apply` does, so one undo takes them all back.
 pub fn Conversion.apply_runs(edit text: Text, runs: [Run]) -> Conversion fails TextChanged {
   claim never panics
-  claim succeeds == (are_apart(words_of(runs)) and every run in runs {
-    every word in run.words { word.is_in(old text) }
-  })
+  claim succeeds
+    == (are_apart(words_of(runs)) and every run in runs {
+      every word in run.words { word.is_in(old text) }
+    })
 
   claim if fails { text == old text }
   claim if succeeds {
@@ -97,6 +102,30 @@ fn in_text_order(suggestions: [Suggestion]) -> List<Suggestion> {
   ordered
 }
 
+// The start of the first suggestion that doesn't come after the one before it.
+fn first_overlap(ordered: [Suggestion]) -> Size? {
+  claim (result is none) == every j, later in ordered {
+    every i in 0..j { is_before(ordered[i], later) }
+  }
+
+  claim if result is some(start) {
+    any i in 1..ordered.size {
+      ordered[i].start == start and not is_before(ordered[i - 1], ordered[i])
+    }
+  }
+
+  for at in 1..ordered.size {
+    invariant every j, later in ordered.first_items(at) {
+      every i in 0..j { is_before(ordered[i], later) }
+    }
+
+    (earlier, next) = (ordered[at - 1], ordered[at])
+    if next.start <= earlier.start or next.start < earlier.end() { return next.start }
+  }
+
+  none
+}
+
 fn convert(edit text: Text, suggestions: [Suggestion]) -> Conversion {
   proved require every suggestion in suggestions {
     stands_alone(text, suggestion.start, suggestion.original)
@@ -110,6 +139,8 @@ fn convert(edit text: Text, suggestions: [Suggestion]) -> Conversion {
   claim if suggestions.size > 0 {
     result.start == suggestions[0].start
       and result.start + result.original.size == suggestions[suggestions.size - 1].end()
+  } else {
+    result.original == "" and result.replacement == ""
   }
 
   start = suggestions.first()?.start else 0
