@@ -1,6 +1,6 @@
 import random
 import wronglayout { Conversion, Detector, KeyMap, Scores, Suggestion, TextChanged }
-import ./helpers { english, trained, type_in }
+import ./helpers { english, trained, trained_in_thai, type_in }
 
 test "undo restores the capitals and punctuation that converting lost" {
   typed = "OK: Akuo'  kfuko/ 🙂\tHקךךםת (fine)"
@@ -99,6 +99,30 @@ test "nothing is undone inside a longer word" {
   text = edited
   expect conversion.undo(edit text) fails TextChanged { start: 2 }
   expect text == edited
+}
+
+test "nothing is undone after the last word has gained a vowel, a tone mark or an accent" {
+  (detector, typed, added, expected) = each(
+    (trained_in_thai(), ";yoo", "\u{e35}\u{e49}", "วันนี้"),
+    (trained_in_thai(), ";yoo", "ก", "วันนก"),
+    (trained(), "akuo", "\u{5b8}", "שלום\u{5b8}"),
+    (trained(), "בשכק", "\u{301}", "cafe\u{301}"),
+  )
+
+  var text: Text = typed
+  conversion = Conversion.apply(edit text, detector.check(text))
+  text.add(added)
+  expect conversion.undo(edit text) fails TextChanged { start: 0 }
+  expect text == expected
+}
+
+test "punctuation, emoji and invisible marks don't stop an undo" {
+  added = each(".", "\u{200f}", "\u{34f}", "\u{2764}\u{fe0f}", "#\u{fe0f}\u{20e3}", "👍🏽")
+  var text = "akuo"
+  conversion = Conversion.apply(edit text, trained().check(text))
+  text.add(added)
+  conversion.undo(edit text)
+  expect text == "akuo{added}"
 }
 
 test "whatever is suggested can be converted and undone" (pieces: List<Text>) {
