@@ -1,4 +1,5 @@
 import random
+import unicode
 import wronglayout { Conversion, Detector, KeyMap, Scores, Suggestion, TextChanged }
 import ./helpers { english, trained, trained_in_thai, type_in }
 
@@ -123,6 +124,32 @@ test "punctuation, emoji and invisible marks don't stop an undo" {
   text.add(added)
   conversion.undo(edit text)
   expect text == "akuo{added}"
+}
+
+fn chars_with(property: Str) -> Set<Char> {
+  ranges = unicode.property_ranges(property) else panic("there's no such property")
+  var chars = Set<Char>()
+  for range in ranges.chunks(2) {
+    for point in range[0]..=range[1] { chars.add(Char(u32(point))) }
+  }
+
+  chars
+}
+
+// This goes by Unicode's own lists, since the claims take a word's characters from the code.
+test "any letter, digit or visible mark stops an undo, and nothing else does" {
+  invisible = chars_with("Default_Ignorable_Code_Point")
+  marks = chars_with("Mn").union(chars_with("Mc")).difference(invisible)
+  stopping = chars_with("L").union(chars_with("Nd")).union(marks)
+  var converted = "akuo"
+  conversion = Conversion.apply(edit converted, trained().check(converted))
+
+  between = each("", "-")
+  for c in chars_with(each("L", "N", "M", "P", "S", "Z", "Emoji", "Default_Ignorable_Code_Point")) {
+    var text = "שלום{between}{c}"
+    conversion.undo(edit text) catch _ {}
+    expect text == if stopping.has(c) { "שלום{between}{c}" } else { "akuo{between}{c}" }
+  }
 }
 
 test "whatever is suggested can be converted and undone" (pieces: List<Text>) {
