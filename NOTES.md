@@ -59,6 +59,10 @@ None.
   unprotecting "C#" or "C" leaves "C++" protected, and that goes on covering all three. The oldest
   saves only kept "C" for it, so there it takes unprotecting "C".
 - A conversion runs from its first word to its last, so an edit between them stops its undo.
+- A letter, a digit, a vowel mark, a tone mark or an accent that's joined to the last converted word
+  stops an undo, even behind punctuation, and whether or not a layout lists it. Punctuation,
+  invisible marks and emoji don't, unless the emoji has a letter or a digit, as a keycap "1" does.
+- Converting and undoing go ahead if the same word has slid into the place of theirs.
 - Suggestions repeat each other if they have the same place, word and replacement, whatever their
   scores. Any others overlap if they share a byte or a start. The failure gives the start of the
   first in the text that overlaps an earlier one, unless some word has changed, which comes first.

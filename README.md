@@ -231,9 +231,10 @@ A word is *flagged* if `check` would suggest it, and a *trigram* is a sequence o
   and no two suggestions overlap without being repeats. So what `check` or `find_runs` has just
   returned can always be converted. Which place a failure gives is only tested.
 - Undoing a conversion succeeds and restores every byte, even if more was typed at the end, unless
-  that added a letter or a digit to a converted word.
+  that added a letter, a digit or a visible mark, such as a vowel or an accent, to a converted word.
 - After any other edit, an undo only replaces the converted stretch. That has to be in its place and
-  unchanged, with nothing joined to its start, and no letter or digit joined to its end.
+  unchanged, with nothing joined to its start, and none of those joined to its end. Which characters
+  they are is only tested.
 - Neither panics, whatever it's given, and neither changes anything if it fails.
 - Neither can tell if the same words from elsewhere in the text have slid into that place.
   Converting one word moves those after it, so ask for new suggestions before you convert another.

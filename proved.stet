@@ -8,7 +8,7 @@ import ./src/words {
 import ./wronglayout { Conversion, Detector, Layout, Run, Suggestion }
 
 // Undoing a conversion restores every byte, even after more has been typed. It always works,
-// unless that has added a letter or a digit to a converted word.
+// unless that has added a letter, a digit or a visible mark to a converted word.
 pub fn convert_type_and_undo(edit text: Text, suggestions: [Suggestion], more: Str) {
   claim if succeeds { text.bytes == (old text).bytes + more.bytes }
   claim if fails {

@@ -6,8 +6,8 @@
 import ./keymap { Layout }
 import ./scoring { Scores }
 import ./words {
-  chars_up_to, follows_space, has_at, is_letter_or_digit, is_letter_or_digit_at, is_space_at,
-  stands_alone, word_goes_on,
+  chars_up_to, extends_word, extends_word_at, follows_space, has_at, is_space_at, stands_alone,
+  word_goes_on,
 }
 
 // A word that reads better in the other layout, by itself or with the rest of its run. `start` is
@@ -207,12 +207,12 @@ fn goes_on(text: Str, end: Size) -> Bool {
   while rest.next_char() is some(c) {
     invariant end <= text.size - rest.size and has_at(text, text.size - rest.size, rest)
     invariant every at in end..text.size - rest.size {
-      not is_space_at(text, at) and not is_letter_or_digit_at(text, at)
+      not is_space_at(text, at) and not extends_word_at(text, at)
     }
 
     proof chars_up_to(text, text.size - rest.size - c.utf8_size(), c)
     if c.is_space() { return false }
-    if is_letter_or_digit(c) { return true }
+    if extends_word(c) { return true }
   }
 
   false

@@ -9,6 +9,12 @@ pub fn is_letter_or_digit(c: Char) -> Bool { unicode.is_letter(c) or unicode.is_
 // Whether `c` belongs to the character before it, as a vowel mark or an accent does.
 pub fn is_combining(c: Char) -> Bool { unicode.category(c) is :nonspacing_mark | :spacing_mark }
 
+// Whether typing `c` after a word makes it another word. An invisible mark doesn't, such as the
+// one that ends many emoji.
+pub fn extends_word(c: Char) -> Bool {
+  is_letter_or_digit(c) or (is_combining(c) and not unicode.is_default_ignorable(c))
+}
+
 // Whether the whitespace at this offset, if there's any, ends a line.
 pub fn is_line_end(text: Str, at: Int) -> Bool { text.get(at) is some('\n' | '\r') }
 
@@ -77,15 +83,15 @@ pub spec fn has_no_space(text: [u8], start: Int, end: Int) -> Bool {
   every at in start..end { not is_space_at(text, at) }
 }
 
-// Whether a letter or a digit comes after `end`, before any whitespace does.
+// Whether a letter, a digit or a visible mark comes after `end`, before any whitespace does.
 pub spec fn word_goes_on(text: [u8], end: Int) -> Bool {
   any at in end..text.size {
-    is_letter_or_digit_at(text, at) and has_no_space(text, end, at + 1)
+    extends_word_at(text, at) and has_no_space(text, end, at + 1)
   }
 }
 
-pub spec fn is_letter_or_digit_at(text: [u8], at: Int) -> Bool {
-  any c: Char { is_char_at(text, at, c) and is_letter_or_digit(c) }
+pub spec fn extends_word_at(text: [u8], at: Int) -> Bool {
+  any c: Char { is_char_at(text, at, c) and extends_word(c) }
 }
 
 // For these two, the text's edges count as whitespace.
