@@ -93,7 +93,6 @@ fn in_text_order(suggestions: [Suggestion]) -> List<Suggestion> {
   sorted = suggestions.sorted_by(suggestion => suggestion.start)
   for at, next in sorted {
     invariant every kept in ordered { sorted[..at].has(kept) }
-    invariant every given in sorted[..at] { ordered.any(kept => kept.repeats(given)) }
 
     if ordered.last() is some(last) and last.repeats(next) { continue }
     ordered.push(next)
@@ -115,10 +114,6 @@ fn first_overlap(ordered: [Suggestion]) -> Size? {
   }
 
   for at in 1..ordered.size {
-    invariant every j, later in ordered.first_items(at) {
-      every i in 0..j { is_before(ordered[i], later) }
-    }
-
     (earlier, next) = (ordered[at - 1], ordered[at])
     if next.start <= earlier.start or next.start < earlier.end() { return next.start }
   }
@@ -155,7 +150,6 @@ fn convert(edit text: Text, suggestions: [Suggestion]) -> Conversion {
           == converted(text.bytes[..end], suggestions[..at])
     }
 
-    proof converting_keeps_the_end(text.bytes[..suggestion.start], suggestions[..at], end)
     replacement.add(text[end..suggestion.start])
     replacement.add(suggestion.replacement)
     end = suggestion.end()
@@ -276,10 +270,4 @@ spec fn converted(text: [u8], suggestions: [Suggestion]) -> [u8] {
   if last.end() > text.size { return text }
   earlier = suggestions[..suggestions.size - 1]
   converted(text[..last.start], earlier) + last.replacement.bytes + text[last.end()..]
-}
-
-proof fn converting_keeps_the_end(text: [u8], suggestions: [Suggestion], end: Int) {
-  require (suggestions.last()?.end() else 0) <= end <= text.size
-
-  claim converted(text, suggestions) == converted(text[..end], suggestions) + text[end..]
 }

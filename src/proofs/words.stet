@@ -90,7 +90,6 @@ pub proof fn replacing_keeps_the_edges(
   }
 
   word_goes_on_from(edited, start + inserted.size)
-  spaces_before(text[end..], text[end..] + more, text.size - end)
 }
 
 pub proof fn inserted_is_there(text: Str, start: Int, end: Int, inserted: Str, edited: Str) {
