@@ -262,7 +262,12 @@ inline fn KeyMap.is_letter(self, c: Char) -> Bool {
 }
 
 // Whether `c` is a mark that scoring doesn't count, as it does those that are a layout's letters.
-pub inline fn KeyMap.passes_over(self, c: Char) -> Bool { @keystroke(c).kind is :ignored }
+pub inline fn KeyMap.passes_over(self, c: Char) -> Bool {
+  claim result == (@keystroke(c).kind is :ignored)
+
+  tables = @tables()
+  (tables.keystrokes.get(Int(c))?.kind else kind_of(tables.sides, c)) is :ignored
+}
 
 pub spec fn KeyMap.listed(self, layout: Layout) -> [u8] { @tables().listings[Int(layout)].bytes }
 
