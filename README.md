@@ -171,7 +171,7 @@ Those were measured before some fixes that added about 8%.
 
 On ten million characters, bench/main.stet measured about 2 ns a character to learn prose, 27 ns to
 learn random letters, 17 ns to check, and 20 ns to type with learning. Finding runs takes about
-a fifth longer than checking, and learning a sent message about three times as long.
+a fifth longer than checking, and learning sent messages two or three times as long.
 
 ## What's proved
 

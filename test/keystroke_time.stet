@@ -48,6 +48,7 @@ fn main() -> u8 {
   // These take each route: plain, flagged, held back, and with punctuation, capitals or a point.
   words = "hello akuo www akuo-kfuko (don't) Hקךךם GןאHונ ש\u{5b8}לום ".repeat(120)
   size = words.char_count()
+  marks = "\u{200f}".repeat(size / 3)
   typings = [
     Typing { title: "short words", keys: words },
     Typing { title: "a long text before the cursor", earlier: words.repeat(1000), keys: words },
@@ -55,6 +56,10 @@ fn main() -> u8 {
     Typing { title: "one long mistyped word", keys: "akuo".repeat(size / 4) + " " },
     Typing { title: "one long word that's held back", keys: "w".repeat(size) + " " },
     Typing { title: "a mistyped word of many parts", keys: "akuo,".repeat(size / 5) + " " },
+    Typing {
+      title: "a mention after many marks",
+      keys: marks + "@" + "akuo".repeat(size / 6) + " ",
+    },
     Typing { title: "a word of one-letter parts", keys: "t,".repeat(size / 2) + " " },
   ]
 

@@ -58,6 +58,7 @@ const pieces: List<(Text, Text)> = [
   ("mentions that are passed over", "@dana @david "),
   ("mentions that win alone", "@yuval "),
   ("mentions of each layout in turn", "@yuval @יקךךם "),
+  ("mentions behind marks", "\u{2068}@yuval\u{2069} "),
   ("one long word", "akuo,"),
 ]
 
