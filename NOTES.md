@@ -48,7 +48,7 @@ None.
   characters. The setting counts as it is when the word ends. `learn` has no such limits.
 - A sent message's word is learned if it was scored, is in no run, and has at most 40 characters.
   That's so even if it's a mention, or typing has already taught it.
-- Both limits count code points, so a vowel point or an invisible mark is a character.
+- A word's 40 characters and a message's 2,000 are code points, so each mark counts as one.
 - Teaching by typing is on in a new detector, and in one that was saved before it had that setting.
 - A vowel mark, tone mark or accent that a layout lists is a letter in scoring, learning, protecting
   and unprotecting. They all pass over any other, and over a direction mark or a joiner even if it's
