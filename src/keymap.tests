@@ -88,6 +88,10 @@ test "a mapping that can't work is refused" {
   expect KeyMap.new("yz", "zy") fails :shared_letter('y')
 }
 
+test "a refusal names the character at fault" {
+  expect KeyMap.new("ab", "שש") fails failure and "{failure}" == "a layout lists ש twice"
+}
+
 fn run_of(start: u32, count: Size) -> Text {
   Text.from_chars(List.filled_by(count, i => Char.of(start + u32(i)) else panic("a surrogate")))
 }

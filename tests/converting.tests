@@ -1,7 +1,7 @@
 import random
 import unicode
 import wronglayout { Conversion, Detector, KeyMap, Scores, Suggestion, TextChanged }
-import ./helpers { english, trained, trained_in_thai, type_in }
+import ./helpers { english, offered, trained, trained_in_thai, type_in }
 
 test "undo restores the capitals and punctuation that converting lost" {
   typed = "OK: Akuo'  kfuko/ 🙂\tHקךךםת (fine)"
@@ -31,6 +31,27 @@ test "conversions are undone latest first, and later typing stays" {
   first.undo(edit text)
   expect text == "akuo ,usv! bye"
   expect first.undo(edit text) fails TextChanged { start: 0 }
+}
+
+test "a conversion spans the text between its words, so an edit there stops its undo" {
+  var text = "hi akuo 5 kfuko bye"
+  conversion = Conversion.apply(edit text, trained().check(text))
+  expect text == "hi שלום 5 לכולם bye" and conversion.start == 3
+  expect conversion.original == "akuo 5 kfuko" and conversion.replacement == "שלום 5 לכולם"
+
+  text = "hi שלום 6 לכולם bye"
+  expect conversion.undo(edit text) fails TextChanged { start: 3 }
+  expect text == "hi שלום 6 לכולם bye"
+}
+
+test "an undo keeps the edits on either side of it, and protects nothing" {
+  detector = trained()
+  var text = "hi akuo 5 kfuko bye"
+  conversion = Conversion.apply(edit text, detector.check(text))
+  text = "oh שלום 5 לכולם now"
+  conversion.undo(edit text)
+  expect text == "oh akuo 5 kfuko now"
+  expect not detector.is_protected("akuo") and offered(detector, "akuo") == "שלום"
 }
 
 test "nothing is converted if a word has changed since it was checked" {
@@ -84,6 +105,24 @@ test "two detectors' suggestions or runs for one word are refused" {
   expect text == "спасибо"
 }
 
+fn made_up(start: Size, original: Str, replacement: Str) -> Suggestion {
+  scores = Scores { typed_in: :first, as_typed: 0, converted: 0 }
+  Suggestion { start, original, replacement, scores }
+}
+
+test "a changed word is reported before an overlap" {
+  suggestions = [made_up(0, "akuo", "שלום"), made_up(0, "akuo", "x"), made_up(5, "kfukx", "y")]
+  var text = "akuo kfuko"
+  expect Conversion.apply(edit text, suggestions) fails TextChanged { start: 5 }
+  expect Conversion.apply(edit text, suggestions[..2]) fails TextChanged { start: 0 }
+  expect text == "akuo kfuko"
+}
+
+test "a failure says where the text has changed" {
+  failure = TextChanged { start: 5 }
+  expect "{failure}" == "the text at byte 5 has changed"
+}
+
 test "nothing is undone if the converted words have changed or moved" {
   var text = "hi akuo"
   conversion = Conversion.apply(edit text, trained().check(text))
@@ -124,6 +163,19 @@ test "punctuation, emoji and invisible marks don't stop an undo" {
   text.add(added)
   conversion.undo(edit text)
   expect text == "akuo{added}"
+}
+
+test "a keycap's digit stops an undo, unless a space comes first" {
+  keycap = "1\u{fe0f}\u{20e3}"
+  var text = "akuo"
+  conversion = Conversion.apply(edit text, trained().check(text))
+  text.add(keycap)
+  expect conversion.undo(edit text) fails TextChanged { start: 0 }
+  expect text == "שלום{keycap}"
+
+  text = "שלום {keycap}"
+  conversion.undo(edit text)
+  expect text == "akuo {keycap}"
 }
 
 fn chars_with(property: Str) -> Set<Char> {
@@ -193,6 +245,19 @@ test "a protected word stays as typed between two runs" {
   expect text == "עושים go זה?"
 }
 
+test "a run converts a channel's name, unless that's protected" {
+  (protected, word_count, lead, expected) =
+    each(("", 4, 5347, "#עקמקרשך אני לא מצליח"), ("general", 3, 5685, "#general אני לא מצליח"))
+
+  var detector = trained(), text = "#general tbh kt nmkhj"
+  detector.protect(protected)
+  expect detector.check(text).all(word => word.original != "#general")
+  [run] = detector.find_runs(text) else panic("there isn't just one run")
+  expect run.words.size == word_count and run.lead == lead
+  _ = Conversion.apply_runs(edit text, [run])
+  expect text == expected
+}
+
 test "only the chosen runs are converted, in any order" {
   var text = "tbh do\nto zv\nDםמ,א עם!"
   runs = trained().find_runs(text)
@@ -211,6 +276,15 @@ test "runs aren't converted or undone after one of their words has changed" {
   text = "אני 5 - גש\nאם זה"
   expect conversion.undo(edit text) fails TextChanged { start: 0 }
   expect text == "אני 5 - גש\nאם זה"
+}
+
+test "a run that ends partway through a word isn't converted" {
+  run = trained().run_at_cursor("tbh kt nmk") else panic("there's no run")
+  expect run.words.map(word => word.start) == [0, 4, 7] and run.lead == 4221
+
+  var text = "tbh kt nmkhj"
+  expect Conversion.apply_runs(edit text, [run]) fails TextChanged { start: 7 }
+  expect text == "tbh kt nmkhj"
 }
 
 // Types, clicks and backspaces at random. Returns the text, and all that was suggested on the way.

@@ -25,6 +25,11 @@ test "bytes that are cut short or changed anywhere are refused" {
   }
 }
 
+test "a failure to load says why" {
+  expect Detector.from_bytes([]) fails failure
+    and "{failure}" == "these bytes aren't a saved detector, or have been damaged"
+}
+
 test "bytes with a good checksum are refused if no detector could have saved them" {
   var saved = saved_by(Detector.new(KeyMap.new("ab", "שנ"), slots: 16))
   expect Detector.from_bytes(saved.encode()) succeeds

@@ -32,9 +32,22 @@ test "a mention is learned like any other word that's in no run" {
   expect_to_teach(trained(), "tbh @avi @josé @yuval @דנה do", "@avi @yuval @דנה")
 }
 
+test "a word that typing has taught is learned again when it's sent" {
+  var detector = trained(), taught = trained()
+  _ = type_in(edit detector, "hello ")
+  detector.learn_sent("hello")
+  taught.learn("hello hello")
+  expect detector.to_bytes() == taught.to_bytes()
+}
+
 test "a word of up to 40 characters is learned, however many bytes it has" {
   longest = each("there".repeat(8), "שלום".repeat(10))
   expect_to_teach(trained(), "{longest}. {longest}", longest)
+}
+
+test "a mark that's passed over still counts toward a word's 40 characters" {
+  expect_to_teach(trained(), "שלום" + "\u{5b8}".repeat(36), "שלום")
+  expect_to_teach(trained(), "שלום" + "\u{5b8}".repeat(37), "")
 }
 
 test "a message of up to 2,000 characters teaches, however many bytes it has" {
