@@ -1,7 +1,7 @@
 // Words with capitals inside, which Shift types in Latin even in the Hebrew layout.
 
-import wronglayout { Conversion, Detector, KeyMap }
-import ./helpers { offered, trained, type_in }
+import wronglayout { Conversion, Detector }
+import ./helpers { expect_to_have_learned, offered, russian_keys, trained, type_in }
 
 test "names with a capital inside are converted, and undone" {
   typed = "GןאHונ OפקמAI JשהשSברןפאת"
@@ -50,18 +50,15 @@ test "a word that mixes layouts in any other way has no scores" {
 
 test "a correct word with capitals inside is scored, left alone and learned in both languages" {
   word = each("GitHub", "QA/בדיקות/CI", "CI/CDים")
-  var detector = trained(), taught = trained()
+  var detector = trained()
   _ = type_in(edit detector, word)
   expect detector.scores() is some(scores) and scores.lead() < 0
   expect offered(detector, word) == "" and detector.press(' ') is none
-
-  taught.learn(word)
-  expect detector.to_bytes() == taught.to_bytes()
+  expect_to_have_learned(trained(), detector, word)
 }
 
 test "where both layouts have capitals, only the first letter's stay as they are" {
-  keys = KeyMap.new("qwertyuiop[]asdfghjkl;'zxcvbnm,./", "йцукенгшщзхъфывапролджэячсмитьбю.")
-  var detector = Detector.new(keys, margin: 1, slots: 256)
+  var detector = Detector.new(russian_keys(), margin: 1, slots: 256)
   detector.learn("GitHub, привет")
   expect offered(detector, "GшеHги GшеРги GШЕHГИ ПhbВtn") == "GitHub GitHub GITHUB ПриВет"
   expect offered(detector, "ПшеHги пшеHги gшеHги") == ""

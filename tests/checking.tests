@@ -1,5 +1,5 @@
 import wronglayout { Detector, KeyMap, Layout }
-import ./helpers { offered, trained }
+import ./helpers { offered, russian_keys, trained }
 
 fn replacements(text: Str) -> Text { offered(trained(), text) }
 
@@ -36,8 +36,7 @@ test "a tie is never suggested" {
 }
 
 test "another pair of layouts works the same way" {
-  keys = KeyMap.new("qwertyuiop[]asdfghjkl;'zxcvbnm,./", "йцукенгшщзхъфывапролджэячсмитьбю.")
-  var detector = Detector.new(keys, slots: 256)
+  var detector = Detector.new(russian_keys(), slots: 256)
   detector.learn("Hello, how are you today? Привет, как у тебя дела?")
   expect offered(detector, "Ghbdtn/ hello привет Руддщ") == "Привет. Hello"
 }

@@ -1,7 +1,10 @@
 import random
 import unicode
-import wronglayout { Conversion, Detector, KeyMap, Scores, Suggestion, TextChanged }
-import ./helpers { english, offered, trained, trained_in_thai, type_in }
+import wronglayout { Conversion, Detector, Scores, Suggestion, TextChanged }
+import ./helpers {
+  english, expect_to_convert_and_undo, offered, only_run, russian_keys, trained, trained_in_thai,
+  type_in,
+}
 
 test "undo restores the capitals and punctuation that converting lost" {
   typed = "OK: Akuo'  kfuko/ 🙂\tHקךךםת (fine)"
@@ -84,8 +87,7 @@ test "a word that was suggested twice is converted once" {
 }
 
 fn trained_in_russian() -> Detector {
-  keys = KeyMap.new("qwertyuiop[]asdfghjkl;'zxcvbnm,.", "йцукенгшщзхъфывапролджэячсмитьбю")
-  var detector = Detector.new(keys)
+  var detector = Detector.new(russian_keys())
   detector.learn(english)
   detector.learn("спасибо большое, привет всем, спасибо за помощь")
   detector
@@ -231,11 +233,7 @@ test "a text's runs are converted together, and one undo restores it" {
     ("do go", "do go"),
   )
 
-  var text: Text = typed
-  conversion = Conversion.apply_runs(edit text, trained().find_runs(text))
-  expect text == expected
-  conversion.undo(edit text)
-  expect text == typed
+  expect_to_convert_and_undo(typed, expected)
 }
 
 test "a protected word stays as typed between two runs" {
@@ -252,7 +250,7 @@ test "a run converts a channel's name, unless that's protected" {
   var detector = trained(), text = "#general tbh kt nmkhj"
   detector.protect(protected)
   expect detector.check(text).all(word => word.original != "#general")
-  [run] = detector.find_runs(text) else panic("there isn't just one run")
+  run = only_run(detector, text)
   expect run.words.size == word_count and run.lead == lead
   _ = Conversion.apply_runs(edit text, [run])
   expect text == expected

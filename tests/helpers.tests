@@ -1,4 +1,4 @@
-import wronglayout { Detector, KeyMap, Suggestion }
+import wronglayout { Conversion, Detector, KeyMap, Run, Suggestion }
 import ../src/saving { Saved }
 
 pub const english: Str = embed "../demo/english.txt"
@@ -9,6 +9,10 @@ pub fn trained() -> Detector {
   detector.learn(english)
   detector.learn(hebrew)
   detector
+}
+
+pub fn russian_keys() -> KeyMap {
+  KeyMap.new("qwertyuiop[]asdfghjkl;'zxcvbnm,./", "йцукенгшщзхъфывапролджэячсмитьбю.")
 }
 
 // Its second layout lists vowel and tone marks, which are letters there.
@@ -30,8 +34,28 @@ pub fn runs_in(detector: Detector, text: Str) -> List<Text> {
   detector.find_runs(text).map(run => run.words.map(word => word.original).join(" "))
 }
 
+pub fn only_run(detector: Detector, text: Str) -> Run {
+  [run] = detector.find_runs(text) else panic("there isn't just one run")
+  run
+}
+
+// Converts all of a text's runs, and then undoes that.
+pub fn expect_to_convert_and_undo(typed: Str, expected: Str) {
+  var text: Text = typed
+  conversion = Conversion.apply_runs(edit text, trained().find_runs(typed))
+  expect text == expected
+  conversion.undo(edit text)
+  expect text == typed
+}
+
 pub fn type_in(edit detector: Detector, text: Str) -> List<Suggestion> {
   text.char_list().filter_map(c => detector.press(c))
+}
+
+// Expects `after` to save the same bytes as `before` would if it learned `text`.
+pub fn expect_to_have_learned(take before: Detector, after: Detector, text: Str) {
+  before.learn(text)
+  expect after.to_bytes() == before.to_bytes()
 }
 
 pub fn saved_by(detector: Detector) -> Saved {

@@ -1,7 +1,7 @@
 // Conversions that would leave a word with no letter.
 
 import wronglayout { Conversion, Detector, KeyMap, Layout }
-import ./helpers { offered, trained, type_in }
+import ./helpers { expect_to_have_learned, offered, trained, type_in }
 
 test "a word isn't turned into punctuation, at any margin" {
   var detector = trained()
@@ -21,13 +21,11 @@ test "letters that were meant as periods and commas are mended" {
 }
 
 test "a word that's held back keeps its scores, and is learned" {
-  var detector = trained(), taught = trained()
+  var detector = trained()
   _ = type_in(edit detector, "www")
   expect detector.scores() is some(scores) and scores.lead() > 400
   expect (if each(true, false) { detector.press(' ') } else { detector.end_word() }) is none
-
-  taught.learn("www")
-  expect detector.to_bytes() == taught.to_bytes()
+  expect_to_have_learned(trained(), detector, "www")
 }
 
 // What a character of a word turns into, with the key map below.

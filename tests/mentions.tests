@@ -1,22 +1,11 @@
 // Mentions such as "@dana", which are never flagged, and which runs pass over.
 
-import wronglayout { Conversion, Detector, Run }
-import ./helpers { offered, runs_in, trained, type_in }
-
-fn only_run(detector: Detector, text: Str) -> Run {
-  [run] = detector.find_runs(text) else panic("there isn't just one run")
-  run
+import wronglayout { Conversion, Run }
+import ./helpers {
+  expect_to_convert_and_undo, expect_to_have_learned, offered, only_run, runs_in, trained, type_in,
 }
 
 fn starts_in(run: Run) -> List<Size> { run.words.map(word => word.start) }
-
-fn expect_to_convert_and_undo(typed: Str, expected: Str) {
-  var text: Text = typed
-  conversion = Conversion.apply_runs(edit text, trained().find_runs(typed))
-  expect text == expected
-  conversion.undo(edit text)
-  expect text == typed
-}
 
 test "a mention joins no run, and adds nothing to its lead" {
   text = "@dana ,rtv t, zv"
@@ -49,12 +38,12 @@ test "a mention doesn't make a run of the correct word beside it" {
 }
 
 test "a mention keeps its scores, and is learned like any word that isn't flagged" {
-  var taught = trained(), typed = trained(), sent = trained()
-  taught.learn("@yuval")
+  var typed = trained(), sent = trained()
   expect type_in(edit typed, "@yuval") == [] and typed.scores()?.lead() == 696
   expect (if each(true, false) { typed.press(' ') } else { typed.end_word() }) is none
   sent.learn_sent("@yuval")
-  expect typed.to_bytes() == taught.to_bytes() and sent.to_bytes() == taught.to_bytes()
+  expect_to_have_learned(trained(), typed, "@yuval")
+  expect_to_have_learned(trained(), sent, "@yuval")
 }
 
 test "a mention stays as typed after learning has made it win" {

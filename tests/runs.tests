@@ -1,12 +1,12 @@
 // Mistyped half sentences, which are found and converted as runs.
 
 import wronglayout { Detector, KeyMap, Layout }
-import ./helpers { offered, runs_in, trained, type_in }
+import ./helpers { offered, only_run, runs_in, trained, type_in }
 
 test "a run takes in a word that doesn't win alone" {
   text = "do tbh kt nmkhj kv,jcr"
   detector = trained()
-  [run] = detector.find_runs(text) else panic("there isn't just one run")
+  run = only_run(detector, text)
   expect run.typed_in is :first and run.lead == 8913
   expect run.words.map(word => word.start) == [0, 3, 7, 10, 16]
   expect run.words.map(word => word.replacement).join(" ") == "גם אני לא מצליח להתחבר"
@@ -18,7 +18,7 @@ test "a run takes in a word that doesn't win alone" {
 test "a run has to win by the margin as a whole, or else its flagged words stand alone" {
   var detector = trained()
   detector.margin = 124
-  [run] = detector.find_runs("re rdg'") else panic("there isn't just one run")
+  run = only_run(detector, "re rdg'")
   expect run.lead == 124 and run.words.map(word => word.scores.lead()) == [-313, 437]
 
   detector.margin = each(125, 400)

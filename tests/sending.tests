@@ -2,13 +2,12 @@
 
 import random
 import wronglayout { Detector, KeyMap }
-import ./helpers { offered, runs_in, saved_by, trained, type_in }
+import ./helpers { expect_to_have_learned, offered, runs_in, saved_by, trained, type_in }
 
-fn expect_to_teach(take detector: Detector, message: Str, lesson: Str) {
-  var taught = copy detector
-  taught.learn(lesson)
-  detector.learn_sent(message)
-  expect detector.to_bytes() == taught.to_bytes()
+fn expect_to_teach(detector: Detector, message: Str, learned: Str) {
+  var sender = copy detector
+  sender.learn_sent(message)
+  expect_to_have_learned(detector, sender, learned)
 }
 
 test "a sent message teaches its scored words that are in no run, whatever the setting" {
@@ -33,11 +32,10 @@ test "a mention is learned like any other word that's in no run" {
 }
 
 test "a word that typing has taught is learned again when it's sent" {
-  var detector = trained(), taught = trained()
+  var detector = trained()
   _ = type_in(edit detector, "hello ")
   detector.learn_sent("hello")
-  taught.learn("hello hello")
-  expect detector.to_bytes() == taught.to_bytes()
+  expect_to_have_learned(trained(), detector, "hello hello")
 }
 
 test "a word of up to 40 characters is learned, however many bytes it has" {
