@@ -8,17 +8,11 @@ import ./helpers {
 fn starts_in(run: Run) -> List<Size> { run.words.map(word => word.start) }
 
 test "a mention joins no run, and adds nothing to its lead" {
-  text = "@dana ,rtv t, zv"
+  (mention, starts) = each(("@dana", [6, 11, 14]), ("@yuval", [7, 12, 15]))
+  text = "{mention} ,rtv t, zv"
   run = only_run(trained(), text)
-  expect starts_in(run) == [6, 11, 14] and run.lead == 4923
-  expect_to_convert_and_undo(text, "@dana תראה את זה")
-}
-
-test "a mention that wins alone is in no run" {
-  text = "@yuval ,rtv t, zv"
-  run = only_run(trained(), text)
-  expect starts_in(run) == [7, 12, 15] and run.lead == 4923
-  expect_to_convert_and_undo(text, "@yuval תראה את זה")
+  expect starts_in(run) == starts and run.lead == 4923
+  expect_to_convert_and_undo(text, "{mention} תראה את זה")
 }
 
 test "a mention is never flagged, but the same name elsewhere is" {
@@ -100,17 +94,22 @@ test "the run at the cursor passes over mentions" {
   detector = trained()
   run = detector.run_at_cursor("tbh do @david ") else panic("there's no run")
   expect run.words.map(word => word.original) == ["tbh", "do"] and starts_in(run) == [0, 4]
-  expect detector.run_at_cursor(each("tbh do\n@david", "@dana", "tbh need @dana")) is none
-}
 
-test "a mention that wins alone is never the word that picks the run at the cursor" {
-  detector = trained()
-  for text in ["@yuval", "we need @yuval ", "tbh\n@yuval @יקךךם", "rdg' re re re @yuval"] {
-    expect detector.run_at_cursor(text) is none
+  with_run = ["יקךךם איק @yuval ", "tbh do @יקךךם @yuval", "re re re rdg' @yuval", "tbh do @yuval"]
+  for text in with_run {
+    expect detector.run_at_cursor(text) == detector.find_runs(text)[0]
   }
 
-  text = each("יקךךם איק @yuval ", "tbh do @יקךךם @yuval", "re re re rdg' @yuval", "tbh do @yuval")
-  expect detector.run_at_cursor(text) == detector.find_runs(text)[0]
+  without_run = [
+    "@dana",
+    "@yuval",
+    "tbh need @dana",
+    "we need @yuval ",
+    "tbh do\n@david",
+    "tbh\n@yuval @יקךךם",
+    "rdg' re re re @yuval",
+  ]
+  for text in without_run { expect detector.run_at_cursor(text) is none }
 }
 
 test "a mention gives the same runs as a number in its place" {
