@@ -4,6 +4,7 @@
 // here is a thousand times the usual size, so such a loop stands out even on a busy machine.
 
 import wronglayout { Detector, KeyMap, SlotCount }
+import ./timing { best_time }
 
 const most_slowdown = 10
 const rounds = 15
@@ -15,24 +16,18 @@ fn trained(slots: SlotCount = 512) -> Detector {
 }
 
 // Returns how long it takes to type some keys after `earlier`, with a look at the scores for each.
-fn time_to_type(edit detector: Detector, earlier: Str, keys: Str) -> Duration {
-  start = Clock.monotonic()
-  var scored = 0
-  detector.resume(earlier)
-  for c in keys.chars {
-    _ = detector.press(c)
-    scored += Int(detector.scores() is not none)
-  }
+fn time_to_type(take detector: Detector, earlier: Str, keys: Str) -> Duration {
+  key_count = keys.char_count()
+  best_time(rounds, () => {
+    var scored = 0
+    detector.resume(earlier)
+    for c in keys.chars {
+      _ = detector.press(c)
+      scored += Int(detector.scores() is not none)
+    }
 
-  if 2 * scored < keys.char_count() { panic("most of the keys weren't scored") }
-  Clock.monotonic() - start
-}
-
-// The best of many rounds is the one that other programs disturbed least.
-fn best_time(take detector: Detector, earlier: Str, keys: Str) -> Duration {
-  var best = 1h
-  for _ in 0..rounds { best = min(best, time_to_type(edit detector, earlier, keys)) }
-  best
+    if 2 * scored < key_count { panic("most of the keys weren't scored") }
+  })
 }
 
 fn protecting(take detector: Detector, count: Size, also: Str = "") -> Detector {
@@ -70,11 +65,11 @@ fn main() -> u8 {
     ("a protected word of many parts", protecting(trained(), 10, "akuo,".repeat(799) + "link")),
   ]
 
-  usual_time = best_time(protecting(trained(), 10), "", words)
+  usual_time = time_to_type(protecting(trained(), 10), "", words)
   var slowest = 0s
   for (title, detector) in detectors {
     for typing in typings {
-      time = best_time(copy detector, typing.earlier, typing.keys)
+      time = time_to_type(copy detector, typing.earlier, typing.keys)
       Console.print("{typing.title}, with {title}: {time}, against {usual_time}")
       slowest = max(slowest, time)
     }

@@ -2,6 +2,7 @@
 // slow the run at the cursor.
 
 import wronglayout { Conversion, Detector, KeyMap }
+import ./timing { best_time }
 
 const english: Str = embed "../demo/english.txt"
 const hebrew: Str = embed "../demo/hebrew.txt"
@@ -10,21 +11,9 @@ const most_slowdown = 10
 const growth = 200
 const rounds = 5
 
-// The best of several rounds is the one that other programs disturbed least.
-fn best_time(work: fn()) -> Duration {
-  var best = 1h
-  for _ in 0..rounds {
-    start = Clock.monotonic()
-    work()
-    best = min(best, Clock.monotonic() - start)
-  }
-
-  best
-}
-
 // Makes each call whose time may grow with the text.
 fn time_to_mend(detector: Detector, typed: Str) -> Duration {
-  best_time(() => {
+  best_time(rounds, () => {
     var text: Text = typed, learner = copy detector
     runs = detector.find_runs(text)
     if detector.run_at_cursor(text) != runs.last() { panic("the cursor's run isn't the last") }
@@ -34,7 +23,7 @@ fn time_to_mend(detector: Detector, typed: Str) -> Duration {
 }
 
 fn time_at_cursor(detector: Detector, before_cursor: Str) -> Duration {
-  best_time(() => {
+  best_time(rounds, () => {
     for _ in 0..300 {
       if detector.run_at_cursor(before_cursor) is none { panic("there's no run at the cursor") }
     }
