@@ -5,6 +5,8 @@
 
 pub module
 
+part src/detector_spec
+
 import unicode
 import ./src/conversion { are_apart }
 import ./src/keymap
@@ -469,89 +471,3 @@ fn Detector.suggest(self, take word: Text, scores: Scores, start: Size) -> Sugge
   replacement = @model.keys.retype(word, scores.typed_in)
   Suggestion { start, original: word, replacement, scores }
 }
-
-// The word may be converted, and its other reading is the better one, by at least the margin.
-pub spec fn Detector.may_suggest(self, suggestion: Suggestion) -> Bool {
-  scores = suggestion.scores
-  @may_convert(suggestion)
-    and scores.converted < scores.as_typed
-    and scores.converted + @margin <= scores.as_typed
-}
-
-// The scores and the replacement are the word's own, it stays legible, and it's neither protected
-// nor a mention.
-pub spec fn Detector.may_convert(self, suggestion: Suggestion) -> Bool {
-  scores = suggestion.scores
-  word = chars_of(suggestion.original)
-  @model.scores_of(word) == scores
-    and chars_of(suggestion.replacement) == @model.keys.counterparts(word, scores.typed_in)
-    and @model.keys.stays_legible(word, scores.typed_in)
-    and not @is_protected(suggestion.original)
-    and not @is_mention(suggestion.original)
-}
-
-// The run wins by the margin as a whole, and each of its words may be in a run.
-pub spec fn Detector.may_offer(self, run: Run, text: Str) -> Bool {
-  is_winner(run, @margin) and every word in run.words { @may_join(word, text) }
-}
-
-spec fn Detector.may_join(self, word: Suggestion, text: Str) -> Bool {
-  is_word_at(text, word.start, word.original)
-    and @may_convert(word)
-    and word.scores.converted <= word.scores.as_typed + 400
-}
-
-// Whether the message has this word here, both are short enough, and it's scored and in no run.
-spec fn Detector.is_taught(self, message: Str, start: Int, word: Str) -> Bool {
-  is_word_at(message, start, word)
-    and @model.scores_of(chars_of(word)) is not none
-    and message.char_count() <= 2000
-    and word.char_count() <= 40
-    and not has_start(@find_runs(message), start)
-}
-
-// The other reading wins by the margin, the word stays legible, and it's neither protected nor a
-// mention.
-spec fn Detector.must_flag(self, word: Str) -> Bool {
-  @model.scores_of(chars_of(word)) is some(scores)
-    and scores.converted + @margin <= scores.as_typed
-    and @model.keys.stays_legible(chars_of(word), scores.typed_in)
-    and not @is_protected(word)
-    and not @is_mention(word)
-}
-
-internal spec fn Detector.is_mention(self, word: Str) -> Bool {
-  @model.keys.spells_mention(chars_of(word))
-}
-
-// Whether there's a suggestion for each word that must be flagged, and starts before `end`.
-spec fn Detector.misses_nothing(self, suggestions: [Suggestion], text: Str, end: Size) -> Bool {
-  every start in 0..end {
-    every word: Text {
-      if is_word_at(text, start, word) and @must_flag(word) {
-        any suggestion in suggestions { suggestion.start == start and suggestion.original == word }
-      }
-    }
-  }
-}
-
-// Whether this is the answer that's owed for the word that's being typed.
-spec fn Detector.is_verdict(self, answer: Suggestion?) -> Bool {
-  if @current.is_ended { return answer is none }
-  word = @current.text()
-  suggestion = answer else return not @must_flag(word)
-  text = @current.before_cursor()
-  suggestion.original == word
-    and suggestion.end() == text.size
-    and text[suggestion.start..] == word.bytes
-    and follows_space(text[..suggestion.start], suggestion.start)
-}
-
-internal spec fn Detector.counts(self, layout: Layout) -> Table {
-  @model.languages[Int(layout)].counts
-}
-
-internal spec fn Detector.listing(self, layout: Layout) -> [u8] { @model.keys.listed(layout) }
-
-// These and the key map decide `is_protected`.
-internal spec fn Detector.keeps_name(self, name: Str) -> Bool { @protected.names.has(name) }
