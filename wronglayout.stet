@@ -18,6 +18,7 @@ import ./src/runs {
 }
 import ./src/saving { Saved }
 import ./src/scoring { Model }
+import ./src/suggestions { Suggester }
 import ./src/trigrams { Table }
 import ./src/typing { CurrentWord }
 import ./src/words {
@@ -32,7 +33,7 @@ pub type Layout = keymap.Layout
 pub type Run = conversion.Run
 pub type Scores = scoring.Scores
 pub type SlotCount = trigrams.SlotCount
-pub type Suggestion = conversion.Suggestion
+pub type Suggestion = suggestions.Suggestion
 pub type TextChanged = conversion.TextChanged
 pub type Unreadable = saving.Unreadable
 
@@ -141,7 +142,7 @@ pub fn Detector.unprotect(edit self, text: Str) {
 pub fn Detector.is_protected(self, word: Str) -> Bool {
   claim result == @protected.has_cover(@name_of(word))
 
-  @protected.covers(@model.keys, word)
+  @suggester().is_protected(word)
 }
 
 fn Detector.name_of(self, word: Str) -> Text { name_of(@model.keys, word) }
@@ -174,8 +175,8 @@ pub simd fn Detector.check(self, text: Str) -> List<Suggestion> {
     rest = after
     proof spaces_from(text, start)
     proof words_are_apart(text, start, word, text.size - rest.size)
-    if tally.scores() is some(scores) and @wins(scores) {
-      if @suggest(word, scores, start) is some(found) { suggestions.push(found) }
+    if tally.scores() is some(scores) and @suggester().wins(scores) {
+      if @suggester().suggest(word, scores, start) is some(found) { suggestions.push(found) }
     }
   }
 
@@ -189,7 +190,7 @@ pub simd fn Detector.find_runs(self, text: Str) -> List<Run> {
   claim are_in_order(result)
   claim every start in 0..text.size {
     every word: Text {
-      if is_word_at(text, start, word) and @must_flag(word) {
+      if is_word_at(text, start, word) and @suggester().must_flag(word) {
         any found: Suggestion {
           has_word(result, found) and found.start == start and found.original == word
         }
@@ -205,7 +206,7 @@ pub simd fn Detector.find_runs(self, text: Str) -> List<Run> {
 
     invariant every at in 0..start {
       every other: Text {
-        if is_word_at(text, at, other) and @must_flag(other) {
+        if is_word_at(text, at, other) and @suggester().must_flag(other) {
           any held: Suggestion {
             finder.holds(held) and held.start == at and held.original == other
           }
@@ -342,34 +343,21 @@ pub fn Detector.from_bytes(encoded: [u8]) -> Detector fails Unreadable {
   }
 }
 
-inline fn Detector.wins(self, scores: Scores) -> Bool { scores.lead() >= @margin }
+inline fn Detector.suggester(self) -> Suggester {
+  // Other claims are stated in terms of the result, so it has to be true to the detector.
+  claim identical(result.model, @model) and identical(result.protected, @protected)
+  claim result.margin == @margin
+
+  Suggester { model: @model, protected: @protected, margin: @margin }
+}
 
 // Returns none unless the word may join a run.
 inline fn Detector.suggest_for_run(self, word: Str, scores: Scores?, start: Size) -> Suggestion? {
   found = try scores
-  if found.lead() >= lowest_lead_in_run { @suggest(word, found, start) } else { none }
+  if found.lead() >= lowest_lead_in_run { @suggester().suggest(word, found, start) } else { none }
 }
 
 // Whether a word that can't join a run ends the stretch. If not, it's passed over.
 inline fn Detector.ends_stretch(self, word: Str) -> Bool {
   not @model.keys.is_mention(word) and @model.keys.has_letter(word)
-}
-
-// Every suggestion is made here, once its caller has found the lead to be enough.
-fn Detector.suggest(self, take word: Text, scores: Scores, start: Size) -> Suggestion? {
-  claim (result is none)
-    == (@is_mention(word)
-      or @is_protected(word)
-      or not @model.keys.stays_legible(chars_of(word), scores.typed_in))
-  claim if result is some(suggestion) and @model.scores_of(chars_of(word)) == scores {
-    @may_convert(suggestion)
-      and suggestion.start == start
-      and suggestion.original == word
-      and suggestion.scores == scores
-  }
-
-  if @model.keys.is_mention(word) or @is_protected(word) { return none }
-  if keymap.garbles(@model.keys, word, scores.typed_in) { return none }
-  replacement = @model.keys.retype(word, scores.typed_in)
-  Suggestion { start, original: word, replacement, scores }
 }

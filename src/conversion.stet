@@ -4,15 +4,11 @@
 // puts back the characters that the conversion kept.
 
 import ./keymap { Layout }
-import ./scoring { Scores }
+import ./suggestions { Suggestion }
 import ./words {
-  chars_up_to, extends_word, extends_word_at, follows_space, has_at, is_space_at, stands_alone,
-  word_goes_on,
+  chars_up_to, extends_word, extends_word_at, follows_space, has_at, is_space_at, is_word_edge,
+  stands_alone, word_goes_on,
 }
-
-// A word that reads better in the other layout, by itself or with the rest of its run. `start` is
-// its offset in the text, in bytes.
-pub data Suggestion { start: Size, original: Text, replacement: Text, scores: Scores }
 
 // Words that read better in the other layout when they're taken together, though some may not
 // alone. `lead` is the sum of theirs.
@@ -210,26 +206,6 @@ fn goes_on(text: Str, end: Size) -> Bool {
   }
 
   false
-}
-
-pub fn Suggestion.end(self) -> Int { @start + @original.size }
-
-// The scores don't matter, since the detector may have learned in between.
-fn Suggestion.repeats(self, other: Suggestion) -> Bool {
-  @start == other.start and @original == other.original and @replacement == other.replacement
-}
-
-// Whether the word is still where it was found, and hasn't become part of a longer one.
-fn Suggestion.is_in(self, text: Str) -> Bool {
-  claim result == stands_alone(text, @start, @original)
-
-  if text.slice(@start, @end()) != @original { return false }
-  var before: Str = text[..@start], after: Str = text[@end()..]
-  is_word_edge(before.next_back()) and is_word_edge(after.next_char())
-}
-
-fn is_word_edge(neighbor: Char?) -> Bool {
-  if neighbor is some(c) { c.is_space() } else { true }
 }
 
 // Whether no two of them overlap or start at the same place, unless one repeats the other.

@@ -41,10 +41,10 @@ simd fn Detector.judge(edit self, space: Char?) -> Suggestion? {
 
   var suggestion: Suggestion? = none
   if @scores() is some(scores) {
-    if @wins(scores) {
+    if @suggester().wins(scores) {
       word = @current.text()
       start = @current.cursor - word.size
-      suggestion = @suggest(word, scores, start)
+      suggestion = @suggester().suggest(word, scores, start)
     }
 
     if suggestion is none

@@ -13,13 +13,7 @@ pub spec fn Detector.may_suggest(self, suggestion: Suggestion) -> Bool {
 // The scores and the replacement are the word's own, it stays legible, and it's neither protected
 // nor a mention.
 pub spec fn Detector.may_convert(self, suggestion: Suggestion) -> Bool {
-  scores = suggestion.scores
-  word = chars_of(suggestion.original)
-  @model.scores_of(word) == scores
-    and chars_of(suggestion.replacement) == @model.keys.counterparts(word, scores.typed_in)
-    and @model.keys.stays_legible(word, scores.typed_in)
-    and not @is_protected(suggestion.original)
-    and not @is_mention(suggestion.original)
+  @suggester().may_convert(suggestion)
 }
 
 // The run wins by the margin as a whole, and each of its words may be in a run.
@@ -42,16 +36,6 @@ spec fn Detector.is_taught(self, message: Str, start: Int, word: Str) -> Bool {
     and not has_start(@find_runs(message), start)
 }
 
-// The other reading wins by the margin, the word stays legible, and it's neither protected nor a
-// mention.
-spec fn Detector.must_flag(self, word: Str) -> Bool {
-  @model.scores_of(chars_of(word)) is some(scores)
-    and scores.converted + @margin <= scores.as_typed
-    and @model.keys.stays_legible(chars_of(word), scores.typed_in)
-    and not @is_protected(word)
-    and not @is_mention(word)
-}
-
 internal spec fn Detector.is_mention(self, word: Str) -> Bool {
   @model.keys.spells_mention(chars_of(word))
 }
@@ -60,7 +44,7 @@ internal spec fn Detector.is_mention(self, word: Str) -> Bool {
 spec fn Detector.misses_nothing(self, suggestions: [Suggestion], text: Str, end: Size) -> Bool {
   every start in 0..end {
     every word: Text {
-      if is_word_at(text, start, word) and @must_flag(word) {
+      if is_word_at(text, start, word) and @suggester().must_flag(word) {
         any suggestion in suggestions { suggestion.start == start and suggestion.original == word }
       }
     }
@@ -71,7 +55,7 @@ spec fn Detector.misses_nothing(self, suggestions: [Suggestion], text: Str, end:
 spec fn Detector.is_verdict(self, answer: Suggestion?) -> Bool {
   if @current.is_ended { return answer is none }
   word = @current.text()
-  suggestion = answer else return not @must_flag(word)
+  suggestion = answer else return not @suggester().must_flag(word)
   text = @current.before_cursor()
   suggestion.original == word
     and suggestion.end() == text.size

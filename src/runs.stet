@@ -3,8 +3,9 @@
 // A stretch is as many words in a row as may join a run, on one line and typed in one layout. Each
 // stretch is judged by itself, knowing only the layouts of the two words beside it.
 
-import ./conversion { Run, Suggestion, words_of }
+import ./conversion { Run, words_of }
 import ./keymap { Layout }
+import ./suggestions { Suggestion }
 
 // A word that reads better as it is by more than this never joins a run, whatever the margin.
 pub const lowest_lead_in_run = -400

@@ -15,6 +15,10 @@ pub fn extends_word(c: Char) -> Bool {
   is_letter_or_digit(c) or (is_combining(c) and not unicode.is_default_ignorable(c))
 }
 
+pub fn is_word_edge(neighbor: Char?) -> Bool {
+  if neighbor is some(c) { c.is_space() } else { true }
+}
+
 // Whether the whitespace at this offset, if there's any, ends a line.
 pub fn is_line_end(text: Str, at: Int) -> Bool { text.get(at) is some('\n' | '\r') }
 
