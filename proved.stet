@@ -1,6 +1,6 @@
 // Laws about several calls. This file is only here for its proofs, and can't be imported by users.
 
-import ./src/conversion as converting { words_of }
+import ./src/runs { words_of }
 import ./src/words {
   follows_space, inserted_is_there, is_word_at, replacing_keeps_the_edges, stands_alone,
   word_goes_on,

@@ -12,33 +12,25 @@ import ./src/conversion { are_apart }
 import ./src/keymap
 import ./src/language { Language }
 import ./src/protection { ProtectedWords, covers, name_of }
-import ./src/runs {
-  RunFinder, are_in_order, continues, has_start, has_word, is_winner, lowest_lead_in_run, runs_of,
-  starts_of,
-}
+import ./src/runs { are_in_order, has_every_flagged_word, has_start, starts_of }
 import ./src/saving { Saved }
 import ./src/scoring { Model }
 import ./src/suggestions { Suggester }
 import ./src/trigrams { Table }
 import ./src/typing { CurrentWord }
-import ./src/words {
-  chars_of, follows_space, has_at, is_line_end, is_word_at, previous_end_on_line, spaces_from,
-  words_are_apart,
-}
+import ./src/words { chars_of, follows_space, has_at, is_word_at, spaces_from, words_are_apart }
 
 pub type Conversion = conversion.Conversion
 pub type KeyMap = keymap.KeyMap
 pub type KeyMapError = keymap.KeyMapError
 pub type Layout = keymap.Layout
-pub type Run = conversion.Run
+pub type Margin = suggestions.Margin
+pub type Run = runs.Run
 pub type Scores = scoring.Scores
 pub type SlotCount = trigrams.SlotCount
 pub type Suggestion = suggestions.Suggestion
 pub type TextChanged = conversion.TextChanged
 pub type Unreadable = saving.Unreadable
-
-// How many points the other reading has to win by. Each 100 means that it's twice as likely.
-pub type Margin = Int where it >= 1
 
 pub type Detector {
   pub margin: Margin,
@@ -185,84 +177,21 @@ pub simd fn Detector.check(self, text: Str) -> List<Suggestion> {
 
 // Returns the runs of `text`, in order. Each has a flagged word, and may take in its neighbors.
 // They pass over words with no letter, and mentions.
-pub simd fn Detector.find_runs(self, text: Str) -> List<Run> {
+pub fn Detector.find_runs(self, text: Str) -> List<Run> {
   claim every run in result { @may_offer(run, text) }
   claim are_in_order(result)
-  claim every start in 0..text.size {
-    every word: Text {
-      if is_word_at(text, start, word) and @suggester().must_flag(word) {
-        any found: Suggestion {
-          has_word(result, found) and found.start == start and found.original == word
-        }
-      }
-    }
-  }
+  claim has_every_flagged_word(@suggester(), result, text)
 
-  var finder = RunFinder.new(@margin), tally = @model.new_tally(), start: Size = 0
-  while start < text.size {
-    invariant every held: Suggestion {
-      if finder.holds(held) { held.start < start and @may_join(held, text) }
-    }
-
-    invariant every at in 0..start {
-      every other: Text {
-        if is_word_at(text, at, other) and @suggester().must_flag(other) {
-          any held: Suggestion {
-            finder.holds(held) and held.start == at and held.original == other
-          }
-        }
-      }
-    }
-
-    (word, next) = @model.tally_word_at(edit tally, text, start)
-    scores = tally.scores()
-    if @suggest_for_run(word, scores, start) is some(found) {
-      finder.add(found)
-    } else if @ends_stretch(word) {
-      finder.end_stretch(scores?.typed_in)
-    }
-
-    if is_line_end(text, start + word.size) { finder.end_stretch(none) }
-    start = next
-  }
-
-  finder.finish()
+  runs.find_all(@suggester(), text)
 }
 
 // Returns the run that has the last word with a letter on the cursor's line, apart from mentions.
 // It takes all the text before the cursor, but reads back only as far as the word before that one's
 // stretch.
-pub simd fn Detector.run_at_cursor(self, before_cursor: Str) -> Run? {
+pub fn Detector.run_at_cursor(self, before_cursor: Str) -> Run? {
   claim if result is some(run) { @may_offer(run, before_cursor) }
 
-  var stretch = List<Suggestion>(), before: Layout? = none
-  var tally = @model.new_tally(), end = before_cursor.size
-  loop {
-    invariant every held in stretch {
-      held.start > end
-        and @may_join(held, before_cursor)
-        and held.scores.typed_in == stretch[0].scores.typed_in
-    }
-
-    invariant every j, held in stretch {
-      every i in 0..j { held.start < stretch[i].start }
-    }
-
-    (word, start) = @model.tally_word_before(edit tally, before_cursor, end)
-    scores = tally.scores()
-    if @suggest_for_run(word, scores, start) is some(found) {
-      if not continues(stretch, found) { break }
-      stretch.push(found)
-    } else if @ends_stretch(word) {
-      before = scores?.typed_in
-      break
-    }
-
-    end = previous_end_on_line(before_cursor, start) else break
-  }
-
-  stretch.reverse()
-  runs_of(stretch, before, none, @margin).first_where(run => run.words.last() == stretch.last())
+  runs.find_at_cursor(@suggester(), before_cursor)
 }
 
 // Takes a character that was typed at the cursor. Whitespace ends a word, as `end_word` does.
@@ -349,15 +278,4 @@ inline fn Detector.suggester(self) -> Suggester {
   claim result.margin == @margin
 
   Suggester { model: @model, protected: @protected, margin: @margin }
-}
-
-// Returns none unless the word may join a run.
-inline fn Detector.suggest_for_run(self, word: Str, scores: Scores?, start: Size) -> Suggestion? {
-  found = try scores
-  if found.lead() >= lowest_lead_in_run { @suggester().suggest(word, found, start) } else { none }
-}
-
-// Whether a word that can't join a run ends the stretch. If not, it's passed over.
-inline fn Detector.ends_stretch(self, word: Str) -> Bool {
-  not @model.keys.is_mention(word) and @model.keys.has_letter(word)
 }

@@ -3,18 +3,12 @@
 // Retyping loses things: "Akuo" and "akuo" both become "שלום". So an undo never maps keys back. It
 // puts back the characters that the conversion kept.
 
-import ./keymap { Layout }
+import ./runs { Run, words_of }
 import ./suggestions { Suggestion }
 import ./words {
   chars_up_to, extends_word, extends_word_at, follows_space, has_at, is_space_at, is_word_edge,
   stands_alone, word_goes_on,
 }
-
-// Words that read better in the other layout when they're taken together, though some may not
-// alone. `lead` is the sum of theirs.
-pub data Run { typed_in: Layout, lead: Int, words: List<Suggestion> }
-
-pub fn words_of(runs: [Run]) -> List<Suggestion> { runs.flat_map(run => run.words) }
 
 // The text doesn't have what was expected at this offset, or the suggestion there overlaps another.
 // So the text was left as it is.

@@ -18,13 +18,7 @@ pub spec fn Detector.may_convert(self, suggestion: Suggestion) -> Bool {
 
 // The run wins by the margin as a whole, and each of its words may be in a run.
 pub spec fn Detector.may_offer(self, run: Run, text: Str) -> Bool {
-  is_winner(run, @margin) and every word in run.words { @may_join(word, text) }
-}
-
-spec fn Detector.may_join(self, word: Suggestion, text: Str) -> Bool {
-  is_word_at(text, word.start, word.original)
-    and @may_convert(word)
-    and word.scores.converted <= word.scores.as_typed + 400
+  runs.may_offer(@suggester(), run, text)
 }
 
 // Whether the message has this word here, both are short enough, and it's scored and in no run.

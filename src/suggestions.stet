@@ -25,8 +25,11 @@ internal fn Suggestion.is_in(self, text: Str) -> Bool {
   is_word_edge(before.next_back()) and is_word_edge(after.next_char())
 }
 
+// How many points the other reading has to win by. Each 100 means that it's twice as likely.
+pub type Margin = Int where it >= 1
+
 // The parts of a detector that decide what's suggested.
-pub data Suggester { model: read Model, protected: read ProtectedWords, margin: Int }
+pub data Suggester { model: read Model, protected: read ProtectedWords, margin: Margin }
 
 pub inline fn Suggester.wins(self, scores: Scores) -> Bool { scores.lead() >= @margin }
 
