@@ -18,7 +18,7 @@ import ./src/scoring { Model }
 import ./src/suggestions { Suggester }
 import ./src/trigrams { Table }
 import ./src/typing { CurrentWord }
-import ./src/words { chars_of, follows_space, has_at, is_word_at, spaces_from, words_are_apart }
+import ./src/words { chars_of, follows_space, is_word_at }
 
 pub type Conversion = conversion.Conversion
 pub type KeyMap = keymap.KeyMap
@@ -147,32 +147,28 @@ pub simd fn Detector.check(self, text: Str) -> List<Suggestion> {
   claim are_apart(result)
   claim @misses_nothing(result, text, text.size)
 
-  var suggestions = List<Suggestion>(), tally = @model.new_tally(), rest = text
-  while not rest.is_empty() {
-    invariant rest.size <= text.size and has_at(text, text.size - rest.size, rest)
-    invariant rest.is_empty() or follows_space(text, text.size - rest.size)
-    invariant every made in suggestions {
+  var flagged = List<Suggestion>(), tally = @model.new_tally(), start: Size = 0
+  while start < text.size {
+    invariant every made in flagged {
       @may_suggest(made)
         and is_word_at(text, made.start, made.original)
-        and made.end() <= text.size - rest.size
-        and made.start < text.size - rest.size
+        and made.end() <= start
+        and made.start < start
     }
 
-    invariant are_apart(suggestions)
-    invariant every i in 1..suggestions.size { suggestions[i - 1].end() <= suggestions[i].start }
-    invariant @misses_nothing(suggestions, text, text.size - rest.size)
+    invariant are_apart(flagged)
+    invariant every i in 1..flagged.size { flagged[i - 1].end() <= flagged[i].start }
+    invariant @misses_nothing(flagged, text, start)
 
-    start = text.size - rest.size
-    (word, after) = @model.tally_word(edit tally, rest)
-    rest = after
-    proof spaces_from(text, start)
-    proof words_are_apart(text, start, word, text.size - rest.size)
+    (word, next) = @model.tally_word_at(edit tally, text, start)
     if tally.scores() is some(scores) and @suggester().wins(scores) {
-      if @suggester().suggest(word, scores, start) is some(found) { suggestions.push(found) }
+      if @suggester().suggest(word, scores, start) is some(found) { flagged.push(found) }
     }
+
+    start = next
   }
 
-  suggestions
+  flagged
 }
 
 // Returns the runs of `text`, in order. Each has a flagged word, and may take in its neighbors.

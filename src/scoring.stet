@@ -218,7 +218,7 @@ pub inline fn Tally.scores(self) -> Scores? {
 }
 
 // Tallies `text` up to its first whitespace. It returns that word, and what follows the whitespace.
-pub inline fn Model.tally_word(self, edit tally: Tally, text: Str) -> (Str, Str) {
+inline fn Model.tally_word(self, edit tally: Tally, text: Str) -> (Str, Str) {
   from text
 
   claim has_at(text, 0, result.0) and has_no_space(text, 0, result.0.size)
