@@ -1,7 +1,7 @@
 // Spots words that were typed in the wrong keyboard layout, such as "akuo" for "שלום".
 //
-// A word is everything between two stretches of whitespace, since one layout's punctuation can be
-// the other's letters.
+// A word is all that lies between whitespace, since one layout's punctuation can be the other's
+// letters.
 
 pub module
 
@@ -88,9 +88,9 @@ pub fn Detector.learn_sent(edit self, message: Str) {
   claim @margin == old @margin and @learns_from_typing == old @learns_from_typing
 
   // It learns what `words_to_learn` finds at the start, in order, and nothing else.
-  spec lesson = (old self).words_to_learn(message)
-  claim before Model.learn(_, text) { lesson.get(Model.learn.calls.size)?.text == text }
-  claim Model.learn.calls.size == lesson.size
+  spec chosen = (old self).words_to_learn(message)
+  claim before Model.learn(_, text) { chosen.get(Model.learn.calls.size)?.text == text }
+  claim Model.learn.calls.size == chosen.size
   claim never uses Language.learn except [Model.learn]
 
   for word in @words_to_learn(message) { @model.learn(word.text) }

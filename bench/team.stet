@@ -15,7 +15,7 @@ const english: Str = embed "../demo/english.txt"
 const hebrew: Str = embed "../demo/hebrew.txt"
 
 const team_size = 50
-const lesson_size = 500_000
+const training_size = 500_000
 const protected_count = 200
 const message_count = 20_000
 const messages_between_saves = 1000
@@ -125,7 +125,7 @@ fn Chat.convert(edit self, edit detector: Detector) {
 
 fn new_detector(languages: [Prose; 2], edit rng: Rng) -> Detector {
   var detector = Detector.new(KeyMap.english_hebrew())
-  for language in languages { detector.learn(language.text.first_bytes(lesson_size)) }
+  for language in languages { detector.learn(language.text.first_bytes(training_size)) }
   for n in 0..protected_count {
     language = languages[n % 2]
     term = language.quote(rng.below(language.word_count()), 1)
@@ -141,8 +141,8 @@ fn read_languages() -> [Prose; 2] {
   }
 
   var rng = random.new(1)
-  first = Prose.new(prose.imitate(english, 2 * lesson_size, edit rng))
-  [first, Prose.new(prose.imitate(hebrew, 2 * lesson_size, edit rng))]
+  first = Prose.new(prose.imitate(english, 2 * training_size, edit rng))
+  [first, Prose.new(prose.imitate(hebrew, 2 * training_size, edit rng))]
 }
 
 fn main() {

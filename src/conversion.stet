@@ -18,7 +18,7 @@ TextChanged is Shown {
   fn text(self) -> Text { "the text at byte {@start} has changed" }
 }
 
-// A change that was made to a text. It runs from the first converted word to the last.
+// A change that was made to a text. It spans from the first converted word to the last.
 pub type Conversion {
   pub readonly start: Size,
   pub readonly original: Text,
@@ -120,7 +120,7 @@ fn convert(edit text: Text, suggestions: [Suggestion]) -> Conversion {
 
   claim text.bytes == converted(old text, suggestions) and result.records(old text, text)
 
-  // The Conversion records just the stretch from the first word to the last.
+  // The Conversion records just the span from the first word to the last.
   claim if suggestions.size > 0 {
     result.start == suggestions[0].start
       and result.start + result.original.size == suggestions[suggestions.size - 1].end()
@@ -211,7 +211,7 @@ pub spec fn are_apart(suggestions: [Suggestion]) -> Bool {
 
 spec fn is_before(a: Suggestion, b: Suggestion) -> Bool { a.start < b.start and a.end() <= b.start }
 
-// Whether it runs from the start of a suggested word to the end of one, or there are none.
+// Whether it goes from the start of a suggested word to the end of one, or there are none.
 spec fn Conversion.spans(self, suggestions: [Suggestion]) -> Bool {
   if suggestions.size == 0 { return @original == "" and @replacement == "" }
   suggestions.any(first => first.start == @start)

@@ -10,7 +10,8 @@ pub fn Layout.other(self) -> Layout {
   if self is :first { :second } else { :first }
 }
 
-// A layout's letters have codes from 1 up. This code stands for the edge of a run of letters.
+// A layout's letters have codes from 1 up. This code stands for the edge of a chain, which is as
+// many of one layout's letters as there are in a row.
 pub const no_letter: Letter = 0
 const max_letters = letter_codes - 1
 

@@ -92,11 +92,11 @@ test "a refusal names the character at fault" {
   expect KeyMap.new("ab", "שש") fails failure and "{failure}" == "a layout lists ש twice"
 }
 
-fn run_of(start: u32, count: Size) -> Text {
+fn chars_from(start: u32, count: Size) -> Text {
   Text.from_chars(List.filled_by(count, i => Char.of(start + u32(i)) else panic("a surrogate")))
 }
 
 test "a layout may have as many letters as a slot has codes for" {
-  expect KeyMap.new(run_of(0x4e00, 63), run_of(0x5e00, 63)).letter_count(:first) == 63
-  expect KeyMap.new(run_of(0x4e00, 64), run_of(0x5e00, 64)) fails :too_many_letters
+  expect KeyMap.new(chars_from(0x4e00, 63), chars_from(0x5e00, 63)).letter_count(:first) == 63
+  expect KeyMap.new(chars_from(0x4e00, 64), chars_from(0x5e00, 64)) fails :too_many_letters
 }

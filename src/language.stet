@@ -30,7 +30,7 @@ const points_per_bit = 100
 const symbol_cost = 400
 const letter_after_symbol_cost = 500
 
-// The last two letters of a run, as a trigram whose third is yet to come. It's 0 between runs.
+// The last two letters of a chain, as a trigram whose third is yet to come. It's 0 between chains.
 pub type Context = Trigram
 
 inline fn context_after(trigram: Trigram) -> Context {
@@ -43,7 +43,7 @@ type Term = u32 where it > 0
 type Terms {
   part: Term = 1,          // Its own `part`, if its pair had never been seen
   pair_whole: Term = 1,    // For the letter after it
-  closing_part: Term = 1,  // The `part` of the end of a run after it, if that had no count
+  closing_part: Term = 1,  // The `part` of the end of a chain after it, if that had no count
   row: u32 = 0,            // Where the totals have the pairs that start with it
 }
 
@@ -99,7 +99,8 @@ internal fn Language.trigram_count(self) -> Int {
   @totals.trigrams
 }
 
-// Counts a letter that followed `context`. With `no_letter`, it counts the end of the run, if any.
+// Counts a letter that followed `context`. With `no_letter`, it counts the end of the chain, if
+// any.
 internal inline fn Language.learn(edit self, edit context: Context, letter: Letter) {
   proved require not @is_in_lesson()
 
@@ -206,7 +207,7 @@ fn Language.update_terms(edit self) {
 }
 
 // A word so far, as one language reads it. The next letter's `whole` is the same for every letter,
-// and for the end of the run, so it's worked out once.
+// and for the end of the chain, so it's worked out once.
 pub type Reading {
   pub readonly cost: Int,  // If the word ends here
   pending: Int,            // If a letter is next, but without the logarithm of its `part`

@@ -2,7 +2,7 @@ import random
 import ./totals { LetterTotals, PairTotals }
 import ./trigrams { trigram_of }
 
-// What `letter` costs after some others, or with `no_letter`, what the end of the run does.
+// What `letter` costs after some others, or with `no_letter`, what the end of the chain does.
 fn Language.cost(self, before: [u8], letter: Letter) -> Int {
   var reading = @start()
   for earlier in before { @read(edit reading, earlier) }
@@ -26,7 +26,7 @@ test "log_points is close to the real logarithm" (n: u64) {
   }
 }
 
-test "with nothing learned, every letter is as likely as the end of the run" {
+test "with nothing learned, every letter is as likely as the end of the chain" {
   expect Language.new(7, Table.new(16)).cost([], u8(each(0..8))) == 300
 }
 

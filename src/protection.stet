@@ -79,11 +79,11 @@ fn ProtectedWords.covers_part(self, spelling: Str) -> Bool {
   claim result == any part, _ in @spellings { is_set_off(part, spelling) }
 
   if spelling.chars.all(is_spelled) { return false }  // Its only part is the whole.
-  runs = runs_in(spelling)
-  is_end = ends_of(runs, spelling.size)
+  segments = segments_in(spelling)
+  is_end = ends_of(segments, spelling.size)
 
   // A long word has too many parts to look them all up, so this only tries the protected sizes.
-  runs.any(first => @sizes.any(size => {
+  segments.any(first => @sizes.any(size => {
     0 < size <= spelling.size - first.start
       and is_end[first.start + size]
       and @spellings.has(spelling[first.start..first.start + size])
@@ -107,13 +107,13 @@ pub spec fn covers(name: Str, other: Str) -> Bool {
 
 spec fn is_part(part: Str, spelling: Str) -> Bool { part == spelling or is_set_off(part, spelling) }
 
-// Whether `part` goes from the start of one of the spelling's runs to the end of one.
+// Whether `part` goes from the start of one of the spelling's segments to the end of one.
 spec fn is_set_off(part: Str, spelling: Str) -> Bool {
   if spelling.chars.all(is_spelled) { return false }
-  runs = runs_in(spelling)
-  any first in 0..runs.size {
-    any last in first..runs.size {
-      spelling.bytes[runs[first].start..runs[last].end] == part.bytes
+  segments = segments_in(spelling)
+  any first in 0..segments.size {
+    any last in first..segments.size {
+      spelling.bytes[segments[first].start..segments[last].end] == part.bytes
     }
   }
 }
@@ -144,40 +144,42 @@ fn spelling_of(name: Str) -> Str { unicode.trim_where(name, c => not is_spelled(
 // letter.
 fn is_spelled(c: Char) -> Bool { is_letter_or_digit(c) or is_combining(c) }
 
-// A stretch of letters and digits, by its offsets in bytes.
-type Run { start: Int, end: Int }
+// As many letters and digits as there are in a row, by their offsets in bytes.
+type Segment { start: Int, end: Int }
 
-fn runs_in(spelling: Str) -> List<Run> {
-  claim every run in result {
-    run.start < run.end and spelling.is_boundary(run.start) and spelling.is_boundary(run.end)
+fn segments_in(spelling: Str) -> List<Segment> {
+  claim every segment in result {
+    segment.start < segment.end
+      and spelling.is_boundary(segment.start)
+      and spelling.is_boundary(segment.end)
   }
 
   claim every j, later in result {
     every i in 0..j { result[i].end <= later.start }
   }
 
-  var runs = List<Run>()
+  var segments = List<Segment>()
   for (at, c) in unicode.char_indices(spelling) {
     if not is_spelled(c) { continue }
     end = at + c.utf8_size()
-    if edit runs.last() is some(run) and run.end == at {
-      run.end = end
+    if edit segments.last() is some(segment) and segment.end == at {
+      segment.end = end
     } else {
-      runs.push(Run { start: at, end })
+      segments.push(Segment { start: at, end })
     }
   }
 
-  runs
+  segments
 }
 
-// For each offset up to `size`, whether a run ends there.
-fn ends_of(runs: [Run], size: Size) -> List<Bool> {
+// For each offset up to `size`, whether a segment ends there.
+fn ends_of(segments: [Segment], size: Size) -> List<Bool> {
   claim result.size == size + 1
   claim every at in 0..=size {
-    result[at] == any run in runs { run.end == at }
+    result[at] == any segment in segments { segment.end == at }
   }
 
   var is_end = List.filled(size + 1, false)
-  for run in runs { is_end[run.end] = true }
+  for segment in segments { is_end[segment.end] = true }
   is_end
 }

@@ -66,7 +66,7 @@ pub fn Model.of(take keys: KeyMap, take first_counts: Table, take second_counts:
   Model { keys, languages: [first, second] }
 }
 
-// Counts the trigrams of each run of letters, in the language that those letters belong to.
+// Counts the trigrams of each chain of letters, in the language that those letters belong to.
 pub simd fn Model.learn(edit self, text: Str) {
   slots = @languages[0].counts.slot_count() + @languages[1].counts.slot_count()
   if text.size >= shortest_lesson + 4 * slots {
@@ -99,7 +99,7 @@ pub inline fn Model.learn_simple_word(edit self, layout: Layout, word: [Typed]) 
   language.finish_learning()
 }
 
-// Visits each character's code in each layout, and then the end of the last run.
+// Visits each character's code in each layout, and then the end of the last chain.
 inline fn each_letter(keys: KeyMap, text: Str, visit: fn(Int, Letter)) {
   for c in text.chars {
     key = keys.keystroke(c)

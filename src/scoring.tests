@@ -50,8 +50,8 @@ fn plain_trigrams(text: Str, letters: Str) -> List<(Char, Char, Char)> {
   alphabet = letters.char_list()
   blanked = text.lower_ascii().char_list().map(c => if alphabet.has(c) { c } else { ' ' })
   var found = List<(Char, Char, Char)>()
-  for run in Text.from_chars(blanked).words() {
-    padded = "  {run} ".char_list()
+  for chain in Text.from_chars(blanked).words() {
+    padded = "  {chain} ".char_list()
     for i in 2..padded.size { found.push((padded[i - 2], padded[i - 1], padded[i])) }
   }
 

@@ -9,11 +9,12 @@ type Sum = u32 where it <= letter_codes * max_count
 // All that a keystroke needs to know about a pair of letters, side by side in eight bytes.
 pub data PairTotals {
   starting: Sum = 0,  // The sum of the counts of the trigrams that start with it
-  closing: u16 = 0,   // The count of the one of those that ends a run
+  closing: u16 = 0,   // The count of the one of those that ends a chain
   ending: u16 = 0,    // How many different trigrams end with it
 }
 
-// How many different trigrams have a letter in the middle, last, and just before the end of a run.
+// How many different trigrams have a letter in the middle, last, and just before the end of a
+// chain.
 pub data LetterTotals { middle: u16 = 0, last: u16 = 0, closing: u16 = 0 }
 
 // `pairs` is a square, with a row for each first letter. It's only as wide as the alphabet, since

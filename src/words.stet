@@ -72,7 +72,7 @@ pub spec fn has_at(text: Str, start: Int, part: Str) -> Bool {
   text.is_boundary(start) and text.is_boundary(end) and text.bytes[start..end] == part.bytes
 }
 
-// Whether `word` is at `start`, and is all that's between two stretches of whitespace there.
+// Whether `word` is at `start`, and is all that lies between whitespace there.
 pub spec fn is_word_at(text: Str, start: Int, word: Str) -> Bool {
   stands_alone(text, start, word) and has_no_space(text, start, start + word.size)
 }

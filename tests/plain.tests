@@ -92,7 +92,7 @@ fn Side.add(edit self, trigram: Int) {
   }
 }
 
-// The trigrams of each run of letters, including the one that ends it.
+// The trigrams of each chain of letters, including the one that ends it.
 fn Side.trigrams(self, chars: [Char]) -> List<Int> {
   var found = List<Int>(), context = 0
   for code in chars.map(c => @code(c)) + [0] {
