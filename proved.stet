@@ -64,7 +64,7 @@ pub fn convert_runs_and_undo(detector: Detector, edit text: Text) {
 // No suggestion and no run has any byte of a mention. Converting changes only the words that it's
 // given, so the mention stays whole.
 pub proof fn mentions_are_spared(detector: Detector, text: Str, at: Size, mention: Str) {
-  require is_word_at(text, at, mention), detector.is_mention(mention)
+  require is_word_at(text, at, mention), detector.spells_mention(mention)
 
   claim every word in detector.check(text) { is_clear_of(word, at, mention) }
   claim every run in detector.find_runs(text) {

@@ -30,7 +30,7 @@ spec fn Detector.is_taught(self, message: Str, start: Int, word: Str) -> Bool {
     and not has_start(@find_runs(message), start)
 }
 
-internal spec fn Detector.is_mention(self, word: Str) -> Bool {
+internal spec fn Detector.spells_mention(self, word: Str) -> Bool {
   @model.keys.spells_mention(chars_of(word))
 }
 

@@ -58,7 +58,7 @@ pub fn ProtectedWords.remove(edit self, name: Str) {
 
 // Whether `word` is protected, or has a protected word in it that's set off by punctuation, as
 // "API/SDK" has "API".
-pub fn ProtectedWords.covers(self, keys: KeyMap, word: Str) -> Bool {
+pub fn ProtectedWords.protects(self, keys: KeyMap, word: Str) -> Bool {
   claim result == @has_cover(name_of(keys, word))
 
   if @names.is_empty() { return false }
@@ -72,10 +72,10 @@ pub fn ProtectedWords.covers(self, keys: KeyMap, word: Str) -> Bool {
   }
 
   prove every kept in @names { covers(kept, name) == is_part(spelling_of(kept), spelling) }
-  @spellings.has(spelling) or @covers_part(spelling)
+  @spellings.has(spelling) or @has_part_of(spelling)
 }
 
-fn ProtectedWords.covers_part(self, spelling: Str) -> Bool {
+fn ProtectedWords.has_part_of(self, spelling: Str) -> Bool {
   claim result == any part, _ in @spellings { is_set_off(part, spelling) }
 
   if spelling.chars.all(is_spelled) { return false }  // Its only part is the whole.

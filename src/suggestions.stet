@@ -55,7 +55,7 @@ pub fn Suggester.suggest(self, take word: Text, scores: Scores, start: Size) -> 
 pub fn Suggester.is_protected(self, word: Str) -> Bool {
   claim result == @protected.has_cover(name_of(@model.keys, word))
 
-  @protected.covers(@model.keys, word)
+  @protected.protects(@model.keys, word)
 }
 
 // The scores and the replacement are the word's own, it stays legible, and it's neither protected
