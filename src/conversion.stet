@@ -3,11 +3,12 @@
 // Retyping loses things: "Akuo" and "akuo" both become "שלום". So an undo never maps keys back. It
 // puts back the characters that the conversion kept.
 
+import ./characters { extends_word }
 import ./runs { Run, words_of }
 import ./suggestions { Suggestion }
 import ./words {
-  chars_up_to, extends_word, extends_word_at, follows_space, has_at, is_space_at, is_word_edge,
-  stands_alone, word_goes_on,
+  chars_up_to, extends_word_at, follows_space, has_at, is_space_at, is_word_edge, stands_alone,
+  word_goes_on,
 }
 
 // The text doesn't have what was expected at this offset, or the suggestion there overlaps another.

@@ -1,8 +1,9 @@
 // Two keyboard layouts, and what each character would have been in the other one.
 
 import unicode
+import ./characters { is_decoration, is_letter_if_listed }
 import ./trigrams { Letter, letter_codes }
-import ./words { chars_after_push, chars_of, is_combining }
+import ./words { chars_after_push, chars_of }
 
 pub type Layout = first | second
 
@@ -34,12 +35,13 @@ KeyMapError is Shown {
   }
 }
 
+// What a character is to scoring. characters.stet compares that with protecting and undoing.
 pub type Kind =
-  | letter(Layout)  // A small letter, or one that has no case
+  | letter(Layout)  // A small letter, one that has no case, or a listed combining mark
   | capital(Layout)
   | foreign  // A letter of neither layout
   | symbol   // Punctuation, a digit or the like
-  | ignored  // A vowel point, an accent or a direction mark
+  | ignored  // A combining mark or an invisible character that isn't a layout's letter
   | space
 
 // All that scoring needs to know about a character.
@@ -153,7 +155,7 @@ fn Side.new(own: [Char], other: [Char]) -> Side fails KeyMapError {
     side.counterparts[c] = other[at]
 
     small = unicode.lower_char(c)
-    if (unicode.is_letter(c) or is_combining(c)) and not side.letters.has(small) {
+    if is_letter_if_listed(c) and not side.letters.has(small) {
       if side.letters.size >= max_letters { fail :too_many_letters }
       side.letters[small] = u8(side.letters.size + 1)
     }
@@ -201,6 +203,7 @@ pub spec fn KeyMap.counterparts(self, chars: [Char], typed_in: Layout) -> [Char]
 }
 
 // Whether retyping would make mere symbols of the word, as it makes "/3" of "Q3".
+// It isn't a method, since KeyMap's `pub` methods are among the package's public calls.
 pub fn garbles(keys: KeyMap, word: Str, typed_in: Layout) -> Bool {
   claim result != keys.stays_legible(chars_of(word), typed_in)
 
@@ -262,10 +265,12 @@ inline fn KeyMap.is_letter(self, c: Char) -> Bool {
   @keystroke(c).kind is :letter(_) | :capital(_) | :foreign
 }
 
-// Whether `c` is a mark that scoring doesn't count, as it does those that are a layout's letters.
+// Whether scoring and protecting skip `c`, as they do a direction mark. They don't skip a mark
+// that's a layout's letter.
 pub inline fn KeyMap.passes_over(self, c: Char) -> Bool {
   claim result == (@keystroke(c).kind is :ignored)
 
+  // Beyond the table, as for an emoji, `keystroke` would work out much more than the kind.
   tables = @tables()
   (tables.keystrokes.get(Int(c))?.kind else kind_of(tables.sides, c)) is :ignored
 }
@@ -320,6 +325,3 @@ fn kind_of(sides: [Side; 2], c: Char) -> Kind {
   if is_decoration(c) { return :ignored }
   if unicode.is_letter(c) { :foreign } else { :symbol }
 }
-
-// Whether `c` is drawn on another character, or not at all.
-fn is_decoration(c: Char) -> Bool { is_combining(c) or unicode.is_default_ignorable(c) }

@@ -4,8 +4,8 @@
 // It's matched by its spelling, which has no punctuation at either end, such as "c".
 
 import unicode
+import ./characters { is_spelled }
 import ./keymap { KeyMap }
-import ./words { is_combining, is_letter_or_digit }
 
 // `spellings` says how many of the names have each one, and `sizes` has the size of each in bytes.
 pub type ProtectedWords {
@@ -139,10 +139,6 @@ fn can_surround(keys: KeyMap, c: Char) -> Bool {
 fn can_follow(c: Char) -> Bool { c is '.' | ',' | ':' | ';' | '!' | '?' }
 
 fn spelling_of(name: Str) -> Str { unicode.trim_where(name, c => not is_spelled(c)) }
-
-// Whether a name's character is a letter or a digit. Any mark that it has kept is a layout's
-// letter.
-fn is_spelled(c: Char) -> Bool { is_letter_or_digit(c) or is_combining(c) }
 
 // As many letters and digits as there are in a row, by their offsets in bytes.
 type Segment { start: Int, end: Int }

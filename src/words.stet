@@ -1,19 +1,8 @@
-// The characters and words of a text, mostly for claims to speak of. Offsets are in bytes.
+// Where a text's words and lines end, and the terms that claims use for that. Offsets are in bytes.
 
 part proofs/words
 
-import unicode
-
-pub fn is_letter_or_digit(c: Char) -> Bool { unicode.is_letter(c) or unicode.is_digit(c) }
-
-// Whether `c` belongs to the character before it, as a vowel mark or an accent does.
-pub fn is_combining(c: Char) -> Bool { unicode.category(c) is :nonspacing_mark | :spacing_mark }
-
-// Whether typing `c` after a word makes it another word. An invisible mark doesn't, such as the
-// one that ends many emoji.
-pub fn extends_word(c: Char) -> Bool {
-  is_letter_or_digit(c) or (is_combining(c) and not unicode.is_default_ignorable(c))
-}
+import ./characters { extends_word }
 
 pub fn is_word_edge(neighbor: Char?) -> Bool {
   if neighbor is some(c) { c.is_space() } else { true }
