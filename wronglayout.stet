@@ -2,6 +2,8 @@
 //
 // A word is all that lies between whitespace, since one layout's punctuation can be the other's
 // letters.
+//
+// This file has the detector's public calls. The aliases below say where the other types' are.
 
 pub module
 
@@ -137,8 +139,6 @@ pub fn Detector.is_protected(self, word: Str) -> Bool {
   @suggester().is_protected(word)
 }
 
-fn Detector.name_of(self, word: Str) -> Text { name_of(@model.keys, word) }
-
 // Returns a suggestion for each word of `text` that should be converted, in order.
 pub simd fn Detector.check(self, text: Str) -> List<Suggestion> {
   claim every suggestion in result { @may_suggest(suggestion) }
@@ -267,6 +267,8 @@ pub fn Detector.from_bytes(encoded: [u8]) -> Detector fails Unreadable {
     protected: ProtectedWords.new(saved.protected),
   }
 }
+
+fn Detector.name_of(self, word: Str) -> Text { name_of(@model.keys, word) }
 
 inline fn Detector.suggester(self) -> Suggester {
   // Other claims are stated in terms of the result, so it has to be true to the detector.
