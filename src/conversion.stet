@@ -26,8 +26,8 @@ pub type Conversion {
   pub readonly replacement: Text,
 }
 
-// Replaces each suggested word. The suggestions may be in any order, and may repeat. They
-// may not overlap otherwise, as two detectors' can.
+// Replaces each suggested word. The suggestions may be in any order, and may repeat. It fails, and
+// leaves the text alone, if a word has changed or two of them overlap, as two detectors' can.
 pub fn Conversion.apply(edit text: Text, suggestions: [Suggestion]) -> Conversion
     fails TextChanged {
   claim never panics

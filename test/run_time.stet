@@ -11,14 +11,15 @@ const most_slowdown = 10
 const growth = 200
 const rounds = 5
 
-// Makes each call whose time may grow with the text.
+// Makes each call whose time may grow with the text. The long texts are all too long to teach, so
+// for `learn_sent` this only checks how quickly it turns one away. bench/main.stet times learning.
 fn time_to_mend(detector: Detector, typed: Str) -> Duration {
   best_time(rounds, () => {
-    var text: Text = typed, learner = copy detector
+    var text: Text = typed, sender = copy detector
     runs = detector.find_runs(text)
     if detector.run_at_cursor(text) != runs.last() { panic("the cursor's run isn't the last") }
     Conversion.apply_runs(edit text, runs).undo(edit text) catch e { panic("{e}") }
-    learner.learn_sent(text)
+    sender.learn_sent(text)
   })
 }
 
