@@ -50,6 +50,7 @@ pub fn convert_runs_and_undo(detector: Detector, edit text: Text) {
   claim text == old text
 
   runs = detector.find_runs(text)
+  prove every word in words_of(runs) { is_word_at(text, word.start, word.original) }
   done = Conversion.apply_runs(edit text, runs)
   proof if words_of(runs).size > 0 {
     prove every word in words_of(runs) { stands_alone(old text, word.start, word.original) }
