@@ -5,9 +5,9 @@ None.
 
 ## Rules that must always hold
 1. A word is flagged if and only if its other reading wins by the margin that I chose, and it isn't
-   protected, a mention or held back. It's *held back* if converting it would leave no letter, unless
-   each letter becomes a period or a comma. A run has to win by my margin as a whole, and never has
-   a word that's protected, a mention or held back.
+   protected, a mention or held back. It's *held back* if converting it would leave no letter,
+   unless each letter becomes a period or a comma. A run has to win by my margin as a whole, and
+   never has a word that's protected, a mention or held back.
 2. A word that I've protected stays protected until I unprotect that word.
 3. A word gets the same scores and the same answer whether it's typed, resumed or checked.
 4. Every flagged word is in exactly one run, and no word is in two.
@@ -26,7 +26,6 @@ None.
 
 ## Other rules
 - A word is all that lies between whitespace, and its punctuation is converted with it.
-- A margin is at least 1, so a tie is never suggested. Winning by exactly the margin is enough.
 - A capital that converting would lose counts against the conversion.
 - A word that's held back keeps its scores, and counts as not flagged. Only ASCII's "." and "," are
   a period and a comma in that rule.
