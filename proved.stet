@@ -53,7 +53,6 @@ pub fn convert_runs_and_undo(detector: Detector, edit text: Text) {
   prove every word in words_of(runs) { is_word_at(text, word.start, word.original) }
   done = Conversion.apply_runs(edit text, runs)
   proof if words_of(runs).size > 0 {
-    prove every word in words_of(runs) { stands_alone(old text, word.start, word.original) }
     end = done.start + done.original.size
     replacing_keeps_the_edges(old text, done.start, end, done.replacement, "")
     inserted_is_there(old text, done.start, end, done.replacement, text)

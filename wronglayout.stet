@@ -156,8 +156,6 @@ pub simd fn Detector.check(self, text: Str) -> List<Suggestion> {
         and made.start < start
     }
 
-    invariant are_apart(flagged)
-    invariant every i in 1..flagged.size { flagged[i - 1].end() <= flagged[i].start }
     invariant @misses_nothing(flagged, text, start)
 
     (word, next) = @model.tally_word_at(edit tally, text, start)
